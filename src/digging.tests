@@ -1,0 +1,36 @@
+import random
+
+fn swimmable_from(cave: Cave, start: Cell) -> Set<Cell> {
+  var reached = Set.of([start]), waiting: List<Cell> = [start]
+  while waiting.pop() is some(cell) {
+    for direction in Direction.all {
+      if cave.open_step(cell, direction) is some(next) and not reached.has(next) {
+        reached.add(next)
+        waiting.push(next)
+      }
+    }
+  }
+
+  reached
+}
+
+test "all the water can be reached from the start, and so can the one shaft" (
+  seed: u32,
+  span: Span,
+) {
+  var rng = random.new(seed)
+  workings = dig(span, edit rng)
+  reached = swimmable_from(workings.cave, workings.chambers[0])
+  expect reached.size == workings.cave.tiles.count(tile => tile.is_open)
+  expect reached.count(cell => workings.cave.tiles[cell] is :shaft) == 1
+}
+
+test "the main tunnels are unbroken lines of water" (seed: u32, span: Span) {
+  var rng = random.new(seed)
+  workings = dig(span, edit rng)
+  expect workings.main_tunnels.size == workings.chambers.size - 1
+  for tunnel in workings.main_tunnels {
+    expect tunnel.all(cell => workings.cave.tiles[cell] is :water)
+    for index in 1..tunnel.size { expect grid.distance(tunnel[index - 1], tunnel[index]) == 1 }
+  }
+}
