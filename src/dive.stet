@@ -1,15 +1,40 @@
-// One level being played, a turn at a time.
-import ./cave { Cave }
-import ./grid { Cell, Direction }
+// One level being played. The world is private here, so the screen can show only what she has seen.
+import ./cave { Tile }
+import ./grid { Cell, cell_count }
+import ./light { Light }
+import ./power { Charge }
+import ./world { Action, Eel, Event, World }
 
-pub type Action = swim(Direction) | wait
+// What a cell looked like.
+pub data Glimpse { tile: Tile }
 
-pub type Dive { pub readonly cave: Cave, pub readonly eel: Cell, pub readonly turns: Size = 0 }
+// The last glimpse of each cell, or none if light has never reached it.
+pub type Memory = [Glimpse?; cell_count]
 
-pub fn Dive.new(take cave: Cave, start: Cell) -> Dive { Dive { cave, eel: start } }
+pub type Dive { world: World, pub readonly light: Light, pub readonly memory: Memory }
 
-// An action that can't be done takes no turn.
-pub fn Dive.act(edit self, action: Action) {
-  if action is :swim(direction) { @eel = @cave.open_step(@eel, direction) else return }
-  @turns += 1
+pub fn Dive.new(take world: World) -> Dive {
+  light = world.light()
+  var memory: Memory = [none; cell_count]
+  look(edit memory, world, light)
+  Dive { world, light, memory }
 }
+
+pub fn Dive.act(edit self, action: Action) -> List<Event> {
+  events = @world.act(action)
+  @light = @world.light()
+  look(edit @memory, @world, @light)
+  events
+}
+
+pub fn Dive.eel(self) -> Eel { @world.eel }
+
+pub fn Dive.charge(self) -> Charge { @world.power.store }
+
+fn look(edit memory: Memory, world: World, light: Light) {
+  for cell in 0..cell_count {
+    if light.is_lit(cell) { memory[cell] = glimpse(world, cell) }
+  }
+}
+
+fn glimpse(world: World, cell: Cell) -> Glimpse { Glimpse { tile: world.cave.tiles[cell] } }

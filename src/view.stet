@@ -2,8 +2,9 @@
 import extra/term_ui as ui
 import extra/tui { Key, Style }
 import ./cave { Tile }
-import ./dive { Action, Dive }
+import ./dive { Dive }
 import ./grid
+import ./world { Action }
 
 table action_for(key: Key) -> Action? {
   :up or :char('w') or :char('k')    => :swim(:north)
@@ -11,6 +12,7 @@ table action_for(key: Key) -> Action? {
   :down or :char('s') or :char('j')  => :swim(:south)
   :left or :char('a') or :char('h')  => :swim(:west)
   :char('.')                         => :wait
+  :char('g')                         => :switch_glow
   else                               => none
 }
 
@@ -24,14 +26,17 @@ table glyph(tile: Tile) -> Str {
 pub fn show(edit current: Dive) {
   ui.intercept_keys(event => {
     :key(key, :plain) = event else return false
-    current.act(action_for(key) else return false)
+    _ = current.act(action_for(key) else return false) catch _ {}
     true
   })
 
+  ui.label("Charge {current.charge()}")
   ui.canvas((edit frame) => {
     for cell in 0..grid.cell_count {
-      text = if cell == current.eel { "@" } else { glyph(current.cave.tiles[cell]) }
-      frame.put(grid.column_of(cell), grid.row_of(cell), text, Style {})
+      seen = current.memory[cell] else continue
+      text = if cell == current.eel().cell { "@" } else { glyph(seen.tile) }
+      style = Style { dim: not current.light.is_lit(cell) }
+      frame.put(grid.column_of(cell), grid.row_of(cell), text, style)
     }
   })
 

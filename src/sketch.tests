@@ -1,0 +1,40 @@
+// Builds small levels from drawings, which go in the top left corner of solid rock.
+import ./cave { Cave }
+import ./grid { Cell }
+import ./power { Charge }
+import ./world { World }
+
+pub fn at(column: Int, row: Int) -> Cell { grid.cell_at(column, row) else panic("off the level") }
+
+// The cells of the drawing that have this mark, row by row.
+pub fn marked(drawing: Str, mark: Char) -> List<Cell> {
+  var cells = List<Cell>()
+  for row, line in drawing.lines() {
+    for column, char in line.char_list() {
+      if char == mark { cells.push(at(column, row)) }
+    }
+  }
+
+  cells
+}
+
+// A # is rock and a > is the shaft. Every other mark stands in water.
+pub fn cave_of(drawing: Str) -> Cave {
+  var drawn = Cave.solid()
+  for row, line in drawing.lines() {
+    for column, char in line.char_list() {
+      drawn.tiles[at(column, row)] = match char {
+        '#' => :rock
+        '>' => :shaft
+        else => :water
+      }
+    }
+  }
+
+  drawn
+}
+
+// She starts at the @.
+pub fn world_of(drawing: Str, charge: Charge = 100) -> World {
+  World.new(cave_of(drawing), marked(drawing, '@')[0], charge)
+}
