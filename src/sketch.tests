@@ -2,6 +2,7 @@
 import ./cave { Cave }
 import ./grid { Cell }
 import ./power { Charge }
+import ./wiring { Fitting, Wiring }
 import ./world { World }
 
 pub fn at(column: Int, row: Int) -> Cell { grid.cell_at(column, row) else panic("off the level") }
@@ -29,6 +30,24 @@ pub fn cave_of(drawing: Str) -> Cave {
         else => :water
       }
     }
+  }
+
+  drawn
+}
+
+table fitting_for(mark: Char) -> Fitting? {
+  '-'  => :wire
+  '*'  => :bare_wire
+  'o'  => :bulb
+  'x'  => :cut
+  '0'  => :blown_bulb
+  else => none
+}
+
+pub fn wiring_of(drawing: Str) -> Wiring {
+  var drawn = Wiring.empty()
+  for row, line in drawing.lines() {
+    for column, char in line.char_list() { drawn.fittings[at(column, row)] = fitting_for(char) }
   }
 
   drawn
