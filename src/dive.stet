@@ -3,10 +3,11 @@ import ./cave { Tile }
 import ./grid { Cell, cell_count }
 import ./light { Light }
 import ./power { Charge }
+import ./wiring { Fitting }
 import ./world { Action, Eel, Event, World }
 
 // What a cell looked like.
-pub data Glimpse { tile: Tile }
+pub data Glimpse { tile: Tile, fitting: Fitting?, is_burning: Bool }
 
 // The last glimpse of each cell, or none if light has never reached it.
 pub type Memory = [Glimpse?; cell_count]
@@ -37,4 +38,10 @@ fn look(edit memory: Memory, world: World, light: Light) {
   }
 }
 
-fn glimpse(world: World, cell: Cell) -> Glimpse { Glimpse { tile: world.cave.tiles[cell] } }
+fn glimpse(world: World, cell: Cell) -> Glimpse {
+  Glimpse {
+    tile: world.cave.tiles[cell],
+    fitting: world.wiring.fittings[cell],
+    is_burning: world.power.bulbs[cell] > 0,
+  }
+}

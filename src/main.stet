@@ -3,15 +3,13 @@
 // The Lamplighter Eel: a cave crawl through a flooded mine, on one store of electric charge.
 import cli
 import io
-import random
 import screen_io { ScreenIo }
 import terminal
 import extra/term_ui as ui
-import ./digging
 import ./dive { Dive }
+import ./levels
 import ./power
 import ./view
-import ./world { World }
 
 // Guide an electric eel down through a flooded mine.
 data Options is cli.Cli {
@@ -36,9 +34,8 @@ fn run_on_screen(edit app: Dive) -> ui.Ending {
 
 fn main() -> u8 {
   options = cli.read<Options>("lamplighter") catch e { return cli.report(e) }
-  var rng = random.new(options.seed else u32(Random.below(1_000_000)))
-  workings = digging.dig(5, edit rng)
-  var app = Dive.new(World.new(workings.cave, workings.chambers[0], power.max_charge))
+  seed = options.seed else u32(Random.below(1_000_000))
+  var app = Dive.new(levels.generate(seed, power.max_charge))
   ending = run_on_screen(edit app) catch e {
     return io.report(1, "lamplighter: can't use the terminal: {e}")
   }

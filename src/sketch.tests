@@ -55,5 +55,5 @@ pub fn wiring_of(drawing: Str) -> Wiring {
 
 // She starts at the @.
 pub fn world_of(drawing: Str, charge: Charge = 100) -> World {
-  World.new(cave_of(drawing), marked(drawing, '@')[0], charge)
+  World.new(cave_of(drawing), wiring_of(drawing), marked(drawing, '@')[0], charge)
 }

@@ -13,6 +13,7 @@ table action_for(key: Key) -> Action? {
   :left or :char('a') or :char('h')  => :swim(:west)
   :char('.')                         => :wait
   :char('g')                         => :switch_glow
+  :char('e') or :enter               => :use
   else                               => none
 }
 

@@ -1,8 +1,9 @@
 // One level as it really is, and the rules of a turn. The player sees it only through a Dive.
 import ./cave { Cave }
-import ./grid { Cell, Direction }
-import ./light { Light, Source }
+import ./grid { Cell, Direction, cell_count }
+import ./light { Brightness, Light, Source }
 import ./power { Charge, Power }
+import ./wiring { Wiring }
 
 pub const glow_cost = 1  // for each turn
 
@@ -10,38 +11,68 @@ pub const glow_cost = 1  // for each turn
 const ember_strength = 4
 const glow_strength = 12
 
-pub type Action = swim(Direction) | wait | switch_glow
+// `use` acts on whatever is in her own cell.
+pub type Action = swim(Direction) | wait | switch_glow | use
 
-pub type Event = glow_failed
+pub type Event = glow_failed | pulsed(units: Charge, bulbs: Size) | too_weak_to_pulse(bulbs: Size)
 
 // Why an action can't be done.
-pub type Refusal = blocked | too_weak_to_glow
+pub type Refusal = blocked | too_weak_to_glow | nothing_to_use
 
 pub data Eel { cell: Cell, is_glowing: Bool = false }
 
-pub data World { cave: Cave, eel: Eel, power: Power, turns: Size = 0 }
+pub data World { cave: Cave, wiring: Wiring, eel: Eel, power: Power, turns: Size = 0 }
 
-pub fn World.new(take cave: Cave, start: Cell, charge: Charge) -> World {
-  World { cave, eel: Eel { cell: start }, power: Power.new(charge) }
+pub fn World.new(take cave: Cave, wiring: Wiring, start: Cell, charge: Charge) -> World {
+  World { cave, wiring, eel: Eel { cell: start }, power: Power.new(charge) }
 }
 
 pub fn World.light(self) -> Light {
   strength = if @eel.is_glowing { glow_strength } else { ember_strength }
-  Light.cast(@cave, Source { cell: @eel.cell, strength }, [])
+  var burning = List<Source>()
+  for cell in 0..cell_count {
+    units = @power.bulbs[cell]
+    if units > 0 {
+      burning.push(Source { cell, strength: bulb_strength(units) })
+    }
+  }
+
+  Light.cast(@cave, Source { cell: @eel.cell, strength }, burning)
 }
+
+// Even the dimmest bulb outshines her glow. Units past the fifth only make it last longer.
+fn bulb_strength(units: Size) -> Brightness { glow_strength + 2 * min(units, 5) }
 
 // Plays a turn. An action that's refused takes no turn, and changes nothing.
 pub fn World.act(edit self, action: Action) -> List<Event> {
   var events = List<Event>()
   match action {
-    :swim(direction) => @eel.cell = @cave.open_step(@eel.cell, direction) else fail Refusal.blocked
+    :swim(direction) => @swim(direction, edit events)
     :wait => {}
     :switch_glow => @switch_glow()
+    :use => @use(edit events)
   }
 
   @turns += 1
   @pay_for_glow(edit events)
+  @power.burn()
   events
+}
+
+fn World.swim(edit self, direction: Direction, edit events: List<Event>) {
+  @eel.cell = @cave.open_step(@eel.cell, direction) else fail Refusal.blocked
+  if @wiring.fittings[@eel.cell] is some(:bare_wire) { events.push(@touch_wire()) }
+}
+
+fn World.use(edit self, edit events: List<Event>) {
+  if @wiring.fittings[@eel.cell] is not some(:bare_wire) { fail Refusal.nothing_to_use }
+  events.push(@touch_wire())
+}
+
+fn World.touch_wire(edit self) -> Event {
+  connected = @wiring.connected_bulbs(@eel.cell)
+  units = @power.pulse(connected) else return :too_weak_to_pulse(connected.size)
+  :pulsed(units, connected.size)
 }
 
 fn World.switch_glow(edit self) {

@@ -30,3 +30,31 @@ test "her glow goes out when she can't pay for it, and she can still swim" {
   expect level.act(:swim(:east)) == [:glow_failed] and not level.eel.is_glowing
   expect level.act(:switch_glow) fails :too_weak_to_glow
 }
+
+test "touching a bare wire lights the bulbs up to the break" {
+  var level = world_of("@*o-o-oxo")
+  expect level.act(:swim(:east)) == [:pulsed(40, 3)]
+  expect level.power.store == 60 and level.power.bulbs[..9] == [0, 0, 14, 0, 13, 0, 13, 0, 0]
+}
+
+test "she can stay on the wire and pulse again, but insulated wire takes nothing" {
+  var level = world_of("@*-o")
+  expect level.act(:use) fails :nothing_to_use
+  expect level.play([:swim(:east), :wait, :use, :swim(:east)]) == [:pulsed(40, 1), :pulsed(40, 1)]
+  expect level.power.store == 20 and level.power.bulbs[3] == 80
+}
+
+test "with fewer units than bulbs, she keeps them" {
+  var level = world_of("@*ooo", charge: 2)
+  expect level.act(:swim(:east)) == [:too_weak_to_pulse(3)] and level.power.store == 2
+}
+
+test "a bulb dims as it burns, and goes out" {
+  var level = world_of("@*{"-".repeat(20)}o", charge: 2)
+  _ = level.act(:swim(:east))
+  expect level.light().at(at(22, 0)) == 16
+  _ = level.play([:wait; 10])
+  expect level.light().at(at(22, 0)) == 14
+  _ = level.play([:wait; 10])
+  expect not level.light().is_lit(at(22, 0))
+}

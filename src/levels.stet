@@ -1,0 +1,48 @@
+// Makes a level to play: digs it, and then hangs its wires.
+import random { Rng }
+import ./digging { Workings }
+import ./grid { Cell, Direction }
+import ./power { Charge }
+import ./wiring { Wiring }
+import ./world { World }
+
+const break_count = 3
+
+pub fn generate(seed: u32, charge: Charge) -> World {
+  var rng = random.new(seed)
+  workings = digging.dig(5, edit rng)
+  World.new(workings.cave, hang_wires(workings, edit rng), workings.chambers[0], charge)
+}
+
+// One string follows the main tunnels, with a bulb in each chamber and one halfway along each
+// tunnel. Some of the tunnels have a break there instead.
+fn hang_wires(workings: Workings, edit rng: Rng) -> Wiring {
+  var strings = Wiring.empty()
+  for tunnel in workings.main_tunnels {
+    for cell in tunnel { strings.fittings[cell] = :wire }
+    strings.fittings[halfway(tunnel)] = :bulb
+  }
+
+  // The first tunnel is left whole, so that her first pulse always shows another chamber.
+  for tunnel in rng.sample(workings.main_tunnels[1..], break_count) {
+    strings.fittings[halfway(tunnel)] = if rng.chance(0.5) { :cut } else { :blown_bulb }
+  }
+
+  for index, center in workings.chambers {
+    strings.fittings[center] = :bulb
+    if index == 0 or rng.chance(0.6) { hang_bare_wire(edit strings, center) }
+  }
+
+  strings
+}
+
+fn halfway(tunnel: [Cell]) -> Cell { tunnel[tunnel.size / 2] }
+
+// It points away from the tunnels, so that she never has to touch it to get by.
+fn hang_bare_wire(edit strings: Wiring, center: Cell) {
+  outward: Direction = if grid.row_of(center) < grid.rows / 2 { :north } else { :south }
+  lead = grid.step(center, outward) else panic("a chamber is away from the edge")
+  end = grid.step(lead, outward) else panic("a chamber is away from the edge")
+  strings.fittings[lead] = :wire
+  strings.fittings[end] = :bare_wire
+}
