@@ -3,11 +3,11 @@ import ./cave { Tile }
 import ./grid { Cell, cell_count }
 import ./light { Light }
 import ./power { Charge }
-import ./wiring { Fitting }
+import ./wiring { Arms, Fitting }
 import ./world { Action, Eel, Event, World }
 
 // What a cell looked like.
-pub data Glimpse { tile: Tile, fitting: Fitting?, is_burning: Bool }
+pub data Glimpse { tile: Tile, fitting: Fitting?, arms: Arms, is_burning: Bool }
 
 // The last glimpse of each cell, or none if light has never reached it.
 pub type Memory = [Glimpse?; cell_count]
@@ -32,6 +32,8 @@ pub fn Dive.eel(self) -> Eel { @world.eel }
 
 pub fn Dive.charge(self) -> Charge { @world.power.store }
 
+pub fn Dive.here(self) -> Glimpse { glimpse(@world, @world.eel.cell) }
+
 fn look(edit memory: Memory, world: World, light: Light) {
   for cell in 0..cell_count {
     if light.is_lit(cell) { memory[cell] = glimpse(world, cell) }
@@ -42,6 +44,7 @@ fn glimpse(world: World, cell: Cell) -> Glimpse {
   Glimpse {
     tile: world.cave.tiles[cell],
     fitting: world.wiring.fittings[cell],
+    arms: world.wiring.arms(cell),
     is_burning: world.power.bulbs[cell] > 0,
   }
 }

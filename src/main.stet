@@ -7,6 +7,7 @@ import screen_io { ScreenIo }
 import terminal
 import extra/term_ui as ui
 import ./dive { Dive }
+import ./game { Game }
 import ./levels
 import ./power
 import ./view
@@ -20,7 +21,7 @@ data Options is cli.Cli {
 const time_to_stop = 5s
 
 // Takes over the terminal, runs the view until it ends, and then puts the terminal back.
-fn run_on_screen(edit app: Dive) -> ui.Ending {
+fn run_on_screen(edit app: Game) -> ui.Ending {
   (ending, received) = terminal.full_screen(time_to_stop, screen => with ScreenIo = screen.io() {
     ui.run(edit app, (edit draft, edit provider) => with ui.View = edit provider {
       view.show(edit draft)
@@ -35,7 +36,7 @@ fn run_on_screen(edit app: Dive) -> ui.Ending {
 fn main() -> u8 {
   options = cli.read<Options>("lamplighter") catch e { return cli.report(e) }
   seed = options.seed else u32(Random.below(1_000_000))
-  var app = Dive.new(levels.generate(seed, power.max_charge))
+  var app = Game { dive: Dive.new(levels.generate(seed, power.max_charge)) }
   ending = run_on_screen(edit app) catch e {
     return io.report(1, "lamplighter: can't use the terminal: {e}")
   }

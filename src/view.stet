@@ -1,10 +1,19 @@
 // What the screen shows, and what each key does.
 import extra/term_ui as ui
-import extra/tui { Key, Style }
-import ./cave { Tile }
+import extra/tui { Key, Run, Style }
+import ./chart { deep_water }
 import ./dive { Dive }
-import ./grid
+import ./game { Game }
+import ./narration
+import ./power
 import ./world { Action }
+
+const plain = Style { color: :rgb(215, 220, 225), background: deep_water }
+const faded = Style { ..plain, dim: true }
+const accent = Style { ..plain, color: :rgb(255, 205, 110) }
+const electric = Style { ..plain, color: :rgb(110, 225, 245) }
+
+const gauge_width = 10
 
 table action_for(key: Key) -> Action? {
   :up or :char('w') or :char('k')    => :swim(:north)
@@ -17,30 +26,43 @@ table action_for(key: Key) -> Action? {
   else                               => none
 }
 
-table glyph(tile: Tile) -> Str {
-  :rock   => "#"
-  :timber => "I"
-  :water  => "·"
-  :shaft  => "▼"
-}
-
-pub fn show(edit current: Dive) {
+pub fn show(edit state: Game) {
   ui.intercept_keys(event => {
     :key(key, :plain) = event else return false
-    _ = current.act(action_for(key) else return false) catch _ {}
+    state.act(action_for(key) else return false)
     true
   })
 
-  ui.label("Charge {current.charge()}")
-  ui.canvas((edit frame) => {
-    for cell in 0..grid.cell_count {
-      seen = current.memory[cell] else continue
-      text = if cell == current.eel().cell { "@" } else { glyph(seen.tile) }
-      style = Style { dim: not current.light.is_lit(cell) }
-      frame.put(grid.column_of(cell), grid.row_of(cell), text, style)
-    }
-  })
+  if ui.is_pressed(:char('q')) { ui.quit() }
 
-  if ui.is_pressed(:char('q'), help: "quit") { ui.quit() }
-  ui.key_help()
+  ui.column(height: :fill, style: plain, () => {
+    ui.styled_text(status_line(state.dive))
+    ui.canvas((edit frame) => chart.draw(edit frame, state.dive))
+    ui.column(height: :fixed(2), () => {
+      ui.text(state.news, style: if state.is_news_fresh { plain } else { faded })
+    })
+
+    ui.label(narration.hint(state.dive.here()), style: accent)
+    key_line([("arrows", "swim"), ("g", "glow"), ("e", "use"), (".", "wait"), ("q", "quit")])
+  })
+}
+
+fn status_line(current: Dive) -> List<Run> {
+  filled = (current.charge() * gauge_width).ceil_div(power.max_charge)
+  [
+    Run { text: "Charge ", style: faded },
+    Run { text: "█".repeat(filled) + "░".repeat(gauge_width - filled), style: electric },
+    Run { text: " {current.charge()}".pad_end(5), style: plain },
+    Run { text: if current.eel().is_glowing { "glow" } else { "    " }, style: electric },
+  ]
+}
+
+fn key_line(keys: [(Str, Str)]) {
+  var runs = List<Run>()
+  for (key, meaning) in keys {
+    runs.push(Run { text: key, style: accent })
+    runs.push(Run { text: " {meaning}  ", style: faded })
+  }
+
+  ui.styled_text(runs)
 }

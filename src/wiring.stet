@@ -19,6 +19,20 @@ pub fn Wiring.conducts(self, cell: Cell) -> Bool {
   @fittings[cell] is some(fitting) and fitting.conducts
 }
 
+// The sides of a cell that have a fitting, as one bit for each Direction.
+pub type Arms = Int where 0 <= it < 16
+
+pub fn Wiring.arms(self, cell: Cell) -> Arms {
+  var arms: Arms = 0
+  for direction in Direction.all {
+    if grid.step(cell, direction) is some(next) and @fittings[next] is not none {
+      arms += 1 << Int(direction)
+    }
+  }
+
+  arms
+}
+
 // Whether current can step straight from one cell to the other.
 spec fn Wiring.carries(self, from: Cell, to: Cell) -> Bool {
   grid.distance(from, to) == 1 and @fittings[to] is some(:wire | :bare_wire | :bulb)

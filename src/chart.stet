@@ -1,0 +1,85 @@
+// Draws the level from her memory. What's lit now is in color, and the rest is gray.
+import extra/tui { Color, Frame, Style }
+import ./cave { Tile }
+import ./dive { Dive, Glimpse }
+import ./grid { Cell }
+import ./light { Light }
+import ./wiring { Fitting }
+
+type Rgb = (u8, u8, u8)
+
+pub data Mark { glyph: Str, color: Rgb, is_bold: Bool = false }
+
+pub const deep_water: Color = :rgb(4, 7, 12)
+pub const eel_mark = Mark { glyph: "@", color: (130, 255, 255), is_bold: true }
+pub const burning_bulb = Mark { glyph: "☼", color: (255, 245, 170), is_bold: true }
+
+const remembered = Style { color: :rgb(125, 135, 155), background: deep_water, dim: true }
+
+pub table tile_mark(tile: Tile) -> Mark {
+  :rock   => Mark { glyph: "▒", color: (170, 150, 125) }
+  :timber => Mark { glyph: "╫", color: (190, 135, 80) }
+  :water  => Mark { glyph: "·", color: (110, 150, 160) }
+  :shaft  => Mark { glyph: "▼", color: (120, 255, 150), is_bold: true }
+}
+
+pub table fitting_mark(fitting: Fitting) -> Mark {
+  :wire       => Mark { glyph: "─", color: (205, 135, 85) }
+  :bare_wire  => Mark { glyph: "*", color: (255, 255, 90), is_bold: true }
+  :bulb       => Mark { glyph: "o", color: (235, 220, 185) }
+  :cut        => Mark { glyph: "x", color: (255, 130, 235), is_bold: true }
+  :blown_bulb => Mark { glyph: "ø", color: (255, 130, 235), is_bold: true }
+}
+
+// This has an entry for each value of `Glimpse.arms`.
+const wire_glyphs: [Str; 16] = [
+  "─", "│", "─", "└", "│", "│", "┌", "├", "─", "┘", "─", "┴", "┐", "┤", "┬", "┼",
+]
+
+pub fn draw(edit frame: Frame, current: Dive) {
+  eel = current.eel().cell
+  left = margin(frame.columns, grid.columns, grid.column_of(eel))
+  top = margin(frame.rows, grid.rows, grid.row_of(eel))
+  for row in 0..frame.rows {
+    frame.put(0, row, " ".repeat(frame.columns), Style { background: deep_water })
+  }
+
+  for cell in 0..grid.cell_count {
+    seen = current.memory[cell] else continue
+    mark = if cell == eel { eel_mark } else { mark_for(seen) }
+    style = if current.light.is_lit(cell) {
+      lit_style(mark, current.light, cell)
+    } else {
+      remembered
+    }
+
+    frame.put(left + grid.column_of(cell), top + grid.row_of(cell), mark.glyph, style)
+  }
+}
+
+// Where the level begins on one axis. It's centered if there's room, and follows her if not.
+fn margin(room: Size, extent: Size, eel: Int) -> Int {
+  if room >= extent { (room - extent) / 2 } else { (room / 2 - eel).clamp(room - extent, 0) }
+}
+
+fn mark_for(seen: Glimpse) -> Mark {
+  if seen.is_burning { return burning_bulb }
+  fitting = seen.fitting else return tile_mark(seen.tile)
+  mark = fitting_mark(fitting)
+  if fitting is :wire { Mark { ..mark, glyph: wire_glyphs[seen.arms] } } else { mark }
+}
+
+pub fn Mark.style(self) -> Style {
+  Style { color: :rgb(@color.0, @color.1, @color.2), background: deep_water, bold: @is_bold }
+}
+
+// Bulbs turn the water amber, and her own light turns it blue.
+fn lit_style(mark: Mark, light: Light, cell: Cell) -> Style {
+  amber = light.from_bulbs[cell]
+  blue = light.from_eel[cell]
+  red = channel(10 + 4 * amber)
+  green = channel(16 + max(5 * amber / 2, 4 * blue))
+  Style { ..mark.style(), background: :rgb(red, green, channel(18 + 6 * blue)) }
+}
+
+fn channel(value: Int) -> u8 { u8(value.clamp(0, 255)) }
