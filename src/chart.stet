@@ -4,6 +4,7 @@ import ./cave { Tile }
 import ./dive { Dive, Glimpse }
 import ./grid { Cell }
 import ./light { Light }
+import ./pouch { Spare }
 import ./wiring { Fitting }
 
 type Rgb = (u8, u8, u8)
@@ -29,6 +30,11 @@ pub table fitting_mark(fitting: Fitting) -> Mark {
   :bulb       => Mark { glyph: "o", color: (235, 220, 185) }
   :cut        => Mark { glyph: "x", color: (255, 130, 235), is_bold: true }
   :blown_bulb => Mark { glyph: "ø", color: (255, 130, 235), is_bold: true }
+}
+
+pub table spare_mark(spare: Spare) -> Mark {
+  :clip => Mark { glyph: "&", color: (255, 255, 255), is_bold: true }
+  :bulb => Mark { glyph: "!", color: (255, 255, 255), is_bold: true }
 }
 
 // This has an entry for each value of `Glimpse.arms`.
@@ -63,6 +69,7 @@ fn margin(room: Size, extent: Size, eel: Int) -> Int {
 }
 
 fn mark_for(seen: Glimpse) -> Mark {
+  if seen.spare is some(spare) { return spare_mark(spare) }
   if seen.is_burning { return burning_bulb }
   fitting = seen.fitting else return tile_mark(seen.tile)
   mark = fitting_mark(fitting)

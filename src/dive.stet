@@ -2,12 +2,13 @@
 import ./cave { Tile }
 import ./grid { Cell, cell_count }
 import ./light { Light }
+import ./pouch { Spare }
 import ./power { Charge }
 import ./wiring { Arms, Fitting }
 import ./world { Action, Eel, Event, World }
 
 // What a cell looked like.
-pub data Glimpse { tile: Tile, fitting: Fitting?, arms: Arms, is_burning: Bool }
+pub data Glimpse { tile: Tile, fitting: Fitting?, arms: Arms, is_burning: Bool, spare: Spare? }
 
 // The last glimpse of each cell, or none if light has never reached it.
 pub type Memory = [Glimpse?; cell_count]
@@ -46,5 +47,6 @@ fn glimpse(world: World, cell: Cell) -> Glimpse {
     fitting: world.wiring.fittings[cell],
     arms: world.wiring.arms(cell),
     is_burning: world.power.bulbs[cell] > 0,
+    spare: world.spares.get(cell),
   }
 }

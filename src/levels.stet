@@ -1,17 +1,41 @@
-// Makes a level to play: digs it, and then hangs its wires.
+// Makes a level to play: digs it, hangs its wires, and leaves things in it.
 import random { Rng }
 import ./digging { Workings }
-import ./grid { Cell, Direction }
+import ./grid { Cell, Direction, cell_count }
+import ./pouch { Spare }
 import ./power { Charge }
 import ./wiring { Wiring }
 import ./world { World }
 
 const break_count = 3
+const spares_of_each_kind = 2
 
 pub fn generate(seed: u32, charge: Charge) -> World {
   var rng = random.new(seed)
   workings = digging.dig(5, edit rng)
-  World.new(workings.cave, hang_wires(workings, edit rng), workings.chambers[0], charge)
+  var level = World.new(workings.cave, hang_wires(workings, edit rng), workings.chambers[0], charge)
+  var places = free_cells(level)
+  rng.shuffle(edit places)
+  for spare in Spare.all {
+    for _ in 0..spares_of_each_kind { level.spares[next_place(edit places)] = spare }
+  }
+
+  level
+}
+
+// The cells of plain water that are out of her sight when she arrives.
+fn free_cells(level: World) -> List<Cell> {
+  var cells = List<Cell>()
+  for cell in 0..cell_count {
+    is_plain = level.cave.tiles[cell] is :water and level.wiring.fittings[cell] is none
+    if is_plain and grid.distance(cell, level.eel.cell) > 2 { cells.push(cell) }
+  }
+
+  cells
+}
+
+fn next_place(edit places: List<Cell>) -> Cell {
+  places.pop() else panic("a level has far more water than things to put in it")
 }
 
 // One string follows the main tunnels, with a bulb in each chamber and one halfway along each

@@ -1,5 +1,6 @@
 // The words for what happens.
 import ./dive { Glimpse }
+import ./pouch { Spare }
 import ./power
 import ./world { Event, Refusal }
 
@@ -8,19 +9,33 @@ pub fn tell(event: Event) -> Text {
     :glow_failed => "Your charge is gone, and your glow with it."
     :pulsed(units, bulbs) => "A pulse of {units} lights {bulbs.with_noun("bulb", "bulbs")}."
     :too_weak_to_pulse(bulbs) => "You're too weak. This string needs a charge of {bulbs}."
+    :found(spare) => "You find a {name_of(spare)}."
+    :no_room_for(spare) => "You can't carry another {name_of(spare)}."
+    :mended(:clip) => "You clip the two ends together."
+    :mended(:bulb) => "You twist a new bulb into the socket."
   }
 }
 
-pub table explain(refusal: Refusal) -> Str {
-  :blocked          => "The way is blocked."
-  :too_weak_to_glow => "You have no charge to glow with."
-  :nothing_to_use   => "There's nothing here to use."
+table name_of(spare: Spare) -> Str {
+  :clip => "clip"
+  :bulb => "spare bulb"
+}
+
+pub fn explain(refusal: Refusal) -> Text {
+  match refusal {
+    :blocked => "The way is blocked."
+    :too_weak_to_glow => "You have no charge to glow with."
+    :nothing_to_use => "There's nothing here to use."
+    :has_no(spare) => "You have no {name_of(spare)}."
+  }
 }
 
 // What she can do in the cell that she's in.
 pub fn hint(here: Glimpse) -> Text {
   match here.fitting {
     some(:bare_wire) => "A bare wire. Press e to send another pulse of up to {power.full_pulse}."
-    else => ""
+    some(:cut) => "The wire is cut here. Press e to splice it with a clip."
+    some(:blown_bulb) => "A blown bulb breaks the string here. Press e to fit a spare."
+    some(:wire | :bulb) | none => ""
   }
 }

@@ -53,7 +53,10 @@ pub fn wiring_of(drawing: Str) -> Wiring {
   drawn
 }
 
-// She starts at the @.
+// She starts at the @. A & is a clip, and a ! is a spare bulb.
 pub fn world_of(drawing: Str, charge: Charge = 100) -> World {
-  World.new(cave_of(drawing), wiring_of(drawing), marked(drawing, '@')[0], charge)
+  var level = World.new(cave_of(drawing), wiring_of(drawing), marked(drawing, '@')[0], charge)
+  for cell in marked(drawing, '&') { level.spares[cell] = :clip }
+  for cell in marked(drawing, '!') { level.spares[cell] = :bulb }
+  level
 }

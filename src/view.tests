@@ -25,3 +25,8 @@ test "a pulse is reported, and the wire says how to send another" {
 test "a key that does nothing says why" {
   expect screen_after("@", "e").contains("There's nothing here to use.")
 }
+
+test "a break says how to mend it, and the pouch is counted" {
+  expect screen_after("@x", "d").contains("splice it with a clip")
+  expect screen_after("@x!", "ded").contains("Clips 1  Bulbs 3")
+}

@@ -2,6 +2,7 @@
 import ./cave { Cave }
 import ./grid { Cell, Direction, cell_count }
 import ./light { Brightness, Light, Source }
+import ./pouch { Pouch, Spare }
 import ./power { Charge, Power }
 import ./wiring { Wiring }
 
@@ -14,14 +15,27 @@ const glow_strength = 12
 // `use` acts on whatever is in her own cell.
 pub type Action = swim(Direction) | wait | switch_glow | use
 
-pub type Event = glow_failed | pulsed(units: Charge, bulbs: Size) | too_weak_to_pulse(bulbs: Size)
+pub type Event =
+  | glow_failed
+  | pulsed(units: Charge, bulbs: Size)
+  | too_weak_to_pulse(bulbs: Size)
+  | found(Spare)
+  | no_room_for(Spare)
+  | mended(Spare)
 
 // Why an action can't be done.
-pub type Refusal = blocked | too_weak_to_glow | nothing_to_use
+pub type Refusal = blocked | too_weak_to_glow | nothing_to_use | has_no(Spare)
 
-pub data Eel { cell: Cell, is_glowing: Bool = false }
+pub data Eel { cell: Cell, is_glowing: Bool = false, pouch: Pouch = Pouch { clips: 2, bulbs: 2 } }
 
-pub data World { cave: Cave, wiring: Wiring, eel: Eel, power: Power, turns: Size = 0 }
+pub data World {
+  cave: Cave,
+  wiring: Wiring,
+  eel: Eel,
+  power: Power,
+  spares: Map<Cell, Spare> = Map(),
+  turns: Size = 0,
+}
 
 pub fn World.new(take cave: Cave, wiring: Wiring, start: Cell, charge: Charge) -> World {
   World { cave, wiring, eel: Eel { cell: start }, power: Power.new(charge) }
@@ -50,7 +64,7 @@ pub fn World.act(edit self, action: Action) -> List<Event> {
     :swim(direction) => @swim(direction, edit events)
     :wait => {}
     :switch_glow => @switch_glow()
-    :use => @use(edit events)
+    :use => events.push(@use())
   }
 
   @turns += 1
@@ -61,12 +75,24 @@ pub fn World.act(edit self, action: Action) -> List<Event> {
 
 fn World.swim(edit self, direction: Direction, edit events: List<Event>) {
   @eel.cell = @cave.open_step(@eel.cell, direction) else fail Refusal.blocked
+  if @spares.get(@eel.cell) is some(spare) { events.push(@pick_up(spare)) }
   if @wiring.fittings[@eel.cell] is some(:bare_wire) { events.push(@touch_wire()) }
 }
 
-fn World.use(edit self, edit events: List<Event>) {
-  if @wiring.fittings[@eel.cell] is not some(:bare_wire) { fail Refusal.nothing_to_use }
-  events.push(@touch_wire())
+fn World.pick_up(edit self, spare: Spare) -> Event {
+  if not @eel.pouch.add(spare) { return :no_room_for(spare) }
+  _ = @spares.swap_remove(@eel.cell)
+  :found(spare)
+}
+
+fn World.use(edit self) -> Event {
+  fitting = @wiring.fittings[@eel.cell] else fail Refusal.nothing_to_use
+  if fitting is :bare_wire { return @touch_wire() }
+
+  spare = pouch.spare_for(fitting) else fail Refusal.nothing_to_use
+  if not @eel.pouch.remove(spare) { fail Refusal.has_no(spare) }
+  @wiring.fittings[@eel.cell] = spare.mends_to
+  :mended(spare)
 }
 
 fn World.touch_wire(edit self) -> Event {

@@ -58,3 +58,27 @@ test "a bulb dims as it burns, and goes out" {
   _ = level.play([:wait; 10])
   expect not level.light().is_lit(at(22, 0))
 }
+
+test "a clip and a spare bulb join the strings, and the next pulse goes all the way" {
+  var level = world_of("*@....\nox0o..")
+  expect level.play([:swim(:south), :use, :swim(:east), :use]) == [:mended(:clip), :mended(:bulb)]
+  expect level.eel.pouch == Pouch { clips: 1, bulbs: 1 } and level.power.store == 100
+  expect level.act(:use) fails :nothing_to_use
+  expect level.play([:swim(:north), :swim(:west), :swim(:west)]) == [:pulsed(40, 3)]
+}
+
+test "a break needs the right spare" {
+  var level = world_of("@x")
+  level.eel.pouch = Pouch { clips: 0, bulbs: 1 }
+  _ = level.act(:swim(:east))
+  expect level.act(:use) fails :has_no(:clip)
+  expect level.wiring.fittings[1] == :cut and level.eel.pouch.bulbs == 1
+}
+
+test "she picks up a spare once, and leaves one that she has no room for" {
+  var level = world_of("@&!")
+  level.eel.pouch.bulbs = pouch.capacity
+  expect level.play([:swim(:east), :swim(:east), :swim(:west)])
+    == [:found(:clip), :no_room_for(:bulb)]
+  expect level.eel.pouch.clips == 3 and level.spares.keys() == [2]
+}
