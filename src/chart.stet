@@ -1,6 +1,7 @@
 // Draws the level from her memory. What's lit now is in color, and the rest is gray.
 import extra/tui { Color, Frame, Style }
 import ./cave { Tile }
+import ./creatures { Species }
 import ./dive { Dive, Glimpse }
 import ./grid { Cell }
 import ./light { Light }
@@ -37,6 +38,10 @@ pub table spare_mark(spare: Spare) -> Mark {
   :bulb => Mark { glyph: "!", color: (255, 255, 255), is_bold: true }
 }
 
+pub table creature_mark(species: Species) -> Mark {
+  :minnow => Mark { glyph: "f", color: (170, 255, 190), is_bold: true }
+}
+
 // This has an entry for each value of `Glimpse.arms`.
 const wire_glyphs: [Str; 16] = [
   "─", "│", "─", "└", "│", "│", "┌", "├", "─", "┘", "─", "┴", "┐", "┤", "┬", "┼",
@@ -69,6 +74,7 @@ fn margin(room: Size, extent: Size, eel: Int) -> Int {
 }
 
 fn mark_for(seen: Glimpse) -> Mark {
+  if seen.creature is some(species) { return creature_mark(species) }
   if seen.spare is some(spare) { return spare_mark(spare) }
   if seen.is_burning { return burning_bulb }
   fitting = seen.fitting else return tile_mark(seen.tile)

@@ -1,5 +1,6 @@
 // One level being played. The world is private here, so the screen can show only what she has seen.
 import ./cave { Tile }
+import ./creatures { Species }
 import ./grid { Cell, cell_count }
 import ./light { Light }
 import ./pouch { Spare }
@@ -8,7 +9,14 @@ import ./wiring { Arms, Fitting }
 import ./world { Action, Eel, Event, World }
 
 // What a cell looked like.
-pub data Glimpse { tile: Tile, fitting: Fitting?, arms: Arms, is_burning: Bool, spare: Spare? }
+pub data Glimpse {
+  tile: Tile,
+  fitting: Fitting?,
+  arms: Arms,
+  is_burning: Bool,
+  spare: Spare?,
+  creature: Species?,
+}
 
 // The last glimpse of each cell, or none if light has never reached it.
 pub type Memory = [Glimpse?; cell_count]
@@ -48,5 +56,6 @@ fn glimpse(world: World, cell: Cell) -> Glimpse {
     arms: world.wiring.arms(cell),
     is_burning: world.power.bulbs[cell] > 0,
     spare: world.spares.get(cell),
+    creature: world.wildlife.find(cell).map(index => world.wildlife.creatures[index].species),
   }
 }

@@ -16,3 +16,12 @@ test "a bulb shows a distant chamber, which looks the same after it has gone out
   for _ in 0..10 { _ = current.act(:wait) }
   expect not current.light.is_lit(at(32, 0)) and current.memory[at(32, 0)]?.is_burning == true
 }
+
+test "a fish is still shown where she last saw it, until light falls there again" {
+  var current = Dive.new(world_of(".....@f{".".repeat(20)}"))
+  for _ in 0..3 { _ = current.act(:swim(:west)) }
+  expect current.memory[6]?.creature == :minnow and current.world.wildlife.find(6) is none
+
+  for _ in 0..3 { _ = current.act(:swim(:east)) }
+  expect current.memory[6]?.creature is none
+}

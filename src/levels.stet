@@ -1,5 +1,6 @@
 // Makes a level to play: digs it, hangs its wires, and leaves things in it.
 import random { Rng }
+import ./creatures { Creature }
 import ./digging { Workings }
 import ./grid { Cell, Direction, cell_count }
 import ./pouch { Spare }
@@ -8,6 +9,7 @@ import ./wiring { Wiring }
 import ./world { World }
 
 const break_count = 3
+const fish_count = 14
 const spares_of_each_kind = 2
 
 pub fn generate(seed: u32, charge: Charge) -> World {
@@ -20,6 +22,16 @@ pub fn generate(seed: u32, charge: Charge) -> World {
     for _ in 0..spares_of_each_kind { level.spares[next_place(edit places)] = spare }
   }
 
+  for _ in 0..fish_count {
+    heading = Direction.all[rng.below(4)]
+    level.wildlife.creatures.push(Creature {
+      species: :minnow,
+      cell: next_place(edit places),
+      heading,
+    })
+  }
+
+  level.wildlife.rng = rng
   level
 }
 

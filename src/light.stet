@@ -6,6 +6,9 @@ import ./grid { Cell, cell_count }
 // 0 is dark.
 pub type Brightness = Int where 0 <= it <= 255
 
+// Only the water close to a burning bulb is this bright.
+pub const dazzling = 13
+
 pub data Source { cell: Cell, strength: Brightness }
 
 // The two are kept apart so that they can be drawn in different colors.

@@ -9,6 +9,8 @@ pub fn tell(event: Event) -> Text {
     :glow_failed => "Your charge is gone, and your glow with it."
     :pulsed(units, bulbs) => "A pulse of {units} lights {bulbs.with_noun("bulb", "bulbs")}."
     :too_weak_to_pulse(bulbs) => "You're too weak. This string needs a charge of {bulbs}."
+    :ate(0) => "You swallow a fish, but you can hold no more charge."
+    :ate(gain) => "You swallow a fish, and gain {gain} charge."
     :found(spare) => "You find a {name_of(spare)}."
     :no_room_for(spare) => "You can't carry another {name_of(spare)}."
     :mended(:clip) => "You clip the two ends together."

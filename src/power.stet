@@ -31,6 +31,16 @@ pub fn Power.spend(edit self, cost: Charge) -> Bool {
   true
 }
 
+// What doesn't fit in her store is lost. Returns what she gained.
+pub fn Power.feed(edit self, meal: Charge) -> Charge {
+  claim @store == min(old @store + meal, max_charge) and result == @store - old @store
+  claim @bulbs == old @bulbs
+
+  gain = min(meal, max_charge - @store)
+  @store += gain
+  gain
+}
+
 // A full pulse, or all that she has if that's less.
 pub fn Power.pulse_size(self) -> Charge { min(@store, full_pulse) }
 

@@ -1,5 +1,6 @@
 // Builds small levels from drawings, which go in the top left corner of solid rock.
 import ./cave { Cave }
+import ./creatures { Creature }
 import ./grid { Cell }
 import ./power { Charge }
 import ./wiring { Fitting, Wiring }
@@ -53,10 +54,14 @@ pub fn wiring_of(drawing: Str) -> Wiring {
   drawn
 }
 
-// She starts at the @. A & is a clip, and a ! is a spare bulb.
+// She starts at the @. A & is a clip and a ! is a spare bulb. An f is a fish.
 pub fn world_of(drawing: Str, charge: Charge = 100) -> World {
   var level = World.new(cave_of(drawing), wiring_of(drawing), marked(drawing, '@')[0], charge)
   for cell in marked(drawing, '&') { level.spares[cell] = :clip }
   for cell in marked(drawing, '!') { level.spares[cell] = :bulb }
+  for cell in marked(drawing, 'f') {
+    level.wildlife.creatures.push(Creature { species: :minnow, cell })
+  }
+
   level
 }

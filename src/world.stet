@@ -1,12 +1,15 @@
 // One level as it really is, and the rules of a turn. The player sees it only through a Dive.
+import random
 import ./cave { Cave }
 import ./grid { Cell, Direction, cell_count }
 import ./light { Brightness, Light, Source }
 import ./pouch { Pouch, Spare }
 import ./power { Charge, Power }
+import ./wildlife { Wildlife }
 import ./wiring { Wiring }
 
 pub const glow_cost = 1  // for each turn
+pub const fish_charge = 20
 
 // Her ember is free, and lights only the cells that touch her. So she's never quite blind.
 const ember_strength = 4
@@ -22,6 +25,7 @@ pub type Event =
   | found(Spare)
   | no_room_for(Spare)
   | mended(Spare)
+  | ate(gain: Charge)
 
 // Why an action can't be done.
 pub type Refusal = blocked | too_weak_to_glow | nothing_to_use | has_no(Spare)
@@ -34,7 +38,9 @@ pub data World {
   eel: Eel,
   power: Power,
   spares: Map<Cell, Spare> = Map(),
+  wildlife: Wildlife = Wildlife { creatures: [], rng: random.new(0) },
   turns: Size = 0,
+  fish_eaten: Size = 0,
 }
 
 pub fn World.new(take cave: Cave, wiring: Wiring, start: Cell, charge: Charge) -> World {
@@ -70,13 +76,21 @@ pub fn World.act(edit self, action: Action) -> List<Event> {
   @turns += 1
   @pay_for_glow(edit events)
   @power.burn()
+  @wildlife.take_turns(@cave, @light(), @eel.cell)
   events
 }
 
 fn World.swim(edit self, direction: Direction, edit events: List<Event>) {
   @eel.cell = @cave.open_step(@eel.cell, direction) else fail Refusal.blocked
+  if @wildlife.find(@eel.cell) is some(index) { events.push(@eat(index)) }
   if @spares.get(@eel.cell) is some(spare) { events.push(@pick_up(spare)) }
   if @wiring.fittings[@eel.cell] is some(:bare_wire) { events.push(@touch_wire()) }
+}
+
+fn World.eat(edit self, index: Size) -> Event {
+  _ = @wildlife.creatures.remove(index)
+  @fish_eaten += 1
+  :ate(@power.feed(fish_charge))
 }
 
 fn World.pick_up(edit self, spare: Spare) -> Event {

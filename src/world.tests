@@ -82,3 +82,10 @@ test "she picks up a spare once, and leaves one that she has no room for" {
     == [:found(:clip), :no_room_for(:bulb)]
   expect level.eel.pouch.clips == 3 and level.spares.keys() == [2]
 }
+
+test "eating a fish gives her charge, up to what she can hold" {
+  var hungry = world_of("@f"), full = world_of("@f", charge: 195)
+  expect hungry.act(:swim(:east)) == [:ate(20)] and hungry.power.store == 120
+  expect hungry.wildlife.creatures.is_empty()
+  expect full.act(:swim(:east)) == [:ate(5)] and full.power.store == 200
+}

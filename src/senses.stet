@@ -1,0 +1,55 @@
+// What reaches a creature. It learns of the eel, or of anything else, only by light.
+import ./cave { Cave }
+import ./grid { Cell, Direction, column_of, row_of }
+import ./light { Brightness, Light }
+
+const sight_range = 7
+
+// A free cell that's next to the creature.
+pub data Way { direction: Direction, cell: Cell, light: Brightness }
+
+pub data Sighting { cell: Cell, light: Brightness }
+
+pub data Senses { light: Brightness, ways: List<Way>, eel: Sighting? }
+
+// `others` are the cells that creatures are in, which it can't swim into.
+pub fn sense(at: Cell, cave: Cave, light: Light, eel: Cell, others: [Cell]) -> Senses {
+  claim (result.eel is not none) == can_see(at, eel, cave, light)
+  claim if not light.is_lit(at) { result.eel is none }
+
+  ways = Direction.all.filter_map(direction => {
+    cell = try cave.open_step(at, direction)
+    if cell == eel or others.has(cell) { return none }
+    Way { direction, cell, light: light.at(cell) }
+  })
+
+  Senses { light: light.at(at), ways, eel: sight(at, eel, cave, light) }
+}
+
+fn sight(at: Cell, target: Cell, cave: Cave, light: Light) -> Sighting? {
+  if not can_see(at, target, cave, light) { return none }
+  Sighting { cell: target, light: light.at(target) }
+}
+
+// A creature sees only along a short, straight line of water that's lit all the way.
+fn can_see(at: Cell, target: Cell, cave: Cave, light: Light) -> Bool {
+  light.is_lit(at)
+    and light.is_lit(target)
+    and grid.distance(at, target) <= sight_range
+    and cells_between(at, target).all(cell => cave.is_open(cell) and light.is_lit(cell))
+}
+
+fn cells_between(from: Cell, to: Cell) -> List<Cell> {
+  across = column_of(to) - column_of(from)
+  down = row_of(to) - row_of(from)
+  length = max(across.abs(), down.abs())
+  var cells = List<Cell>()
+  for done in 1..length {
+    cell = grid.offset(from, rounded(across * done, length), rounded(down * done, length))
+    cells.push(cell else panic("a line between two cells stays on the level"))
+  }
+
+  cells
+}
+
+fn rounded(dividend: Int, divisor: Int) -> Int { (2 * dividend + divisor).floor_div(2 * divisor) }

@@ -1,0 +1,34 @@
+import random
+import ./grid
+import ./light { Source }
+import ./sketch { at, marked, world_of }
+
+// The creatures of a drawing after some turns in steady light. An o is a burning bulb.
+fn after_turns(drawing: Str, turns: Int, seed: u32, glow: light.Brightness = 4) -> List<Creature> {
+  var level = world_of(drawing)
+  level.wildlife.rng = random.new(seed)
+  bulbs = marked(drawing, 'o').map(cell => Source { cell, strength: 20 })
+  light = Light.cast(level.cave, Source { cell: level.eel.cell, strength: glow }, bulbs)
+  for _ in 0..turns { level.wildlife.take_turns(level.cave, light, level.eel.cell) }
+  level.wildlife.creatures
+}
+
+test "a fish follows a bulb's light around a corner, and stays in it" (seed: u32) {
+  drawing = """
+    o.....#@
+    #####.##
+    ...f..##
+    """
+  fish = after_turns(drawing, each(6, 60), seed)[0]
+  expect grid.distance(fish.cell, at(0, 0)) <= 3
+}
+
+test "her glow draws a fish, but not within her reach" (seed: u32) {
+  expect after_turns("@....f....", 1, seed, glow: 12)[0].cell == 4
+  expect after_turns("@....f....", each(2..9), seed, glow: 12)[0].cell >= 3
+}
+
+test "a fish that's dazzled doesn't flee" (seed: u32) {
+  expect after_turns("@f........", 1, seed)[0].cell == 2
+  expect after_turns("o.@f......", 5, seed)[0].cell == 3
+}
