@@ -39,7 +39,10 @@ pub table spare_mark(spare: Spare) -> Mark {
 }
 
 pub table creature_mark(species: Species) -> Mark {
-  :minnow => Mark { glyph: "f", color: (170, 255, 190), is_bold: true }
+  :minnow  => Mark { glyph: "f", color: (170, 255, 190), is_bold: true }
+  :pike    => Mark { glyph: "P", color: (255, 95, 85), is_bold: true }
+  :catfish => Mark { glyph: "W", color: (255, 95, 85), is_bold: true }
+  :conger  => Mark { glyph: "S", color: (255, 95, 85), is_bold: true }
 }
 
 // This has an entry for each value of `Glimpse.arms`.

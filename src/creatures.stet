@@ -1,14 +1,23 @@
 // How each kind of creature chooses its move. A choice has nothing to go on but its Senses.
 import ./grid { Cell, Direction }
-import ./light { dazzling }
-import ./senses { Senses, Way }
+import ./light { Brightness, dazzling }
+import ./senses { Senses, Sighting, Way }
 
-pub type Species = minnow
+// A pause is the number of turns that it sits out after that kind of move. Hunters drift more
+// slowly than fish, so they come to a bulb later.
+pub table Species | bite: Size | drift_pause: Size | dart_pause: Size | shuns_bulbs: Bool {
+  minnow          | 0          | 0                 | 0                | false
+  pike            | 2          | 1                 | 0                | false
+  catfish         | 4          | 2                 | 1                | false
+  conger          | 3          | 1                 | 0                | true
+}
 
-pub data Creature { species: Species, cell: Cell, heading: Direction = :east }
+pub fn Species.is_hunter(self) -> Bool { @bite > 0 }
+
+pub data Creature { species: Species, cell: Cell, heading: Direction = :east, pause: Size = 0 }
 
 // A creature drifts when it's calm, and darts when it's after something or running from it.
-pub type Move = stay | drift(Way) | dart(Way)
+pub type Move = stay | drift(Way) | dart(Way) | strike(Cell)
 
 // The throw of a die, which settles ties and whims.
 pub type Whim = Int where 0 <= it < 12
@@ -16,26 +25,70 @@ pub type Whim = Int where 0 <= it < 12
 // A fish keeps further from the eel than this, if it can.
 const shy_distance = 3
 
-// A fish swims toward light but away from the eel, until a bulb dazzles it and it forgets her.
 pub fn Creature.choose(self, senses: Senses, whim: Whim) -> Move {
-  if senses.light >= dazzling { return mill_about(senses, whim) }
-  if senses.eel is some(eel) and grid.distance(@cell, eel.cell) <= shy_distance {
-    away = best_way(senses.ways, whim, way => grid.distance(way.cell, eel.cell))
-    return if away is some(way) { :dart(way) } else { :stay }
+  // It strikes only at something next to it that it can see.
+  claim if result is :strike(cell) {
+    @species.is_hunter()
+      and grid.distance(@cell, cell) == 1
+      and (senses.eel?.cell == cell or senses.nearest_fish?.cell == cell)
   }
 
-  toward_light(senses, whim) else @cruise(senses.ways, whim)
+  if @species.is_hunter() { @hunt(senses, whim) } else { @forage(senses, whim) }
+}
+
+// A hunter goes for the nearest prey that it sees, and otherwise follows the light.
+fn Creature.hunt(self, senses: Senses, whim: Whim) -> Move {
+  if @species.shuns_bulbs and senses.light >= dazzling {
+    return dart(best_way(senses.ways, whim, way => -way.light))
+  }
+
+  ways = senses.ways.filter(way => @can_bear(way.light))
+  if @quarry(senses) is some(prey) {
+    if grid.distance(@cell, prey) == 1 { return :strike(prey) }
+    return dart(best_way(ways, whim, way => -grid.distance(way.cell, prey)))
+  }
+
+  toward_light(senses.light, ways, whim) else @cruise(ways, whim)
+}
+
+fn Creature.can_bear(self, light: Brightness) -> Bool {
+  not @species.shuns_bulbs or light < dazzling
+}
+
+// A fish wins a tie, so a shoal gives her some cover.
+fn Creature.quarry(self, senses: Senses) -> Cell? {
+  eel = @within_reach(senses.eel)
+  fish = @within_reach(senses.nearest_fish) else return eel
+  if eel is some(cell) and grid.distance(@cell, cell) < grid.distance(@cell, fish) {
+    cell
+  } else {
+    fish
+  }
+}
+
+fn Creature.within_reach(self, seen: Sighting?) -> Cell? {
+  if seen is some(prey) and @can_bear(prey.light) { prey.cell } else { none }
+}
+
+// A fish swims toward light but away from the eel, until a bulb dazzles it and it forgets her.
+fn Creature.forage(self, senses: Senses, whim: Whim) -> Move {
+  if senses.light >= dazzling { return mill_about(senses, whim) }
+  if senses.eel is some(eel) and grid.distance(@cell, eel.cell) <= shy_distance {
+    return dart(best_way(senses.ways, whim, way => grid.distance(way.cell, eel.cell)))
+  }
+
+  toward_light(senses.light, senses.ways, whim) else @cruise(senses.ways, whim)
 }
 
 fn mill_about(senses: Senses, whim: Whim) -> Move {
   if whim % 3 != 0 { return :stay }
   ways = senses.ways.filter(way => way.light >= dazzling)
-  if best_way(ways, whim, _ => 0) is some(way) { :drift(way) } else { :stay }
+  drift(best_way(ways, whim, _ => 0))
 }
 
-fn toward_light(senses: Senses, whim: Whim) -> Move? {
-  brightest = try best_way(senses.ways, whim, way => way.light)
-  if brightest.light > senses.light { :drift(brightest) } else { none }
+fn toward_light(here: Brightness, ways: [Way], whim: Whim) -> Move? {
+  brightest = try best_way(ways, whim, way => way.light)
+  if brightest.light > here { :drift(brightest) } else { none }
 }
 
 // With nothing to draw it, a creature mostly keeps going, and turns back only at a dead end.
@@ -46,7 +99,15 @@ fn Creature.cruise(self, ways: [Way], whim: Whim) -> Move {
     if keeps_going { alignment } else { min(alignment, 0) }
   })
 
+  drift(chosen)
+}
+
+fn drift(chosen: Way?) -> Move {
   if chosen is some(way) { :drift(way) } else { :stay }
+}
+
+fn dart(chosen: Way?) -> Move {
+  if chosen is some(way) { :dart(way) } else { :stay }
 }
 
 fn best_way(ways: [Way], whim: Whim, score: fn(Way) -> Int) -> Way? {

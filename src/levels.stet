@@ -1,6 +1,6 @@
 // Makes a level to play: digs it, hangs its wires, and leaves things in it.
 import random { Rng }
-import ./creatures { Creature }
+import ./creatures { Creature, Species }
 import ./digging { Workings }
 import ./grid { Cell, Direction, cell_count }
 import ./pouch { Spare }
@@ -10,6 +10,10 @@ import ./world { World }
 
 const break_count = 3
 const fish_count = 14
+const hunters: List<Species> = [:pike, :pike, :catfish, :conger]
+
+// No hunter starts nearer to her than this.
+const safe_distance = 15
 const spares_of_each_kind = 2
 
 pub fn generate(seed: u32, charge: Charge) -> World {
@@ -22,13 +26,13 @@ pub fn generate(seed: u32, charge: Charge) -> World {
     for _ in 0..spares_of_each_kind { level.spares[next_place(edit places)] = spare }
   }
 
-  for _ in 0..fish_count {
+  for species in List.filled(fish_count, Species.minnow) + hunters {
+    if species.is_hunter() {
+      places.retain(cell => grid.distance(cell, level.eel.cell) >= safe_distance)
+    }
+
     heading = Direction.all[rng.below(4)]
-    level.wildlife.creatures.push(Creature {
-      species: :minnow,
-      cell: next_place(edit places),
-      heading,
-    })
+    level.wildlife.creatures.push(Creature { species, cell: next_place(edit places), heading })
   }
 
   level.wildlife.rng = rng

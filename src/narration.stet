@@ -11,6 +11,9 @@ pub fn tell(event: Event) -> Text {
     :too_weak_to_pulse(bulbs) => "You're too weak. This string needs a charge of {bulbs}."
     :ate(0) => "You swallow a fish, but you can hold no more charge."
     :ate(gain) => "You swallow a fish, and gain {gain} charge."
+    :slipped_past(species) => "You slip past the {species.name}."
+    :bitten(species) => "The {species.name} bites you!"
+    :fish_taken(species) => "A {species.name} snaps up a fish."
     :found(spare) => "You find a {name_of(spare)}."
     :no_room_for(spare) => "You can't carry another {name_of(spare)}."
     :mended(:clip) => "You clip the two ends together."

@@ -10,25 +10,35 @@ pub data Way { direction: Direction, cell: Cell, light: Brightness }
 
 pub data Sighting { cell: Cell, light: Brightness }
 
-pub data Senses { light: Brightness, ways: List<Way>, eel: Sighting? }
+pub data Senses { light: Brightness, ways: List<Way>, eel: Sighting?, nearest_fish: Sighting? }
 
-// `others` are the cells that creatures are in, which it can't swim into.
-pub fn sense(at: Cell, cave: Cave, light: Light, eel: Cell, others: [Cell]) -> Senses {
-  claim (result.eel is not none) == can_see(at, eel, cave, light)
-  claim if not light.is_lit(at) { result.eel is none }
+// Where everyone really is.
+pub data Bodies { eel: Cell, fish: List<Cell> = [], hunters: List<Cell> = [] }
+
+pub fn sense(at: Cell, cave: Cave, light: Light, bodies: Bodies) -> Senses {
+  claim (result.eel is not none) == can_see(at, bodies.eel, cave, light)
+  claim if result.nearest_fish is some(fish) { can_see(at, fish.cell, cave, light) }
+  claim if not light.is_lit(at) { result.eel is none and result.nearest_fish is none }
 
   ways = Direction.all.filter_map(direction => {
     cell = try cave.open_step(at, direction)
-    if cell == eel or others.has(cell) { return none }
+    if cell == bodies.eel or bodies.fish.has(cell) or bodies.hunters.has(cell) { return none }
     Way { direction, cell, light: light.at(cell) }
   })
 
-  Senses { light: light.at(at), ways, eel: sight(at, eel, cave, light) }
+  eel = nearest_seen(at, [bodies.eel], cave, light)
+  Senses {
+    light: light.at(at),
+    ways,
+    eel,
+    nearest_fish: nearest_seen(at, bodies.fish, cave, light),
+  }
 }
 
-fn sight(at: Cell, target: Cell, cave: Cave, light: Light) -> Sighting? {
-  if not can_see(at, target, cave, light) { return none }
-  Sighting { cell: target, light: light.at(target) }
+fn nearest_seen(at: Cell, targets: [Cell], cave: Cave, light: Light) -> Sighting? {
+  seen = targets.filter(target => can_see(at, target, cave, light))
+  cell = try seen.min_by(target => grid.distance(at, target))
+  Sighting { cell, light: light.at(cell) }
 }
 
 // A creature sees only along a short, straight line of water that's lit all the way.

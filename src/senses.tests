@@ -6,7 +6,7 @@ fn sees_her(drawing: Str) -> Bool {
   var light = Light { from_eel: [0; cell_count], from_bulbs: [9; cell_count] }
   for cell in marked(drawing, '_') { light.from_bulbs[cell] = 0 }
   at = marked(drawing, 'f')[0]
-  sense(at, cave_of(drawing), light, marked(drawing, '@')[0], []).eel is not none
+  sense(at, cave_of(drawing), light, Bodies { eel: marked(drawing, '@')[0] }).eel is not none
 }
 
 test "a creature sees seven cells through lit water" {

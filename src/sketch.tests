@@ -1,6 +1,6 @@
 // Builds small levels from drawings, which go in the top left corner of solid rock.
 import ./cave { Cave }
-import ./creatures { Creature }
+import ./creatures { Creature, Species }
 import ./grid { Cell }
 import ./power { Charge }
 import ./wiring { Fitting, Wiring }
@@ -54,13 +54,20 @@ pub fn wiring_of(drawing: Str) -> Wiring {
   drawn
 }
 
-// She starts at the @. A & is a clip and a ! is a spare bulb. An f is a fish.
+const species_marks: [(Char, Species); 4] = [
+  ('f', :minnow),
+  ('p', :pike),
+  ('C', :catfish),
+  ('c', :conger),
+]
+
+// She starts at the @. A & is a clip and a ! is a spare bulb. Letters are creatures.
 pub fn world_of(drawing: Str, charge: Charge = 100) -> World {
   var level = World.new(cave_of(drawing), wiring_of(drawing), marked(drawing, '@')[0], charge)
   for cell in marked(drawing, '&') { level.spares[cell] = :clip }
   for cell in marked(drawing, '!') { level.spares[cell] = :bulb }
-  for cell in marked(drawing, 'f') {
-    level.wildlife.creatures.push(Creature { species: :minnow, cell })
+  for (mark, species) in species_marks {
+    for cell in marked(drawing, mark) { level.wildlife.creatures.push(Creature { species, cell }) }
   }
 
   level

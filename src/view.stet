@@ -54,6 +54,8 @@ fn status_line(current: Dive) -> List<Run> {
     Run { text: "█".repeat(filled) + "░".repeat(gauge_width - filled), style: electric },
     Run { text: " {current.charge()}".pad_end(5), style: plain },
     Run { text: if current.eel().is_glowing { "glow" } else { "    " }, style: electric },
+    Run { text: "  Health ", style: faded },
+    Run { text: "{current.eel().health}", style: plain },
     Run { text: "  Clips ", style: faded },
     Run { text: "{current.eel().pouch.clips}", style: plain },
     Run { text: "  Bulbs ", style: faded },

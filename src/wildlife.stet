@@ -1,10 +1,15 @@
 // Gives each creature its turn.
 import random { Rng }
 import ./cave { Cave }
-import ./creatures { Creature }
+import ./creatures { Creature, Species }
 import ./grid { Cell }
 import ./light { Light }
-import ./senses
+import ./senses { Bodies, Way }
+
+const pause_after_bite = 2
+const pause_after_meal = 8
+
+pub type Strike = bit_her(Species) | ate_fish(Species)
 
 pub data Wildlife { creatures: List<Creature>, rng: Rng }
 
@@ -12,14 +17,59 @@ pub fn Wildlife.find(self, cell: Cell) -> Size? {
   @creatures.find_where(creature => creature.cell == cell)
 }
 
-pub fn Wildlife.take_turns(edit self, cave: Cave, light: Light, eel: Cell) {
-  for index in 0..@creatures.size {
-    others = @creatures.map(creature => creature.cell)
-    edit creature = @creatures[index]
-    sensed = senses.sense(creature.cell, cave, light, eel, others)
-    match creature.choose(sensed, @rng.below(12)) {
-      :stay => {}
-      :drift(way) | :dart(way) => (creature.cell, creature.heading) = (way.cell, way.direction)
+pub fn Wildlife.take_turns(edit self, cave: Cave, light: Light, eel: Cell) -> List<Strike> {
+  var strikes = List<Strike>(), index = 0
+  while index < @creatures.size {
+    species = @creatures[index].species
+    match @take_turn(index, cave, light, eel) {
+      none => {}
+      some(cell) if cell == eel => strikes.push(:bit_her(species))
+      some(cell) => {
+        prey = @find(cell) else panic("a hunter strikes only at her or at a fish")
+        _ = @creatures.remove(prey)
+        if prey < index { index -= 1 }
+        strikes.push(:ate_fish(species))
+      }
+    }
+
+    index += 1
+  }
+
+  strikes
+}
+
+// Returns the cell that it strikes at, if it does.
+fn Wildlife.take_turn(edit self, index: Size, cave: Cave, light: Light, eel: Cell) -> Cell? {
+  bodies = @bodies(eel)
+  edit creature = @creatures[index]
+  if creature.pause > 0 {
+    creature.pause -= 1
+    return none
+  }
+
+  match creature.choose(senses.sense(creature.cell, cave, light, bodies), @rng.below(12)) {
+    :stay => {}
+    :drift(way) => go(edit creature, way, creature.species.drift_pause)
+    :dart(way) => go(edit creature, way, creature.species.dart_pause)
+    :strike(cell) => {
+      creature.pause = if cell == eel { pause_after_bite } else { pause_after_meal }
+      return cell
     }
   }
+
+  none
+}
+
+fn go(edit creature: Creature, way: Way, pause: Size) {
+  creature = Creature { ..creature, cell: way.cell, heading: way.direction, pause }
+}
+
+fn Wildlife.bodies(self, eel: Cell) -> Bodies {
+  var bodies = Bodies { eel }
+  for creature in @creatures {
+    edit group = if creature.species.is_hunter() { bodies.hunters } else { bodies.fish }
+    group.push(creature.cell)
+  }
+
+  bodies
 }

@@ -9,7 +9,10 @@ fn after_turns(drawing: Str, turns: Int, seed: u32, glow: light.Brightness = 4) 
   level.wildlife.rng = random.new(seed)
   bulbs = marked(drawing, 'o').map(cell => Source { cell, strength: 20 })
   light = Light.cast(level.cave, Source { cell: level.eel.cell, strength: glow }, bulbs)
-  for _ in 0..turns { level.wildlife.take_turns(level.cave, light, level.eel.cell) }
+  for _ in 0..turns {
+    _ = level.wildlife.take_turns(level.cave, light, level.eel.cell)
+  }
+
   level.wildlife.creatures
 }
 
@@ -31,4 +34,29 @@ test "her glow draws a fish, but not within her reach" (seed: u32) {
 test "a fish that's dazzled doesn't flee" (seed: u32) {
   expect after_turns("@f........", 1, seed)[0].cell == 2
   expect after_turns("o.@f......", 5, seed)[0].cell == 3
+}
+
+test "fish come to a bulb first, and the pike that follows eats them" (seed: u32) {
+  drawing = "p........o........f#@"
+  [fish, pike] = after_turns(drawing, 4, seed) else panic("both are still there")
+  expect grid.distance(fish.cell, 9) < grid.distance(pike.cell, 9)
+  expect after_turns(drawing, 30, seed).map(creature => creature.species) == [:pike]
+}
+
+test "a hunter darts at her glow, but drifts on when she's dark" (seed: u32) {
+  expect after_turns("@....p....", 3, seed, glow: 12)[0].cell == 2
+  expect after_turns("@....C....", 3, seed, glow: 12)[0].cell == 3
+  expect after_turns("@....p....", 1, seed)[0].pause == 1
+}
+
+test "a conger leaves a bulb's glare, and won't go back in after her" (seed: u32) {
+  conger = after_turns("o@c...........", each(2..20), seed)[0]
+  expect conger.cell >= 4
+}
+
+test "in the dark, creatures do the same wherever she is" (seed: u32, first: u8, second: u8) {
+  room = "p.f..C\n.f..c.\n......\n######\n"
+  hiding = [first, second].map(place => room + ".".repeat(place % 6) + "@")
+  expect after_turns(hiding[0], 30, seed) == after_turns(hiding[1], 30, seed)
+  expect after_turns(hiding[0], 30, seed).size == 5
 }

@@ -1,6 +1,7 @@
 // One level as it really is, and the rules of a turn. The player sees it only through a Dive.
 import random
 import ./cave { Cave }
+import ./creatures { Species }
 import ./grid { Cell, Direction, cell_count }
 import ./light { Brightness, Light, Source }
 import ./pouch { Pouch, Spare }
@@ -10,6 +11,9 @@ import ./wiring { Wiring }
 
 pub const glow_cost = 1  // for each turn
 pub const fish_charge = 20
+pub const max_health = 12
+
+pub type Health = Int where 0 <= it <= max_health
 
 // Her ember is free, and lights only the cells that touch her. So she's never quite blind.
 const ember_strength = 4
@@ -26,11 +30,19 @@ pub type Event =
   | no_room_for(Spare)
   | mended(Spare)
   | ate(gain: Charge)
+  | slipped_past(Species)
+  | bitten(Species)
+  | fish_taken(Species)
 
 // Why an action can't be done.
 pub type Refusal = blocked | too_weak_to_glow | nothing_to_use | has_no(Spare)
 
-pub data Eel { cell: Cell, is_glowing: Bool = false, pouch: Pouch = Pouch { clips: 2, bulbs: 2 } }
+pub data Eel {
+  cell: Cell,
+  health: Health = max_health,
+  is_glowing: Bool = false,
+  pouch: Pouch = Pouch { clips: 2, bulbs: 2 },
+}
 
 pub data World {
   cave: Cave,
@@ -76,18 +88,26 @@ pub fn World.act(edit self, action: Action) -> List<Event> {
   @turns += 1
   @pay_for_glow(edit events)
   @power.burn()
-  @wildlife.take_turns(@cave, @light(), @eel.cell)
+  @move_creatures(edit events)
   events
 }
 
 fn World.swim(edit self, direction: Direction, edit events: List<Event>) {
-  @eel.cell = @cave.open_step(@eel.cell, direction) else fail Refusal.blocked
-  if @wildlife.find(@eel.cell) is some(index) { events.push(@eat(index)) }
+  next = @cave.open_step(@eel.cell, direction) else fail Refusal.blocked
+  if @wildlife.find(next) is some(index) { events.push(@meet(index)) }
+  @eel.cell = next
   if @spares.get(@eel.cell) is some(spare) { events.push(@pick_up(spare)) }
   if @wiring.fittings[@eel.cell] is some(:bare_wire) { events.push(@touch_wire()) }
 }
 
-fn World.eat(edit self, index: Size) -> Event {
+// She eats a fish. She changes places with a hunter, so that none can wall her in.
+fn World.meet(edit self, index: Size) -> Event {
+  species = @wildlife.creatures[index].species
+  if species.is_hunter() {
+    @wildlife.creatures[index].cell = @eel.cell
+    return :slipped_past(species)
+  }
+
   _ = @wildlife.creatures.remove(index)
   @fish_eaten += 1
   :ate(@power.feed(fish_charge))
@@ -124,5 +144,17 @@ fn World.pay_for_glow(edit self, edit events: List<Event>) {
   if @eel.is_glowing and not @power.spend(glow_cost) {
     @eel.is_glowing = false
     events.push(:glow_failed)
+  }
+}
+
+fn World.move_creatures(edit self, edit events: List<Event>) {
+  for strike in @wildlife.take_turns(@cave, @light(), @eel.cell) {
+    match strike {
+      :ate_fish(species) => events.push(:fish_taken(species))
+      :bit_her(species) => {
+        @eel.health -= min(species.bite, @eel.health)
+        events.push(:bitten(species))
+      }
+    }
   }
 }

@@ -89,3 +89,29 @@ test "eating a fish gives her charge, up to what she can hold" {
   expect hungry.wildlife.creatures.is_empty()
   expect full.act(:swim(:east)) == [:ate(5)] and full.power.store == 200
 }
+
+test "a hunter next to her bites every third turn" {
+  var level = world_of("@p")
+  expect level.play([:wait; 4]) == [:bitten(:pike), :bitten(:pike)] and level.eel.health == 8
+}
+
+test "a hunter takes a fish before her, if they're as near" {
+  var level = world_of("@pfo")
+  level.wildlife.creatures[0].pause = 1
+  level.eel.is_glowing = true
+  expect level.act(:wait) == [:fish_taken(:pike)] and level.power.store == 99
+}
+
+test "she can slip past a hunter that fills the tunnel" {
+  var level = world_of("@C.")
+  expect level.act(:swim(:east)) == [:slipped_past(:catfish), :bitten(:catfish)]
+  expect level.eel.cell == 1 and level.wildlife.creatures[0].cell == 0
+}
+
+test "going dark shakes off a pike that her glow would keep on her tail" {
+  is_glowing = each(true, false)
+  var level = world_of("p.@{".".repeat(30)}")
+  level.eel.is_glowing = is_glowing
+  _ = level.play([:swim(:east); 20])
+  expect (level.eel.cell - level.wildlife.creatures[0].cell <= 2) == is_glowing
+}
