@@ -10,7 +10,7 @@ import ./wiring { Fitting }
 
 type Rgb = (u8, u8, u8)
 
-pub data Mark { glyph: Str, color: Rgb, is_bold: Bool = false }
+pub data Mark { glyph: Str, color: Rgb, is_bold: Bool = false, is_reversed: Bool = false }
 
 pub const deep_water: Color = :rgb(4, 7, 12)
 pub const eel_mark = Mark { glyph: "@", color: (130, 255, 255), is_bold: true }
@@ -62,9 +62,9 @@ pub fn draw(edit frame: Frame, current: Dive) {
     seen = current.memory[cell] else continue
     mark = if cell == eel { eel_mark } else { mark_for(seen) }
     style = if current.light.is_lit(cell) {
-      lit_style(mark, current.light, cell)
+      lit_style(mark, current.light, cell, current.eel().is_shocking)
     } else {
-      remembered
+      Style { ..remembered, reverse: mark.is_reversed }
     }
 
     frame.put(left + grid.column_of(cell), top + grid.row_of(cell), mark.glyph, style)
@@ -77,7 +77,10 @@ fn margin(room: Size, extent: Size, eel: Int) -> Int {
 }
 
 fn mark_for(seen: Glimpse) -> Mark {
-  if seen.creature is some(species) { return creature_mark(species) }
+  if seen.creature is some(species) {
+    return Mark { ..creature_mark(species), is_reversed: seen.is_stunned }
+  }
+
   if seen.spare is some(spare) { return spare_mark(spare) }
   if seen.is_burning { return burning_bulb }
   fitting = seen.fitting else return tile_mark(seen.tile)
@@ -86,13 +89,18 @@ fn mark_for(seen: Glimpse) -> Mark {
 }
 
 pub fn Mark.style(self) -> Style {
-  Style { color: :rgb(@color.0, @color.1, @color.2), background: deep_water, bold: @is_bold }
+  Style {
+    color: :rgb(@color.0, @color.1, @color.2),
+    background: deep_water,
+    bold: @is_bold,
+    reverse: @is_reversed,
+  }
 }
 
 // Bulbs turn the water amber, and her own light turns it blue.
-fn lit_style(mark: Mark, light: Light, cell: Cell) -> Style {
+fn lit_style(mark: Mark, light: Light, cell: Cell, is_shocking: Bool) -> Style {
   amber = light.from_bulbs[cell]
-  blue = light.from_eel[cell]
+  blue = light.from_eel[cell] * if is_shocking { 3 } else { 1 }
   red = channel(10 + 4 * amber)
   green = channel(16 + max(5 * amber / 2, 4 * blue))
   Style { ..mark.style(), background: :rgb(red, green, channel(18 + 6 * blue)) }

@@ -14,7 +14,13 @@ pub table Species | bite: Size | drift_pause: Size | dart_pause: Size | shuns_bu
 
 pub fn Species.is_hunter(self) -> Bool { @bite > 0 }
 
-pub data Creature { species: Species, cell: Cell, heading: Direction = :east, pause: Size = 0 }
+pub data Creature {
+  species: Species,
+  cell: Cell,
+  heading: Direction = :east,
+  pause: Size = 0,
+  stunned_turns: Size = 0,
+}
 
 // A creature drifts when it's calm, and darts when it's after something or running from it.
 pub type Move = stay | drift(Way) | dart(Way) | strike(Cell)

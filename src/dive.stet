@@ -16,6 +16,7 @@ pub data Glimpse {
   is_burning: Bool,
   spare: Spare?,
   creature: Species?,
+  is_stunned: Bool,
 }
 
 // The last glimpse of each cell, or none if light has never reached it.
@@ -50,12 +51,14 @@ fn look(edit memory: Memory, world: World, light: Light) {
 }
 
 fn glimpse(world: World, cell: Cell) -> Glimpse {
+  creature = world.wildlife.find(cell).map(index => world.wildlife.creatures[index])
   Glimpse {
     tile: world.cave.tiles[cell],
     fitting: world.wiring.fittings[cell],
     arms: world.wiring.arms(cell),
     is_burning: world.power.bulbs[cell] > 0,
     spare: world.spares.get(cell),
-    creature: world.wildlife.find(cell).map(index => world.wildlife.creatures[index].species),
+    creature: creature?.species,
+    is_stunned: creature is some(found) and found.stunned_turns > 0,
   }
 }

@@ -27,7 +27,7 @@ pub fn Light.at(self, cell: Cell) -> Brightness { max(@from_eel[cell], @from_bul
 pub fn Light.is_lit(self, cell: Cell) -> Bool { @at(cell) > 0 }
 
 // Each cell gets the brightest light that reaches it.
-fn scatter(cave: Cave, sources: [Source]) -> [Brightness; cell_count] {
+pub fn scatter(cave: Cave, sources: [Source]) -> [Brightness; cell_count] {
   var levels = [Brightness(0); cell_count], waiting = Deque<Source>()
   for source in sources { waiting.push_back(source) }
   while waiting.pop_front() is some(ray) {

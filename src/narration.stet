@@ -11,6 +11,8 @@ pub fn tell(event: Event) -> Text {
     :too_weak_to_pulse(bulbs) => "You're too weak. This string needs a charge of {bulbs}."
     :ate(0) => "You swallow a fish, but you can hold no more charge."
     :ate(gain) => "You swallow a fish, and gain {gain} charge."
+    :shocked(0) => "Your shock catches nothing."
+    :shocked(stunned) => "Your shock stuns {stunned.with_noun("creature", "creatures")}."
     :slipped_past(species) => "You slip past the {species.name}."
     :bitten(species) => "The {species.name} bites you!"
     :fish_taken(species) => "A {species.name} snaps up a fish."
@@ -30,6 +32,7 @@ pub fn explain(refusal: Refusal) -> Text {
   match refusal {
     :blocked => "The way is blocked."
     :too_weak_to_glow => "You have no charge to glow with."
+    :too_weak_to_shock => "A shock takes {world.shock_cost} charge."
     :nothing_to_use => "There's nothing here to use."
     :has_no(spare) => "You have no {name_of(spare)}."
   }

@@ -22,6 +22,7 @@ table action_for(key: Key) -> Action? {
   :left or :char('a') or :char('h')  => :swim(:west)
   :char('.')                         => :wait
   :char('g')                         => :switch_glow
+  :char(' ')                         => :shock
   :char('e') or :enter               => :use
   else                               => none
 }
@@ -43,7 +44,14 @@ pub fn show(edit state: Game) {
     })
 
     ui.label(narration.hint(state.dive.here()), style: accent)
-    key_line([("arrows", "swim"), ("g", "glow"), ("e", "use"), (".", "wait"), ("q", "quit")])
+    key_line([
+      ("arrows", "swim"),
+      ("g", "glow"),
+      ("space", "shock"),
+      ("e", "use"),
+      (".", "wait"),
+      ("q", "quit"),
+    ])
   })
 }
 

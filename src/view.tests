@@ -30,3 +30,7 @@ test "a break says how to mend it, and the pouch is counted" {
   expect screen_after("@x", "d").contains("splice it with a clip")
   expect screen_after("@x!", "ded").contains("Clips 1  Bulbs 3")
 }
+
+test "Space shocks" {
+  expect screen_after("@fp", " ").contains("Your shock stuns 2 creatures.")
+}

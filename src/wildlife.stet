@@ -6,6 +6,8 @@ import ./grid { Cell }
 import ./light { Light }
 import ./senses { Bodies, Way }
 
+pub const stun_turns = 12
+
 const pause_after_bite = 2
 const pause_after_meal = 8
 
@@ -15,6 +17,19 @@ pub data Wildlife { creatures: List<Creature>, rng: Rng }
 
 pub fn Wildlife.find(self, cell: Cell) -> Size? {
   @creatures.find_where(creature => creature.cell == cell)
+}
+
+// Stuns every creature in a cell that the shock reaches, and returns how many there were.
+pub fn Wildlife.stun(edit self, reaches: fn(Cell) -> Bool) -> Size {
+  var count: Size = 0
+  for edit creature in @creatures {
+    if reaches(creature.cell) {
+      (creature.stunned_turns, creature.pause) = (stun_turns, 0)
+      count += 1
+    }
+  }
+
+  count
 }
 
 pub fn Wildlife.take_turns(edit self, cave: Cave, light: Light, eel: Cell) -> List<Strike> {
@@ -42,6 +57,11 @@ pub fn Wildlife.take_turns(edit self, cave: Cave, light: Light, eel: Cell) -> Li
 fn Wildlife.take_turn(edit self, index: Size, cave: Cave, light: Light, eel: Cell) -> Cell? {
   bodies = @bodies(eel)
   edit creature = @creatures[index]
+  if creature.stunned_turns > 0 {
+    creature.stunned_turns -= 1
+    return none
+  }
+
   if creature.pause > 0 {
     creature.pause -= 1
     return none

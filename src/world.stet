@@ -10,6 +10,7 @@ import ./wildlife { Wildlife }
 import ./wiring { Wiring }
 
 pub const glow_cost = 1  // for each turn
+pub const shock_cost = 25
 pub const fish_charge = 20
 pub const max_health = 12
 
@@ -19,8 +20,11 @@ pub type Health = Int where 0 <= it <= max_health
 const ember_strength = 4
 const glow_strength = 12
 
+// A shock spreads through the water as light of this strength would, which is for three cells.
+const shock_strength = 7
+
 // `use` acts on whatever is in her own cell.
-pub type Action = swim(Direction) | wait | switch_glow | use
+pub type Action = swim(Direction) | wait | switch_glow | shock | use
 
 pub type Event =
   | glow_failed
@@ -30,17 +34,20 @@ pub type Event =
   | no_room_for(Spare)
   | mended(Spare)
   | ate(gain: Charge)
+  | shocked(stunned: Size)
   | slipped_past(Species)
   | bitten(Species)
   | fish_taken(Species)
 
 // Why an action can't be done.
-pub type Refusal = blocked | too_weak_to_glow | nothing_to_use | has_no(Spare)
+pub type Refusal = blocked | too_weak_to_glow | too_weak_to_shock | nothing_to_use | has_no(Spare)
 
 pub data Eel {
   cell: Cell,
   health: Health = max_health,
   is_glowing: Bool = false,
+  // A shock is as bright as her glow, for the turn that it lasts.
+  is_shocking: Bool = false,
   pouch: Pouch = Pouch { clips: 2, bulbs: 2 },
 }
 
@@ -60,7 +67,7 @@ pub fn World.new(take cave: Cave, wiring: Wiring, start: Cell, charge: Charge) -
 }
 
 pub fn World.light(self) -> Light {
-  strength = if @eel.is_glowing { glow_strength } else { ember_strength }
+  strength = if @eel.is_glowing or @eel.is_shocking { glow_strength } else { ember_strength }
   var burning = List<Source>()
   for cell in 0..cell_count {
     units = @power.bulbs[cell]
@@ -82,10 +89,12 @@ pub fn World.act(edit self, action: Action) -> List<Event> {
     :swim(direction) => @swim(direction, edit events)
     :wait => {}
     :switch_glow => @switch_glow()
+    :shock => events.push(@shock())
     :use => events.push(@use())
   }
 
   @turns += 1
+  @eel.is_shocking = action is :shock
   @pay_for_glow(edit events)
   @power.burn()
   @move_creatures(edit events)
@@ -133,6 +142,12 @@ fn World.touch_wire(edit self) -> Event {
   connected = @wiring.connected_bulbs(@eel.cell)
   units = @power.pulse(connected) else return :too_weak_to_pulse(connected.size)
   :pulsed(units, connected.size)
+}
+
+fn World.shock(edit self) -> Event {
+  if not @power.spend(shock_cost) { fail Refusal.too_weak_to_shock }
+  field = light.scatter(@cave, [Source { cell: @eel.cell, strength: shock_strength }])
+  :shocked(@wildlife.stun(cell => field[cell] > 0))
 }
 
 fn World.switch_glow(edit self) {

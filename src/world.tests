@@ -115,3 +115,32 @@ test "going dark shakes off a pike that her glow would keep on her tail" {
   _ = level.play([:swim(:east); 20])
   expect (level.eel.cell - level.wildlife.creatures[0].cell <= 2) == is_glowing
 }
+
+test "a shock stuns what's within three cells, but not through rock" {
+  var level = world_of("f#@f.pp")
+  expect level.act(:shock) == [:shocked(2)] and level.power.store == 75
+  stunned = level.wildlife.creatures.filter(creature => creature.stunned_turns > 0)
+  expect stunned.map(creature => creature.cell) == [3, 5]
+}
+
+test "a stunned hunter is harmless for twelve turns" {
+  var level = world_of("@p")
+  _ = level.act(:shock)
+  expect level.play([:wait; 11]).is_empty()
+  expect level.act(:wait) == [:bitten(:pike)]
+}
+
+test "a shock lights the water for one turn" {
+  var level = world_of("@.....")
+  _ = level.act(:shock)
+  expect level.light().is_lit(5)
+  _ = level.act(:wait)
+  expect not level.light().is_lit(5)
+}
+
+test "seeing, stunning and lighting all draw on the one store" {
+  var level = world_of("@*o", charge: 66)
+  _ = level.play([:swim(:east), :shock, :switch_glow])
+  expect level.power.store == 0
+  expect level.act(:shock) fails :too_weak_to_shock
+}
