@@ -5,8 +5,11 @@ pub table Tile | is_open: Bool {
   rock         | false
   timber       | false
   water        | true
+  home         | true
   shaft        | true
 }
+
+pub fn Tile.is_exit(self) -> Bool { self is :shaft | :home }
 
 pub data Cave { tiles: [Tile; cell_count] }
 

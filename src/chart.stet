@@ -22,6 +22,7 @@ pub table tile_mark(tile: Tile) -> Mark {
   :rock   => Mark { glyph: "▒", color: (170, 150, 125) }
   :timber => Mark { glyph: "╫", color: (190, 135, 80) }
   :water  => Mark { glyph: "·", color: (110, 150, 160) }
+  :home   => Mark { glyph: "⌂", color: (120, 255, 150), is_bold: true }
   :shaft  => Mark { glyph: "▼", color: (120, 255, 150), is_bold: true }
 }
 

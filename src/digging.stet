@@ -44,6 +44,30 @@ pub fn dig(span: Span, edit rng: Rng) -> Workings {
   Workings { cave, chambers, main_tunnels }
 }
 
+// Makes the bottom gallery of a level: one long hall with two rows of props, and her home in place
+// of the shaft.
+pub fn Workings.open_into_hall(edit self, edit rng: Rng) {
+  for edit tile in @cave.tiles {
+    if tile is :shaft { tile = :home }
+  }
+
+  for column in 4..grid.columns - 4 {
+    for row in middle_row - rng.between(4, 5)..=middle_row + rng.between(4, 5) {
+      if @cave.tiles[inside(column, row)] is :rock { flood(edit @cave, column, row) }
+    }
+  }
+
+  for column in 6..grid.columns - 6 by 5 {
+    for row in [middle_row - 1, middle_row + 1] {
+      cell = inside(column, row)
+      if is_in_open_water(@cave, column, row)
+          and not @main_tunnels.any(tunnel => tunnel.has(cell)) {
+        @cave.tiles[cell] = :timber
+      }
+    }
+  }
+}
+
 fn inside(column: Int, row: Int) -> Cell {
   grid.cell_at(column, row) else panic("the plan of a level stays inside it")
 }

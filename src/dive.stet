@@ -6,7 +6,7 @@ import ./light { Light }
 import ./pouch { Spare }
 import ./power { Charge }
 import ./wiring { Arms, Fitting }
-import ./world { Action, Eel, Event, World }
+import ./world { Action, Eel, Event, Fate, Report, World }
 
 // What a cell looked like.
 pub data Glimpse {
@@ -41,6 +41,10 @@ pub fn Dive.act(edit self, action: Action) -> List<Event> {
 pub fn Dive.eel(self) -> Eel { @world.eel }
 
 pub fn Dive.charge(self) -> Charge { @world.power.store }
+
+pub fn Dive.fate(self) -> Fate? { @world.fate }
+
+pub fn Dive.report(self) -> Report { @world.report() }
 
 pub fn Dive.here(self) -> Glimpse { glimpse(@world, @world.eel.cell) }
 

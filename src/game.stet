@@ -11,6 +11,7 @@ pub data Game {
 }
 
 pub fn Game.act(edit self, action: Action) {
+  if @dive.fate() is not none { return }
   events = @dive.act(action) catch refusal { return @report(narration.explain(refusal)) }
   @is_news_fresh = false
   if not events.is_empty() { @report(events.map(narration.tell).join(" ")) }

@@ -1,50 +1,75 @@
 // Makes a level to play: digs it, hangs its wires, and leaves things in it.
 import random { Rng }
 import ./creatures { Creature, Species }
-import ./digging { Workings }
+import ./digging { Span, Workings }
 import ./grid { Cell, Direction, cell_count }
 import ./pouch { Spare }
 import ./power { Charge }
 import ./wiring { Wiring }
 import ./world { World }
 
-const break_count = 3
-const fish_count = 14
-const hunters: List<Species> = [:pike, :pike, :catfish, :conger]
+pub table Level | title: Str | span: Span | breaks: Size | fish: Size | pike: Size | catfish: Size
+    | congers: Size {
+  adit           | "The Adit"           | 4 | 1 | 14 | 1 | 0 | 0
+  pump_rooms     | "The Pump Rooms"     | 4 | 2 | 14 | 3 | 0 | 0
+  ore_chutes     | "The Ore Chutes"     | 5 | 2 | 16 | 3 | 1 | 0
+  pony_stables   | "The Pony Stables"   | 5 | 3 | 16 | 2 | 1 | 2
+  old_stopes     | "The Old Stopes"     | 6 | 3 | 18 | 3 | 2 | 2
+  sump           | "The Sump"           | 6 | 4 | 18 | 3 | 2 | 3
+  bottom_gallery | "The Bottom Gallery" | 6 | 3 | 24 | 4 | 3 | 4
+}
+
+pub const count = Level.all.size
+
+const spares_of_each_kind = 2
 
 // No hunter starts nearer to her than this.
 const safe_distance = 15
-const spares_of_each_kind = 2
 
-pub fn generate(seed: u32, charge: Charge) -> World {
-  var rng = random.new(seed)
-  workings = digging.dig(5, edit rng)
-  var level = World.new(workings.cave, hang_wires(workings, edit rng), workings.chambers[0], charge)
-  var places = free_cells(level)
+// Counted from 1.
+pub fn Level.depth(self) -> Int { Int(self) + 1 }
+
+pub fn generate(seed: u32, level: Level, charge: Charge) -> World {
+  var rng = random.stream(seed, Int(level))
+  var workings = digging.dig(level.span, edit rng)
+  if level is :bottom_gallery { workings.open_into_hall(edit rng) }
+  strings = hang_wires(workings, level.breaks, edit rng)
+  var made = World.new(workings.cave, strings, workings.chambers[0], charge)
+
+  var places = free_cells(made)
   rng.shuffle(edit places)
   for spare in Spare.all {
-    for _ in 0..spares_of_each_kind { level.spares[next_place(edit places)] = spare }
+    for _ in 0..spares_of_each_kind { made.spares[next_place(edit places)] = spare }
   }
 
-  for species in List.filled(fish_count, Species.minnow) + hunters {
-    if species.is_hunter() {
-      places.retain(cell => grid.distance(cell, level.eel.cell) >= safe_distance)
-    }
+  release(edit made, :minnow, level.fish, edit places, edit rng)
+  places.retain(cell => grid.distance(cell, made.eel.cell) >= safe_distance)
+  release(edit made, :pike, level.pike, edit places, edit rng)
+  release(edit made, :catfish, level.catfish, edit places, edit rng)
+  release(edit made, :conger, level.congers, edit places, edit rng)
+  made.wildlife.rng = rng
+  made
+}
 
+fn release(
+  edit made: World,
+  species: Species,
+  number: Size,
+  edit places: List<Cell>,
+  edit rng: Rng,
+) {
+  for _ in 0..number {
     heading = Direction.all[rng.below(4)]
-    level.wildlife.creatures.push(Creature { species, cell: next_place(edit places), heading })
+    made.wildlife.creatures.push(Creature { species, cell: next_place(edit places), heading })
   }
-
-  level.wildlife.rng = rng
-  level
 }
 
 // The cells of plain water that are out of her sight when she arrives.
-fn free_cells(level: World) -> List<Cell> {
+fn free_cells(made: World) -> List<Cell> {
   var cells = List<Cell>()
   for cell in 0..cell_count {
-    is_plain = level.cave.tiles[cell] is :water and level.wiring.fittings[cell] is none
-    if is_plain and grid.distance(cell, level.eel.cell) > 2 { cells.push(cell) }
+    is_plain = made.cave.tiles[cell] is :water and made.wiring.fittings[cell] is none
+    if is_plain and grid.distance(cell, made.eel.cell) > 2 { cells.push(cell) }
   }
 
   cells
@@ -56,7 +81,7 @@ fn next_place(edit places: List<Cell>) -> Cell {
 
 // One string follows the main tunnels, with a bulb in each chamber and one halfway along each
 // tunnel. Some of the tunnels have a break there instead.
-fn hang_wires(workings: Workings, edit rng: Rng) -> Wiring {
+fn hang_wires(workings: Workings, breaks: Size, edit rng: Rng) -> Wiring {
   var strings = Wiring.empty()
   for tunnel in workings.main_tunnels {
     for cell in tunnel { strings.fittings[cell] = :wire }
@@ -64,7 +89,7 @@ fn hang_wires(workings: Workings, edit rng: Rng) -> Wiring {
   }
 
   // The first tunnel is left whole, so that her first pulse always shows another chamber.
-  for tunnel in rng.sample(workings.main_tunnels[1..], break_count) {
+  for tunnel in rng.sample(workings.main_tunnels[1..], breaks) {
     strings.fittings[halfway(tunnel)] = if rng.chance(0.5) { :cut } else { :blown_bulb }
   }
 

@@ -10,19 +10,22 @@ fn cells_with(level: World, fitting: Fitting) -> List<Cell> {
   cells
 }
 
-test "every fitting hangs in plain water" (seed: u32) {
-  level = generate(seed, 100)
+test "every fitting hangs in plain water" (seed: u32, depth: Level) {
+  level = generate(seed, depth, 100)
   for cell, fitting in level.wiring.fittings {
     expect fitting is none or level.cave.tiles[cell] is :water
   }
 }
 
-test "each break cuts off some bulbs, and one pulse can light the mended string" (seed: u32) {
-  var level = generate(seed, 100)
+test "each break cuts off some bulbs, and one pulse can light the mended string" (
+  seed: u32,
+  depth: Level,
+) {
+  var level = generate(seed, depth, 100)
   start = level.eel.cell
   bulbs = cells_with(level, :bulb)
   breaks = cells_with(level, :cut) + cells_with(level, :blown_bulb)
-  expect breaks.size == break_count and level.wiring.connected_bulbs(start).size >= 3
+  expect breaks.size == depth.breaks and level.wiring.connected_bulbs(start).size >= 3
 
   for cell in breaks { level.wiring.fittings[cell] = :wire }
   expect level.wiring.connected_bulbs(start).sorted() == bulbs
@@ -33,4 +36,22 @@ test "each break cuts off some bulbs, and one pulse can light the mended string"
     expect level.wiring.connected_bulbs(start).size < bulbs.size
     level.wiring.fittings[cell] = :wire
   }
+}
+
+test "creatures start apart, in open water, with no hunter near her" (seed: u32, depth: Level) {
+  level = generate(seed, depth, 100)
+  creatures = level.wildlife.creatures
+  expect creatures.size == depth.fish + depth.pike + depth.catfish + depth.congers
+  expect Set.of(creatures.map(creature => creature.cell)).size == creatures.size
+  for creature in creatures {
+    expect level.cave.is_open(creature.cell)
+    distance = grid.distance(creature.cell, level.eel.cell)
+    expect distance >= if creature.species.is_hunter() { 15 } else { 3 }
+  }
+}
+
+test "the seed and the depth decide the level" {
+  expect generate(5, :sump, 100).cave == generate(5, :sump, 0).cave
+  expect generate(5, :sump, 100).cave != generate(6, :sump, 100).cave
+  expect generate(5, :sump, 100).cave != generate(5, :old_stopes, 100).cave
 }

@@ -42,6 +42,11 @@ pub type Event =
 // Why an action can't be done.
 pub type Refusal = blocked | too_weak_to_glow | too_weak_to_shock | nothing_to_use | has_no(Spare)
 
+// How a level ended.
+pub type Fate = got_through | killed_by(Species)
+
+pub data Report { turns: Size, fish_eaten: Size, bulbs_lit: Size, bulb_count: Size }
+
 pub data Eel {
   cell: Cell,
   health: Health = max_health,
@@ -60,6 +65,8 @@ pub data World {
   wildlife: Wildlife = Wildlife { creatures: [], rng: random.new(0) },
   turns: Size = 0,
   fish_eaten: Size = 0,
+  ever_lit: Set<Cell> = Set(),
+  fate: Fate? = none,
 }
 
 pub fn World.new(take cave: Cave, wiring: Wiring, start: Cell, charge: Charge) -> World {
@@ -82,14 +89,25 @@ pub fn World.light(self) -> Light {
 // Even the dimmest bulb outshines her glow. Units past the fifth only make it last longer.
 fn bulb_strength(units: Size) -> Brightness { glow_strength + 2 * min(units, 5) }
 
+pub fn World.report(self) -> Report {
+  bulb_count = @wiring.fittings.count(fitting => fitting is some(:bulb | :blown_bulb))
+  Report { turns: @turns, fish_eaten: @fish_eaten, bulbs_lit: @ever_lit.size, bulb_count }
+}
+
 // Plays a turn. An action that's refused takes no turn, and changes nothing.
 pub fn World.act(edit self, action: Action) -> List<Event> {
+  require @fate is none
+
   var events = List<Event>()
   match action {
     :swim(direction) => @swim(direction, edit events)
     :wait => {}
     :switch_glow => @switch_glow()
     :shock => events.push(@shock())
+    :use if @cave.tiles[@eel.cell].is_exit() => {
+      @fate = :got_through
+      return events
+    }
     :use => events.push(@use())
   }
 
@@ -141,6 +159,7 @@ fn World.use(edit self) -> Event {
 fn World.touch_wire(edit self) -> Event {
   connected = @wiring.connected_bulbs(@eel.cell)
   units = @power.pulse(connected) else return :too_weak_to_pulse(connected.size)
+  @ever_lit.extend(connected)
   :pulsed(units, connected.size)
 }
 
@@ -168,6 +187,7 @@ fn World.move_creatures(edit self, edit events: List<Event>) {
       :ate_fish(species) => events.push(:fish_taken(species))
       :bit_her(species) => {
         @eel.health -= min(species.bite, @eel.health)
+        if @eel.health == 0 and @fate is none { @fate = :killed_by(species) }
         events.push(:bitten(species))
       }
     }

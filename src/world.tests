@@ -144,3 +144,23 @@ test "seeing, stunning and lighting all draw on the one store" {
   expect level.power.store == 0
   expect level.act(:shock) fails :too_weak_to_shock
 }
+
+test "she takes the shaft only when she chooses, and nothing bites her as she goes" {
+  var level = world_of("@>p")
+  level.wildlife.creatures[0].pause = 1
+  expect level.act(:swim(:east)).is_empty() and level.fate is none
+  expect level.act(:use).is_empty() and level.fate == :got_through
+}
+
+test "the bite that takes the last of her health ends the level" {
+  var level = world_of("p@C")
+  level.eel.health = 1
+  _ = level.act(:wait)
+  expect level.eel.health == 0 and level.fate == :killed_by(:pike)
+}
+
+test "the report counts each bulb once, however often it's lit" {
+  var level = world_of("@f*o-o0o")
+  _ = level.play([:swim(:east), :swim(:east), :use])
+  expect level.report() == Report { turns: 3, fish_eaten: 1, bulbs_lit: 2, bulb_count: 4 }
+}

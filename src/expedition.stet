@@ -1,0 +1,48 @@
+// What she takes from one level to the next.
+import ./levels { Level }
+import ./pouch { Pouch }
+import ./power { Charge }
+import ./world { Health, Report, World }
+
+const starting_charge = 150
+
+// She gets back this much health on each landing.
+pub const rest_health = 2
+
+// An expedition is always at the top of a level. The seed and the depth decide what's in it.
+pub data Expedition {
+  seed: u32,
+  charge: Charge,
+  health: Health,
+  pouch: Pouch,
+  finished: List<Report>,
+} where health > 0 and finished.size < levels.count
+
+pub fn Expedition.new(seed: u32) -> Expedition {
+  Expedition {
+    seed,
+    charge: starting_charge,
+    health: world.max_health,
+    pouch: Pouch { clips: 1, bulbs: 1 },
+    finished: [],
+  }
+}
+
+pub fn Expedition.level(self) -> Level { Level.all[@finished.size] }
+
+pub fn Expedition.enter(self) -> World {
+  var entered = levels.generate(@seed, @level(), @charge)
+  (entered.eel.health, entered.eel.pouch) = (@health, @pouch)
+  entered
+}
+
+// The expedition below this level, which she has left in this state. It's none after the last.
+pub fn Expedition.descend(self, charge: Charge, eel: world.Eel, report: Report) -> Expedition? {
+  claim (result is none) == (@finished.size == levels.count - 1)
+  claim if result is some(next) { next.charge == charge and next.pouch == eel.pouch }
+
+  finished = @finished + [report]
+  if finished.size == levels.count { return none }
+  health = min(eel.health + rest_health, world.max_health)
+  Expedition { seed: @seed, charge, health, pouch: eel.pouch, finished }
+}
