@@ -1,20 +1,59 @@
 // The state of the interface, and what the player can do to it.
 import ./dive { Dive }
+import ./expedition { Expedition }
 import ./narration
-import ./world { Action }
+import ./world { Action, Fate, Report }
+
+// `reports` has an entry for each level that she entered, and `fate` is how the last one ended.
+pub data Ending { seed: u32, reports: List<Report>, fate: Fate }
+
+// A dive keeps the expedition as it was at the top of the level.
+pub type Scene = title | diving(Expedition, Dive) | landing(Expedition) | ended(Ending)
 
 pub data Game {
-  dive: Dive,
+  scene: Scene = :title,
+  // The seed that the player asked for, if any.
+  seed: u32? = none,
   // The last thing that happened. It stays on the screen, faded, until something else does.
   news: Text = "",
   is_news_fresh: Bool = false,
 }
 
+pub fn Game.enter(edit self, take expedition: Expedition) {
+  @report(narration.arrival(expedition.level()))
+  @scene = :diving(expedition, Dive.new(expedition.enter()))
+}
+
 pub fn Game.act(edit self, action: Action) {
-  if @dive.fate() is not none { return }
-  events = @dive.act(action) catch refusal { return @report(narration.explain(refusal)) }
+  :diving(_, current) = edit @scene else return
+  if current.fate() is not none { return }
+  events = current.act(action) catch refusal { return @report(narration.explain(refusal)) }
+  is_through = current.fate() is some(:got_through)
   @is_news_fresh = false
   if not events.is_empty() { @report(events.map(narration.tell).join(" ")) }
+
+  // After a death the level stays on the screen, so that the player can see what happened.
+  if is_through { @leave_level() }
+}
+
+// Does nothing until the level has ended.
+pub fn Game.leave_level(edit self) {
+  :diving(expedition, current) = @scene else return
+  fate = current.fate() else return
+  report = current.report()
+  below = if fate is :got_through {
+    expedition.descend(current.charge(), current.eel(), report)
+  } else {
+    none
+  }
+
+  @scene = if below is some(next) {
+    :landing(next)
+  } else {
+    :ended(Ending { seed: expedition.seed, reports: expedition.finished + [report], fate })
+  }
+
+  @report("")
 }
 
 fn Game.report(edit self, news: Str) { (@news, @is_news_fresh) = (news, true) }

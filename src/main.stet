@@ -6,8 +6,6 @@ import io
 import screen_io { ScreenIo }
 import terminal
 import extra/term_ui as ui
-import ./dive { Dive }
-import ./expedition { Expedition }
 import ./game { Game }
 import ./view
 
@@ -34,8 +32,7 @@ fn run_on_screen(edit app: Game) -> ui.Ending {
 
 fn main() -> u8 {
   options = cli.read<Options>("lamplighter") catch e { return cli.report(e) }
-  seed = options.seed else u32(Random.below(1_000_000))
-  var app = Game { dive: Dive.new(Expedition.new(seed).enter()) }
+  var app = Game { seed: options.seed }
   ending = run_on_screen(edit app) catch e {
     return io.report(1, "lamplighter: can't use the terminal: {e}")
   }

@@ -1,8 +1,19 @@
 // The words for what happens.
 import ./dive { Glimpse }
+import ./levels { Level }
 import ./pouch { Spare }
 import ./power
 import ./world { Event, Refusal }
+
+pub table arrival(level: Level) -> Str {
+  :adit           => "Press g to glow. Then swim into the bare wire * to light the bulbs, and look for the shaft ▼. Fish f are your food."
+  :pump_rooms     => "Pike P follow fish to the light, and chase what they see. Go dark to lose one, or stun it with a shock."
+  :ore_chutes     => "A catfish W lives here. It's slow, but its bite is the worst in the mine."
+  :pony_stables   => "Congers S are drawn to your glow, but they can't bear the glare near a bulb."
+  :old_stopes     => "The workings run on and on. A mended string would show you a long way."
+  :sump           => "The water is cold and crowded. Home is just below."
+  :bottom_gallery => "The bottom gallery! Your home ⌂ is somewhere at the far end."
+}
 
 pub fn tell(event: Event) -> Text {
   match event {
@@ -40,6 +51,8 @@ pub fn explain(refusal: Refusal) -> Text {
 
 // What she can do in the cell that she's in.
 pub fn hint(here: Glimpse) -> Text {
+  if here.tile is :shaft { return "The shaft. Press e to swim down." }
+  if here.tile is :home { return "Home at last. Press e to go in." }
   match here.fitting {
     some(:bare_wire) => "A bare wire. Press e to send another pulse of up to {power.full_pulse}."
     some(:cut) => "The wire is cut here. Press e to splice it with a clip."

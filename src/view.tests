@@ -1,10 +1,24 @@
 // A Session runs the view with no terminal.
+import ./expedition { Expedition }
 import ./sketch { world_of }
+import ./world { Report }
 
-fn screen_after(drawing: Str, keys: Str) -> Text {
-  var state = Game { dive: Dive.new(world_of(drawing)) }, session = ui.Session.new((80, 24))
+// A game in which the level at this depth is the drawing.
+fn playing(drawing: Str, depth: Size = 1) -> Game {
+  report = Report { turns: 90, fish_eaten: 3, bulbs_lit: 5, bulb_count: 12 }
+  expedition = Expedition { ..Expedition.new(7), finished: List.filled(depth - 1, report) }
+  Game { scene: :diving(expedition, Dive.new(world_of(drawing))) }
+}
+
+fn press(edit state: Game, keys: Str) -> Text {
+  var session = ui.Session.new((80, 24))
   session.send_keys(keys)
   session.render((edit provider) => with ui.View = edit provider { show(edit state) }).text()
+}
+
+fn screen_after(drawing: Str, keys: Str) -> Text {
+  var state = playing(drawing)
+  press(edit state, keys)
 }
 
 test "the arrows, WASD and hjkl all swim" {
@@ -13,7 +27,7 @@ test "the arrows, WASD and hjkl all swim" {
 
 test "g makes her glow, which shows more and costs charge" {
   screen = screen_after("@...>", "g")
-  expect screen.contains("@···▼") and screen.contains("█████░░░░░ 99  glow")
+  expect screen.contains("@···▼") and screen.contains("█████░░░░░ 99") and screen.contains("glow  ")
 }
 
 test "a pulse is reported, and the wire says how to send another" {
@@ -33,4 +47,32 @@ test "a break says how to mend it, and the pouch is counted" {
 
 test "Space shocks" {
   expect screen_after("@fp", " ").contains("Your shock stuns 2 creatures.")
+}
+
+test "n starts an expedition in the mine that was asked for" {
+  var state = Game { seed: 7 }
+  expect press(edit state, "").contains("L A M P L I G H T E R")
+  expect press(edit state, "n").contains("1 The Adit")
+  expect state.scene is :diving(expedition, _) and expedition.seed == 7
+}
+
+test "the shaft leads to a landing, and Enter leads on to the next level" {
+  var state = playing("@f>")
+  expect press(edit state, "dd").contains("Press e to swim down")
+  landing = press(edit state, "e")
+  expect landing.contains("above The Pump Rooms") and landing.contains(" 120 ")
+  expect press(edit state, "\r").contains("2 The Pump Rooms") and state.scene is :diving(_, _)
+}
+
+test "reaching home wins" {
+  var state = playing("@*o>", depth: 7)
+  screen = press(edit state, "ddde")
+  expect screen.contains("You're home.") and screen.contains("You lit 31 bulbs in mine 7.")
+  expect press(edit state, "\r").contains("new expedition")
+}
+
+test "after a death the level stays on the screen until Enter" {
+  var state = playing("@C")
+  expect press(edit state, "..........aaa").contains("Your light goes out.")
+  expect press(edit state, "\r").contains("A catfish put out your light.")
 }

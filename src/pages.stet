@@ -1,0 +1,86 @@
+// The screens before, between and after the levels.
+import extra/term_ui as ui
+import ./expedition { Expedition }
+import ./game { Ending, Game }
+import ./levels { Level }
+import ./widgets { accent, alarm, electric, faded, key_line, page, plain }
+import ./world { Report }
+
+const string_of_bulbs = "──☼────☼────☼────☼────☼──x─o────o────o──"
+
+const story = """
+  The mine flooded long ago, but its bulbs still hang on their wires.
+  Your home is in the bottom gallery, seven levels down.
+  You have one store of charge to see by, to fight with,
+  and to light the way.
+  """
+
+// Short enough to read off the screen and pass to a friend.
+const random_seeds = 1_000_000
+
+pub fn title(edit state: Game) {
+  page(() => {
+    ui.label(string_of_bulbs, style: accent, align: :center)
+    ui.label("T H E   L A M P L I G H T E R   E E L", style: plain, align: :center)
+    ui.label("-~≈~-_-~≈~-_-~≈@", style: electric, align: :center)
+    ui.text(story, style: faded, align: :center)
+    key_line([("n", "new expedition"), ("q", "quit")])
+  })
+
+  if ui.is_pressed(:char('n')) {
+    state.enter(Expedition.new(state.seed else u32(Random.below(random_seeds))))
+  }
+}
+
+pub fn landing(edit state: Game, next: Expedition) {
+  page(() => {
+    ui.label("You rest on a landing above {next.level().title}.", style: accent, align: :center)
+    log_book(next.finished)
+    ui.styled_text(widgets.condition(next.charge, next.health, next.pouch), align: :center)
+    key_line([("enter", "swim on"), ("q", "quit")])
+  })
+
+  if ui.is_pressed(:enter) { state.enter(next) }
+}
+
+pub fn ending(edit state: Game, ended: Ending) {
+  page(() => {
+    match ended.fate {
+      :got_through => {
+        ui.label("──☼".repeat(13) + "──", style: accent, align: :center)
+        ui.label("You coil up in the bottom gallery. You're home.", style: accent, align: :center)
+      }
+      :killed_by(species) => {
+        ui.label("A {species.name} put out your light.", style: alarm, align: :center)
+      }
+    }
+
+    log_book(ended.reports)
+    lit = ended.reports.sum(report => Int(report.bulbs_lit)).with_noun("bulb", "bulbs")
+    ui.label("You lit {lit} in mine {ended.seed}.", style: plain, align: :center)
+    key_line([("enter", "back to the surface"), ("q", "quit")])
+  })
+
+  if ui.is_pressed(:enter) { state.scene = :title }
+}
+
+// Every level has a row, so it shows how far there is to go.
+fn log_book(reports: [Report]) {
+  ui.column(() => {
+    ui.label(log_row("", "Turns", "Fish", "Bulbs lit"), style: faded, align: :center)
+    for index, level in Level.all {
+      name = "{level.depth()} {level.title}"
+      if reports.get(index) is some(report) {
+        lit = "{report.bulbs_lit} of {report.bulb_count}"
+        row = log_row(name, "{report.turns}", "{report.fish_eaten}", lit)
+        ui.label(row, style: plain, align: :center)
+      } else {
+        ui.label(log_row(name, "·", "·", "·"), style: faded, align: :center)
+      }
+    }
+  })
+}
+
+fn log_row(name: Str, turns: Str, fish: Str, bulbs: Str) -> Text {
+  name.pad_end(22) + turns.pad_start(6) + fish.pad_start(6) + bulbs.pad_start(12)
+}
