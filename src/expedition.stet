@@ -1,4 +1,5 @@
 // What she takes from one level to the next.
+import json { Json }
 import ./levels { Level }
 import ./pouch { Pouch }
 import ./power { Charge }
@@ -17,6 +18,8 @@ pub data Expedition {
   pouch: Pouch,
   finished: List<Report>,
 } where health > 0 and finished.size < levels.count
+
+pub Expedition is Json { is_saved = true }
 
 pub fn Expedition.new(seed: u32) -> Expedition {
   Expedition {

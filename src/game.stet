@@ -1,4 +1,5 @@
 // The state of the interface, and what the player can do to it.
+import io
 import ./dive { Dive }
 import ./expedition { Expedition }
 import ./narration
@@ -14,6 +15,8 @@ pub data Game {
   scene: Scene = :title,
   // The seed that the player asked for, if any.
   seed: u32? = none,
+  // What the save file holds.
+  saved: Expedition? = none,
   // The last thing that happened. It stays on the screen, faded, until something else does.
   news: Text = "",
   is_news_fresh: Bool = false,
@@ -53,6 +56,18 @@ pub fn Game.leave_level(edit self) {
     :ended(Ending { seed: expedition.seed, reports: expedition.finished + [report], fate })
   }
 
+  @report("")
+}
+
+pub fn Game.resume(edit self, take expedition: Expedition) {
+  @scene = :landing(expedition)
+  @report("")
+}
+
+// The game goes on after a failure, so that the player can make room and try again.
+pub fn Game.save(edit self, expedition: Expedition, write: fn(Expedition) fails io.Error) {
+  write(expedition) catch e { return @report("Couldn't save: {e}") }
+  @saved = expedition
   @report("")
 }
 

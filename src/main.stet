@@ -3,25 +3,29 @@
 // The Lamplighter Eel: a cave crawl through a flooded mine, on one store of electric charge.
 import cli
 import io
+import json
 import screen_io { ScreenIo }
 import terminal
 import extra/term_ui as ui
 import ./game { Game }
+import ./saves
 import ./view
 
 // Guide an electric eel down through a flooded mine.
 data Options is cli.Cli {
-  seed: u32?,  // the same number always digs the same mine
+  seed: u32?,       // the same number always digs the same mine
+  save: cli.File?,  // where to keep the expedition, in place of lamplighter.json
 }
 
 // How long the program has to finish after a signal such as SIGTERM.
 const time_to_stop = 5s
 
-// Takes over the terminal, runs the view until it ends, and then puts the terminal back.
-fn run_on_screen(edit app: Game) -> ui.Ending {
+// Takes over the terminal, runs the game until it ends, and then puts the terminal back.
+fn play(edit state: Game, save_file: Path) -> ui.Ending {
+  options = ui.Options { uses_mouse: false, uses_alt: false }
   (ending, received) = terminal.full_screen(time_to_stop, screen => with ScreenIo = screen.io() {
-    ui.run(edit app, (edit draft, edit provider) => with ui.View = edit provider {
-      view.show(edit draft)
+    ui.run(edit state, options, (edit draft, edit provider) => with ui.View = edit provider {
+      view.show(edit draft, expedition => saves.save(save_file, expedition))
     })
   })
 
@@ -32,8 +36,16 @@ fn run_on_screen(edit app: Game) -> ui.Ending {
 
 fn main() -> u8 {
   options = cli.read<Options>("lamplighter") catch e { return cli.report(e) }
-  var app = Game { seed: options.seed }
-  ending = run_on_screen(edit app) catch e {
+  save_file: Path = options.save?.path() else "lamplighter.json"
+  saved = saves.load(save_file) catch e {
+    return io.report(1, match e {
+      io.Error(problem) => "lamplighter: can't read the save: {problem}"
+      json.Error(problem) => "lamplighter: {save_file} isn't a saved expedition, so move it or choose another file with --save: {problem}"
+    })
+  }
+
+  var state = Game { seed: options.seed, saved }
+  ending = play(edit state, save_file) catch e {
     return io.report(1, "lamplighter: can't use the terminal: {e}")
   }
 

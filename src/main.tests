@@ -1,22 +1,23 @@
 // These tests run the real main on a fake terminal. Time is simulated, so waiting takes no time.
 import sockets { FakeSignals }
-import system { FakeEnv, FakeLog, FakeStdin, FakeStdout }
+import system { FakeDisk, FakeEnv, FakeLog, FakeStdin, FakeStdout }
 import unix { FakeTerminal }
+import ./expedition { Expedition }
 
 with Env = FakeEnv.new(),
+  Fs, Disk, FileInfo, FileControl = FakeDisk.new(),
   Log = FakeLog.new(),
   Signals = FakeSignals.new(),
   Stdin = FakeStdin { input: [], stays_open: true },
   Stdout, Console = FakeStdout.new(),
   Terminal = FakeTerminal.new()
 
-test "q quits, and the terminal is put back" {
-  // If the q were lost, the program would rightly keep running.
-  run_as_written()
+test "q quits, the terminal is put back, and nothing is saved unasked" {
+  run_as_written()  // If the q were lost, the program would rightly keep running.
   Stdin.after(1s, "n")
   Stdin.after(2s, "q")
   expect main() == 0 and Terminal.mode is :normal
-  expect Stdout.out.contains("Adit")
+  expect Stdout.out.contains("Adit") and Fs.files.is_empty()
 }
 
 test "Ctrl-C isn't a success" {
@@ -35,4 +36,31 @@ test "the terminal is put back after SIGTERM" {
 test "it says so if there's no terminal" {
   Terminal.attached = false
   expect main() == 1 and Log.lines.any(line => line.contains("can't use the terminal"))
+}
+
+test "c continues the expedition in the file that --save names" {
+  run_as_written()
+  saves.save("mine.json", Expedition { ..Expedition.new(7), charge: 123 })
+  Env.arguments = ["--save", "mine.json"]
+  Stdin.after(1s, "c")
+  Stdin.after(2s, "q")
+  expect main() == 0 and Stdout.out.contains("123")
+}
+
+test "a full disk is reported, and the game and the old save both survive" {
+  run_as_written()
+  saves.save("lamplighter.json", Expedition.new(7))
+  Fs.free_bytes = 0
+  Stdin.after(1s, "cs")
+  Stdin.after(2s, "\r")
+  Stdin.after(3s, "q")
+  expect main() == 0 and Stdout.out.contains("Couldn't save") and Stdout.out.contains("shock")
+  expect saves.load("lamplighter.json") == Expedition.new(7)
+}
+
+test "a file that isn't a save is left alone" {
+  run_as_written()
+  Fs.files["lamplighter.json"] = copy "shopping list".bytes
+  expect main() == 1 and Fs.files["lamplighter.json"] == "shopping list"
+  expect Log.lines.any(line => line.contains("isn't a saved expedition"))
 }

@@ -1,4 +1,5 @@
 // The screens before, between and after the levels.
+import io
 import extra/term_ui as ui
 import ./expedition { Expedition }
 import ./game { Ending, Game }
@@ -24,23 +25,38 @@ pub fn title(edit state: Game) {
     ui.label("T H E   L A M P L I G H T E R   E E L", style: plain, align: :center)
     ui.label("-~≈~-_-~≈~-_-~≈@", style: electric, align: :center)
     ui.text(story, style: faded, align: :center)
+    if state.saved is some(saved) { key_line([("c", "continue above {saved.level().title}")]) }
     key_line([("n", "new expedition"), ("q", "quit")])
   })
 
+  if state.saved is some(saved) and ui.is_pressed(:char('c')) { state.resume(saved) }
   if ui.is_pressed(:char('n')) {
     state.enter(Expedition.new(state.seed else u32(Random.below(random_seeds))))
   }
 }
 
-pub fn landing(edit state: Game, next: Expedition) {
+pub fn landing(edit state: Game, next: Expedition, save: fn(Expedition) fails io.Error) {
   page(() => {
     ui.label("You rest on a landing above {next.level().title}.", style: accent, align: :center)
     log_book(next.finished)
     ui.styled_text(widgets.condition(next.charge, next.health, next.pouch), align: :center)
-    key_line([("enter", "swim on"), ("q", "quit")])
+    if state.news.is_empty() {
+      ui.label(save_status(state.saved, next), style: faded, align: :center)
+    } else {
+      ui.text(state.news, style: alarm, align: :center)
+    }
+
+    key_line([("s", "save"), ("enter", "swim on"), ("q", "quit")])
   })
 
+  if ui.is_pressed(:char('s')) { state.save(next, save) }
   if ui.is_pressed(:enter) { state.enter(next) }
+}
+
+fn save_status(saved: Expedition?, current: Expedition) -> Text {
+  other = saved else return "Not saved yet."
+  if other == current { return "Saved." }
+  "Saving replaces your save above {other.level().title}, in mine {other.seed}."
 }
 
 pub fn ending(edit state: Game, ended: Ending) {

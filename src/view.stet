@@ -1,8 +1,10 @@
 // What the screen shows, and what each key does.
+import io
 import extra/term_ui as ui
 import extra/tui { Key, Run }
 import ./chart
 import ./dive { Dive }
+import ./expedition { Expedition }
 import ./game { Game }
 import ./levels { Level }
 import ./narration
@@ -31,11 +33,11 @@ table action_for(key: Key) -> Action? {
   else                               => none
 }
 
-pub fn show(edit state: Game) {
+pub fn show(edit state: Game, save: fn(Expedition) fails io.Error) {
   ui.column(height: :fill, style: plain, () => match state.scene {
     :title => pages.title(edit state)
     :diving(expedition, current) => level(edit state, expedition.level(), current)
-    :landing(next) => pages.landing(edit state, next)
+    :landing(next) => pages.landing(edit state, next, save)
     :ended(ending) => pages.ending(edit state, ending)
   })
 

@@ -1,5 +1,4 @@
 // A Session runs the view with no terminal.
-import ./expedition { Expedition }
 import ./sketch { world_of }
 import ./world { Report }
 
@@ -13,7 +12,11 @@ fn playing(drawing: Str, depth: Size = 1) -> Game {
 fn press(edit state: Game, keys: Str) -> Text {
   var session = ui.Session.new((80, 24))
   session.send_keys(keys)
-  session.render((edit provider) => with ui.View = edit provider { show(edit state) }).text()
+  session
+    .render((edit provider) => with ui.View = edit provider {
+      show(edit state, _ => {})
+    })
+    .text()
 }
 
 fn screen_after(drawing: Str, keys: Str) -> Text {
@@ -75,4 +78,17 @@ test "after a death the level stays on the screen until Enter" {
   var state = playing("@C")
   expect press(edit state, "..........aaa").contains("Your light goes out.")
   expect press(edit state, "\r").contains("A catfish put out your light.")
+}
+
+test "a landing says what saving would replace" {
+  var state = Game { ..playing("@>"), saved: Expedition.new(3) }
+  expect press(edit state, "de").contains("Saving replaces your save above The Adit, in mine 3.")
+  expect press(edit state, "s").contains("Saved.") and state.saved?.seed == 7
+}
+
+test "there's no saving in the middle of a level, and nothing to continue without a save" {
+  var state = playing("@\n."), fresh = Game {}
+  _ = press(edit state, "s")
+  expect state.saved is none
+  expect not press(edit fresh, "c").contains("continue") and fresh.scene is :title
 }

@@ -1,0 +1,24 @@
+// Keeps one expedition in a file.
+import io
+import json
+import ./expedition { Expedition }
+
+// Returns none if there's no file. One that can't be read is a failure, and not a fresh start,
+// since the next save would overwrite it.
+pub fn load(path: Path) -> Expedition? {
+  saved = io.read(path) catch io.Error { reason: :missing, .. } { return none }
+  from_bytes(saved)
+}
+
+// The file is replaced whole, so it holds the old expedition or the new one whatever goes wrong.
+pub fn save(path: Path, expedition: Expedition) { io.save(path, to_text(expedition)) }
+
+fn to_text(expedition: Expedition) -> Text { json.encode(expedition) }
+
+fn from_bytes(saved: [u8]) -> Expedition { json.decode_saved<Expedition>(saved) }
+
+pub fn reads_back(expedition: Expedition) -> Bool {
+  claim succeeds and result
+
+  from_bytes(to_text(expedition)) == expedition
+}

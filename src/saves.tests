@@ -1,0 +1,59 @@
+import sim
+import system { FakeDisk }
+import tasks
+import ./pouch { Pouch }
+import ./world { Report }
+
+const report = Report { turns: 90, fish_eaten: 3, bulbs_lit: 5, bulb_count: 12 }
+
+const sample = Expedition {
+  seed: 7,
+  charge: 33,
+  health: 5,
+  pouch: Pouch { clips: 2, bulbs: 0 },
+  finished: [report],
+}
+
+const sample_text = `{"seed":7,"charge":33,"health":5,"pouch":{"clips":2,"bulbs":0},`
+  + `"finished":[{"turns":90,"fish_eaten":3,"bulbs_lit":5,"bulb_count":12}]}`
+
+with Fs, Disk, FileInfo, FileControl = FakeDisk.new()
+
+test "an expedition comes back as it was saved" (expedition: Expedition) {
+  expect load("save") is none
+  save("save", expedition)
+  expect load("save") == expedition
+}
+
+test "the format stays readable" { expect from_bytes(sample_text) == sample }
+
+test "a file that holds an impossible expedition is refused" {
+  (good, bad) = each(
+    (`"charge":33`, `"charge":201`),
+    (`"health":5`, `"health":0`),
+    (`"clips":2`, `"clips":-1`),
+    (`"seed"`, `"sead"`),
+    (`[`, `[` + `{"turns":1,"fish_eaten":1,"bulbs_lit":1,"bulb_count":1},`.repeat(6)),
+    ("]}", ""),
+  )
+  expect from_bytes(sample_text.replace(good, bad)) fails json.Error { .. }
+}
+
+test "whatever fails during a save, the file holds the old expedition or the new one" {
+  earlier = Expedition.new(1)
+  save("save", earlier)
+  is_confirmed = simulate(() => sim.with_crashes(() => {
+    save("save", sample) catch _ { return false }
+    true
+  }))
+
+  Disk.restart(Sim.below(9))
+  kept = from_bytes(Fs.files["save"])
+  expect kept == sample or (kept == earlier and not is_confirmed)
+}
+
+test "of two saves at once, one is kept whole" {
+  rivals = [sample, Expedition.new(1)]
+  _ = tasks.map(rivals, rival => save("save", rival))
+  expect rivals.has(load("save") else panic("there's no save"))
+}
