@@ -11,8 +11,12 @@ pub data Ending { seed: u32, reports: List<Report>, fate: Fate }
 // A dive keeps the expedition as it was at the top of the level.
 pub type Scene = title | diving(Expedition, Dive) | landing(Expedition) | ended(Ending)
 
+// Something that has the keys, in place of the scene.
+pub type Interruption = help | confirming_quit
+
 pub data Game {
   scene: Scene = :title,
+  interruption: Interruption? = none,
   // The seed that the player asked for, if any.
   seed: u32? = none,
   // What the save file holds.
@@ -69,6 +73,15 @@ pub fn Game.save(edit self, expedition: Expedition, write: fn(Expedition) fails 
   write(expedition) catch e { return @report("Couldn't save: {e}") }
   @saved = expedition
   @report("")
+}
+
+// Whether quitting now would lose something.
+pub fn Game.has_unsaved_progress(self) -> Bool {
+  match @scene {
+    :title | :ended(_) => false
+    :diving(_, current) => current.fate() is none
+    :landing(next) => @saved != next
+  }
 }
 
 fn Game.report(edit self, news: Str) { (@news, @is_news_fresh) = (news, true) }

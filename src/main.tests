@@ -15,7 +15,7 @@ with Env = FakeEnv.new(),
 test "q quits, the terminal is put back, and nothing is saved unasked" {
   run_as_written()  // If the q were lost, the program would rightly keep running.
   Stdin.after(1s, "n")
-  Stdin.after(2s, "q")
+  Stdin.after(2s, "qy")
   expect main() == 0 and Terminal.mode is :normal
   expect Stdout.out.contains("Adit") and Fs.files.is_empty()
 }
@@ -53,7 +53,7 @@ test "a full disk is reported, and the game and the old save both survive" {
   Fs.free_bytes = 0
   Stdin.after(1s, "cs")
   Stdin.after(2s, "\r")
-  Stdin.after(3s, "q")
+  Stdin.after(3s, "qy")
   expect main() == 0 and Stdout.out.contains("Couldn't save") and Stdout.out.contains("shock")
   expect saves.load("lamplighter.json") == Expedition.new(7)
 }

@@ -26,7 +26,7 @@ pub fn title(edit state: Game) {
     ui.label("-~≈~-_-~≈~-_-~≈@", style: electric, align: :center)
     ui.text(story, style: faded, align: :center)
     if state.saved is some(saved) { key_line([("c", "continue above {saved.level().title}")]) }
-    key_line([("n", "new expedition"), ("q", "quit")])
+    key_line([("n", "new expedition"), ("?", "help"), ("q", "quit")])
   })
 
   if state.saved is some(saved) and ui.is_pressed(:char('c')) { state.resume(saved) }

@@ -6,18 +6,20 @@ import ./chart
 import ./dive { Dive }
 import ./expedition { Expedition }
 import ./game { Game }
+import ./help
 import ./levels { Level }
 import ./narration
 import ./pages
 import ./widgets { accent, alarm, electric, faded, key_line, plain }
 import ./world { Action }
 
-const level_keys: [(Str, Str); 6] = [
+const level_keys: [(Str, Str); 7] = [
   ("arrows", "swim"),
   ("g", "glow"),
   ("space", "shock"),
   ("e", "use"),
   (".", "wait"),
+  ("?", "help"),
   ("q", "quit"),
 ]
 
@@ -34,14 +36,42 @@ table action_for(key: Key) -> Action? {
 }
 
 pub fn show(edit state: Game, save: fn(Expedition) fails io.Error) {
+  // This comes first, so that no key reaches the scene behind an interruption.
+  ui.intercept_keys(event => {
+    interruption = state.interruption else return false
+    if event is :key(_, :ctrl) { return false }
+    if interruption is :confirming_quit and event is :key(:char('y'), :plain) { ui.quit() }
+    state.interruption = none
+    true
+  })
+
   ui.column(height: :fill, style: plain, () => match state.scene {
+    _ if state.interruption is some(:help) => help.show()
     :title => pages.title(edit state)
     :diving(expedition, current) => level(edit state, expedition.level(), current)
     :landing(next) => pages.landing(edit state, next, save)
     :ended(ending) => pages.ending(edit state, ending)
   })
 
-  if ui.is_pressed(:char('q')) { ui.quit() }
+  if state.interruption is some(:confirming_quit) { quit_question() }
+  if ui.is_pressed(:char('?')) { state.interruption = :help }
+  if ui.is_pressed(:char('q')) {
+    if state.has_unsaved_progress() { state.interruption = :confirming_quit } else { ui.quit() }
+  }
+}
+
+fn quit_question() {
+  ui.dialog(
+    "quit",
+    "Quit?",
+    width: :fixed(56),
+    () => ui.column(padding: (1, 0), style: plain, () => {
+      ui.text(
+        "You'll lose what you've done since you last saved. You can save on the landings between levels."
+      )
+      key_line([("y", "quit"), ("any other key", "stay")])
+    }),
+  )
 }
 
 fn level(edit state: Game, depth: Level, current: Dive) {

@@ -92,3 +92,32 @@ test "there's no saving in the middle of a level, and nothing to continue withou
   expect state.saved is none
   expect not press(edit fresh, "c").contains("continue") and fresh.scene is :title
 }
+
+test "help fits the screen, and the key that closes it does nothing else" {
+  var state = playing("@.")
+  screen = press(edit state, "?")
+  expect screen.contains("conger") and screen.contains("Press any key") and not screen.contains("…")
+  expect press(edit state, "d").contains("@·")
+}
+
+test "quitting asks first if something would be lost" {
+  (keys, quits) = each(("q", false), ("qy", true), ("qny", false), ("deq", false), ("desq", true))
+  var state = playing("@>"), session = ui.Session.new((80, 24))
+  session.send_keys(keys)
+  _ = session.render((edit provider) => with ui.View = edit provider {
+    show(edit state, _ => {})
+  })
+
+  expect session.has_quit() == quits
+}
+
+test "any keys can be pressed, on a screen of any size" (choices: List<u8>, columns: u8, rows: u8) {
+  keys = "wasddddeeg .n\rc?q".char_list()
+  var state = playing("@*o>\n.f.x\n!..p"), session = ui.Session.new((Int(columns), Int(rows)))
+  for choice in choices.first_items(40) {
+    session.send_keys("{keys[choice % keys.size]}")
+    _ = session.render((edit provider) => with ui.View = edit provider {
+      show(edit state, _ => {})
+    })
+  }
+}
