@@ -1,3 +1,6 @@
+import ./grid
+import ./levels { Level }
+import ./pilot
 import ./sketch { at, world_of }
 
 test "she remembers where her light has been, and knows nothing of the rest" {
@@ -24,4 +27,55 @@ test "a fish is still shown where she last saw it, until light falls there again
 
   for _ in 0..3 { _ = current.act(:swim(:east)) }
   expect current.memory[6]?.creature is none
+}
+
+fn all_charge(level: World) -> Int { level.power.store + level.power.bulbs.sum() }
+
+fn check_turn(before: Dive, after: Dive, events: [Event]) {
+  eaten = events.sum(event => if event is :ate(gain) { Int(gain) } else { 0 })
+  expect all_charge(after.world) <= all_charge(before.world) + eaten
+
+  for cell in 0..cell_count {
+    if not after.light.is_lit(cell) { expect after.memory[cell] == before.memory[cell] }
+  }
+
+  var taken = Set.of([after.eel().cell])
+  for creature in after.world.wildlife.creatures {
+    expect after.world.cave.is_open(creature.cell) and not taken.has(creature.cell)
+    taken.add(creature.cell)
+    if after.light.is_lit(creature.cell) {
+      expect after.memory[creature.cell]?.creature == creature.species
+    }
+  }
+
+  // Nothing bites her from out of sight.
+  if after.eel().health < before.eel().health {
+    expect after.world.wildlife.creatures.any(creature => {
+      creature.species.is_hunter()
+        and grid.distance(creature.cell, after.eel().cell) == 1
+        and after.light.is_lit(creature.cell)
+    })
+  }
+}
+
+// The pilot plays on after some random moves to put it off its stride.
+test "the rules hold on every turn of a real level" (
+  seed: u32,
+  level: Level,
+  charge: Charge,
+  first: List<Action>,
+) {
+  set_time_limit(120s)
+  var current = Dive.new(levels.generate(seed, level, charge))
+  for turn in 0..150 {
+    if current.fate() is not none { break }
+    before = copy current
+    action = first.get(turn) else pilot.next_action(current, :lamplighter)
+    events = current.act(action) catch _ {
+      expect current.eel() == before.eel() and current.report() == before.report()
+      continue
+    }
+
+    check_turn(before, current, events)
+  }
 }

@@ -2,7 +2,10 @@
 import sockets { FakeSignals }
 import system { FakeDisk, FakeEnv, FakeLog, FakeStdin, FakeStdout }
 import unix { FakeTerminal }
+import ./dive { Dive }
 import ./expedition { Expedition }
+import ./pilot
+import ./world { Action }
 
 with Env = FakeEnv.new(),
   Fs, Disk, FileInfo, FileControl = FakeDisk.new(),
@@ -63,4 +66,42 @@ test "a file that isn't a save is left alone" {
   Fs.files["lamplighter.json"] = copy "shopping list".bytes
   expect main() == 1 and Fs.files["lamplighter.json"] == "shopping list"
   expect Log.lines.any(line => line.contains("isn't a saved expedition"))
+}
+
+table key_for(action: Action) -> Str {
+  :swim(:north) => "w"
+  :swim(:east)  => "d"
+  :swim(:south) => "s"
+  :swim(:west)  => "a"
+  :wait         => "."
+  :switch_glow  => "g"
+  :shock        => " "
+  :use          => "e"
+}
+
+// The keys that play this level, and the expedition on the landing below it.
+fn rehearse(start: Expedition) -> (Text, Expedition) {
+  var current = Dive.new(start.enter()), keys = ""
+  while current.fate() is none {
+    action = pilot.next_action(current, :lamplighter)
+    _ = current.act(action)
+    keys.add(key_for(action))
+  }
+
+  (keys, start.descend(current.charge(), current.eel(), current.report()) else panic("no landing"))
+}
+
+test "an expedition that's saved and continued goes just as if she had never stopped" {
+  run_as_written()
+  set_time_limit(120s)
+  (first_keys, second) = rehearse(Expedition.new(7))
+  (second_keys, third) = rehearse(second)
+
+  Env.arguments = ["--seed", "7"]
+  Stdin.after(1s, "n{first_keys}sq")
+  expect main() == 0 and saves.load("lamplighter.json") == second
+
+  Env.arguments = []
+  Stdin.after(1s, "c\r{second_keys}sq")
+  expect main() == 0 and saves.load("lamplighter.json") == third
 }

@@ -1,0 +1,28 @@
+import ./pilot { Manner }
+
+fn play_through(seed: u32, manner: Manner) -> Ending {
+  var state = Game {}
+  state.enter(Expedition.new(seed))
+  for _ in 0..20_000 {
+    match state.scene {
+      :diving(_, current) if current.fate() is none => state.act(pilot.next_action(current, manner))
+      :diving(_, _) => state.leave_level()
+      :landing(next) => state.enter(next)
+      :ended(ending) => return ending
+      :title => panic("the expedition vanished")
+    }
+  }
+
+  panic("the pilot is going around in circles")
+}
+
+test "a player who spends charge can get home, and does better than one who hoards it" {
+  set_time_limit(120s)
+  wins = Manner.all.map(manner => {
+    List
+      .filled_by(8, seed => play_through(u32(seed), manner))
+      .count(ending => ending.fate is :got_through)
+  })
+
+  expect wins[Int(Manner.lamplighter)] > wins[Int(Manner.miser)]
+}
