@@ -23,6 +23,10 @@ pub data Glimpse {
 pub type Memory = [Glimpse?; cell_count]
 
 pub type Dive { world: World, pub readonly light: Light, pub readonly memory: Memory }
+  // A place that's lit is shown as it is now.
+  claim every cell: Cell {
+    if @light.is_lit(cell) { @memory[cell] == glimpse(@world, cell) }
+  }
 
 pub fn Dive.new(take world: World) -> Dive {
   light = world.light()
@@ -32,6 +36,11 @@ pub fn Dive.new(take world: World) -> Dive {
 }
 
 pub fn Dive.act(edit self, action: Action) -> List<Event> {
+  // A place that's unlit keeps what was last seen there.
+  claim every cell: Cell {
+    if not @light.is_lit(cell) { @memory[cell] == old @memory[cell] }
+  }
+
   events = @world.act(action)
   @light = @world.light()
   look(edit @memory, @world, @light)
@@ -49,6 +58,10 @@ pub fn Dive.report(self) -> Report { @world.report() }
 pub fn Dive.here(self) -> Glimpse { glimpse(@world, @world.eel.cell) }
 
 fn look(edit memory: Memory, world: World, light: Light) {
+  claim every cell: Cell {
+    memory[cell] == if light.is_lit(cell) { some(glimpse(world, cell)) } else { old memory[cell] }
+  }
+
   for cell in 0..cell_count {
     if light.is_lit(cell) { memory[cell] = glimpse(world, cell) }
   }

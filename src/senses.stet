@@ -35,6 +35,21 @@ pub fn sense(at: Cell, cave: Cave, light: Light, bodies: Bodies) -> Senses {
   }
 }
 
+// A creature in the dark senses just the same wherever she is, unless she's touching it.
+pub proof fn the_dark_hides_her(
+  at: Cell,
+  cave: Cave,
+  light: Light,
+  bodies: Bodies,
+  elsewhere: Cell,
+) {
+  require not light.is_lit(at)
+  require grid.distance(at, bodies.eel) > 1 and grid.distance(at, elsewhere) > 1
+
+  claim sense(at, cave, light, bodies)
+    == sense(at, cave, light, Bodies { ..bodies, eel: elsewhere })
+}
+
 fn nearest_seen(at: Cell, targets: [Cell], cave: Cave, light: Light) -> Sighting? {
   seen = targets.filter(target => can_see(at, target, cave, light))
   cell = try seen.min_by(target => grid.distance(at, target))

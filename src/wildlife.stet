@@ -55,6 +55,17 @@ pub fn Wildlife.take_turns(edit self, cave: Cave, light: Light, eel: Cell) -> Li
 
 // Returns the cell that it strikes at, if it does.
 fn Wildlife.take_turn(edit self, index: Size, cave: Cave, light: Light, eel: Cell) -> Cell? {
+  require index < @creatures.size
+
+  // Nothing strikes from the dark, into it, or from a distance, and nothing that's stunned strikes.
+  spec striker = old @creatures[index]
+  claim if result is some(cell) {
+    light.is_lit(striker.cell)
+      and light.is_lit(cell)
+      and grid.distance(striker.cell, cell) == 1
+      and striker.stunned_turns == 0
+  }
+
   bodies = @bodies(eel)
   edit creature = @creatures[index]
   if creature.stunned_turns > 0 {

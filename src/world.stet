@@ -94,9 +94,29 @@ pub fn World.report(self) -> Report {
   Report { turns: @turns, fish_eaten: @fish_eaten, bulbs_lit: @ever_lit.size, bulb_count }
 }
 
-// Plays a turn. An action that's refused takes no turn, and changes nothing.
+spec fn World.is_a_meal(self, action: Action) -> Bool {
+  action is :swim(direction) and any creature in @wildlife.creatures {
+    creature.species is :minnow and grid.step(@eel.cell, direction) == creature.cell
+  }
+}
+
+// Plays a turn.
 pub fn World.act(edit self, action: Action) -> List<Event> {
   require @fate is none
+
+  // Only a fish adds to the charge in the level, and none comes back to her from the bulbs.
+  spec food = if old @is_a_meal(action) { fish_charge } else { 0 }
+  claim @power.total() <= old @power.total() + food
+  claim @power.store <= old @power.store + food
+
+  // An action that's refused takes no turn, and changes nothing.
+  claim if fails { identical(self, old self) }
+
+  // She can swim into any open cell, whatever is in it and however weak she is.
+  claim if action is :swim(direction)
+      and (old @cave).open_step(old @eel.cell, direction) is some(next) {
+    succeeds and @eel.cell == next
+  }
 
   var events = List<Event>()
   match action {
@@ -157,6 +177,15 @@ fn World.use(edit self) -> Event {
 }
 
 fn World.touch_wire(edit self) -> Event {
+  // If she has a unit for each connected bulb, those all gain, and no others do.
+  spec on_string = (old @wiring).connected_bulbs(old @eel.cell)
+  spec is_strong_enough = on_string.size <= min(old @power.store, power.full_pulse)
+  claim every cell: Cell {
+    (@power.bulbs[cell] > old @power.bulbs[cell]) == (is_strong_enough and on_string.has(cell))
+  }
+
+  claim @power.total() == old @power.total()
+
   connected = @wiring.connected_bulbs(@eel.cell)
   units = @power.pulse(connected) else return :too_weak_to_pulse(connected.size)
   @ever_lit.extend(connected)
