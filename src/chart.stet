@@ -16,11 +16,11 @@ pub const deep_water: Color = :rgb(4, 7, 12)
 pub const eel_mark = Mark { glyph: "@", color: (130, 255, 255), is_bold: true }
 pub const burning_bulb = Mark { glyph: "☼", color: (255, 245, 170), is_bold: true }
 
-const remembered = Style { color: :rgb(125, 135, 155), background: deep_water, dim: true }
+const gray: Rgb = (150, 150, 150)
 
 pub table tile_mark(tile: Tile) -> Mark {
-  :rock   => Mark { glyph: "▒", color: (170, 150, 125) }
-  :timber => Mark { glyph: "╫", color: (190, 135, 80) }
+  :rock   => Mark { glyph: "▒", color: (185, 160, 125) }
+  :timber => Mark { glyph: "■", color: (190, 135, 80) }
   :water  => Mark { glyph: "·", color: (110, 150, 160) }
   :home   => Mark { glyph: "⌂", color: (120, 255, 150), is_bold: true }
   :shaft  => Mark { glyph: "▼", color: (120, 255, 150), is_bold: true }
@@ -51,7 +51,7 @@ const wire_glyphs: [Str; 16] = [
   "─", "│", "─", "└", "│", "│", "┌", "├", "─", "┘", "─", "┴", "┐", "┤", "┬", "┼",
 ]
 
-pub fn draw(edit frame: Frame, current: Dive) {
+pub fn draw(edit frame: Frame, current: Dive, tints_water: Bool) {
   eel = current.eel().cell
   left = margin(frame.columns, grid.columns, grid.column_of(eel))
   top = margin(frame.rows, grid.rows, grid.row_of(eel))
@@ -62,10 +62,12 @@ pub fn draw(edit frame: Frame, current: Dive) {
   for cell in 0..grid.cell_count {
     seen = current.memory[cell] else continue
     mark = if cell == eel { eel_mark } else { mark_for(seen) }
-    style = if current.light.is_lit(cell) {
+    style = if not current.light.is_lit(cell) {
+      remembered_style(mark, seen)
+    } else if tints_water {
       lit_style(mark, current.light, cell, current.eel().is_shocking)
     } else {
-      Style { ..remembered, reverse: mark.is_reversed }
+      mark.style()
     }
 
     frame.put(left + grid.column_of(cell), top + grid.row_of(cell), mark.glyph, style)
@@ -98,12 +100,18 @@ pub fn Mark.style(self) -> Style {
   }
 }
 
+// The way out keeps its color, so that it's easy to find again.
+fn remembered_style(mark: Mark, seen: Glimpse) -> Style {
+  color = if seen.tile.is_exit() and seen.creature is none { mark.color } else { gray }
+  Style { ..Mark { ..mark, color }.style(), bold: false, dim: true }
+}
+
 // Bulbs turn the water amber, and her own light turns it blue.
 fn lit_style(mark: Mark, light: Light, cell: Cell, is_shocking: Bool) -> Style {
-  amber = light.from_bulbs[cell]
-  blue = light.from_eel[cell] * if is_shocking { 3 } else { 1 }
+  blue = light.from_eel[cell] * if is_shocking { 2 } else { 1 }
+  amber = max(light.from_bulbs[cell] - blue, 0)
   red = channel(10 + 4 * amber)
-  green = channel(16 + max(5 * amber / 2, 4 * blue))
+  green = channel(16 + 5 * amber / 2 + 5 * blue)
   Style { ..mark.style(), background: :rgb(red, green, channel(18 + 6 * blue)) }
 }
 

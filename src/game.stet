@@ -14,16 +14,20 @@ pub type Scene = title | diving(Expedition, Dive) | landing(Expedition) | ended(
 // Something that has the keys, in place of the scene.
 pub type Interruption = help | confirming_quit
 
+pub type Tone = stale | fresh | urgent
+
 pub data Game {
   scene: Scene = :title,
   interruption: Interruption? = none,
   // The seed that the player asked for, if any.
   seed: u32? = none,
+  // A terminal with only 16 colors has none dark enough to draw over.
+  tints_water: Bool = true,
   // What the save file holds.
   saved: Expedition? = none,
   // The last thing that happened. It stays on the screen, faded, until something else does.
   news: Text = "",
-  is_news_fresh: Bool = false,
+  tone: Tone = :stale,
 }
 
 pub fn Game.enter(edit self, take expedition: Expedition) {
@@ -36,8 +40,9 @@ pub fn Game.act(edit self, action: Action) {
   if current.fate() is not none { return }
   events = current.act(action) catch refusal { return @report(narration.explain(refusal)) }
   is_through = current.fate() is some(:got_through)
-  @is_news_fresh = false
+  @tone = :stale
   if not events.is_empty() { @report(events.map(narration.tell).join(" ")) }
+  if events.any(event => event is :bitten(_)) { @tone = :urgent }
 
   // After a death the level stays on the screen, so that the player can see what happened.
   if is_through { @leave_level() }
@@ -84,4 +89,4 @@ pub fn Game.has_unsaved_progress(self) -> Bool {
   }
 }
 
-fn Game.report(edit self, news: Str) { (@news, @is_news_fresh) = (news, true) }
+fn Game.report(edit self, news: Str) { (@news, @tone) = (news, :fresh) }

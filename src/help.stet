@@ -7,7 +7,7 @@ import ./widgets { accent, faded, plain }
 import ./world
 
 const advice = """
-  Swim into a bare wire to share up to {power.full_pulse} charge among the bulbs connected to it.
+  Swim into a bare wire to share up to {power.full_pulse} charge among its connected bulbs.
   Bulbs show far chambers, and draw fish that are too dazzled to flee from you.
   Hunters follow, but they see only through lit water. Your glow gives you away.
   Gray places show what you last saw there. They may have changed.

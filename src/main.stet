@@ -24,6 +24,7 @@ const time_to_stop = 5s
 fn play(edit state: Game, save_file: Path) -> ui.Ending {
   options = ui.Options { uses_mouse: false, uses_alt: false }
   (ending, received) = terminal.full_screen(time_to_stop, screen => with ScreenIo = screen.io() {
+    state.tints_water = ScreenIo.palette() is :ansi256 | :true_color
     ui.run(edit state, options, (edit draft, edit provider) => with ui.View = edit provider {
       view.show(edit draft, expedition => saves.save(save_file, expedition))
     })

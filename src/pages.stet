@@ -80,6 +80,14 @@ pub fn ending(edit state: Game, ended: Ending) {
   if ui.is_pressed(:enter) { state.scene = :title }
 }
 
+pub fn quit_question() {
+  page(() => {
+    ui.text("Quit, and lose what you've done since you last saved?", style: plain, align: :center)
+    ui.text("You can save on the landings between levels.", style: faded, align: :center)
+    key_line([("y", "quit"), ("any other key", "stay")])
+  })
+}
+
 // Every level has a row, so it shows how far there is to go.
 fn log_book(reports: [Report]) {
   ui.column(() => {

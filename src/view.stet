@@ -1,11 +1,11 @@
 // What the screen shows, and what each key does.
 import io
 import extra/term_ui as ui
-import extra/tui { Key, Run }
+import extra/tui { Key, Run, Style }
 import ./chart
 import ./dive { Dive }
 import ./expedition { Expedition }
-import ./game { Game }
+import ./game { Game, Tone }
 import ./help
 import ./levels { Level }
 import ./narration
@@ -35,6 +35,12 @@ table action_for(key: Key) -> Action? {
   else                               => none
 }
 
+table news_style(tone: Tone) -> Style {
+  :stale  => faded
+  :fresh  => plain
+  :urgent => alarm
+}
+
 pub fn show(edit state: Game, save: fn(Expedition) fails io.Error) {
   // This comes first, so that no key reaches the scene behind an interruption.
   ui.intercept_keys(event => {
@@ -47,31 +53,17 @@ pub fn show(edit state: Game, save: fn(Expedition) fails io.Error) {
 
   ui.column(height: :fill, style: plain, () => match state.scene {
     _ if state.interruption is some(:help) => help.show()
+    _ if state.interruption is some(:confirming_quit) => pages.quit_question()
     :title => pages.title(edit state)
     :diving(expedition, current) => level(edit state, expedition.level(), current)
     :landing(next) => pages.landing(edit state, next, save)
     :ended(ending) => pages.ending(edit state, ending)
   })
 
-  if state.interruption is some(:confirming_quit) { quit_question() }
   if ui.is_pressed(:char('?')) { state.interruption = :help }
   if ui.is_pressed(:char('q')) {
     if state.has_unsaved_progress() { state.interruption = :confirming_quit } else { ui.quit() }
   }
-}
-
-fn quit_question() {
-  ui.dialog(
-    "quit",
-    "Quit?",
-    width: :fixed(56),
-    () => ui.column(padding: (1, 0), style: plain, () => {
-      ui.text(
-        "You'll lose what you've done since you last saved. You can save on the landings between levels."
-      )
-      key_line([("y", "quit"), ("any other key", "stay")])
-    }),
-  )
 }
 
 fn level(edit state: Game, depth: Level, current: Dive) {
@@ -82,10 +74,8 @@ fn level(edit state: Game, depth: Level, current: Dive) {
     ui.label("{depth.depth()} {depth.title}", style: accent, align: :right, width: :fill)
   })
 
-  ui.canvas((edit frame) => chart.draw(edit frame, current))
-  ui.column(height: :fixed(2), () => {
-    ui.text(state.news, style: if state.is_news_fresh { plain } else { faded })
-  })
+  ui.canvas((edit frame) => chart.draw(edit frame, current, state.tints_water))
+  ui.column(height: :fixed(2), () => { ui.text(state.news, style: news_style(state.tone)) })
 
   if current.fate() is not none {
     ui.label("Your light goes out.", style: alarm)

@@ -121,3 +121,9 @@ test "any keys can be pressed, on a screen of any size" (choices: List<u8>, colu
     })
   }
 }
+
+test "a bite stands out on the turn that it happens" {
+  var state = playing("@p")
+  expect press(edit state, ".").contains("The pike bites you!") and state.tone is :urgent
+  expect press(edit state, ".").contains("The pike bites you!") and state.tone is :stale
+}

@@ -7,7 +7,7 @@ import ./power { Charge }
 import ./world { Health }
 
 pub const plain = Style { color: :rgb(215, 220, 225), background: deep_water }
-pub const faded = Style { ..plain, color: :rgb(140, 150, 165) }
+pub const faded = Style { ..plain, color: :rgb(150, 150, 150) }
 pub const accent = Style { ..plain, color: :rgb(255, 205, 110) }
 pub const electric = Style { ..plain, color: :rgb(110, 225, 245) }
 pub const alarm = Style { ..plain, color: :rgb(255, 110, 100), bold: true }
