@@ -12,6 +12,7 @@ pub data Workings {
   cave: Cave,
   // She arrives in the first chamber.
   chambers: List<Cell>,
+  exit_chamber: Cell,
   // The route of each tunnel, from center to center. They reach every chamber and make no loop.
   main_tunnels: List<List<Cell>>,
 }
@@ -37,11 +38,11 @@ pub fn dig(span: Span, edit rng: Rng) -> Workings {
   side_tunnels = rng.sample(spare_links, side_tunnel_count).map(link => route(link))
   for tunnel in main_tunnels + side_tunnels { dig_tunnel(edit cave, tunnel, edit rng) }
 
-  last = chambers[chambers.size - 1 - rng.below(4)]
-  cave.tiles[inside(column_of(last) + 1, row_of(last) + 1)] = :shaft
+  exit_chamber = chambers[chambers.size - 1 - rng.below(4)]
+  cave.tiles[inside(column_of(exit_chamber) + 1, row_of(exit_chamber) + 1)] = :shaft
   for center in chambers { prop_roof(edit cave, center, edit rng) }
 
-  Workings { cave, chambers, main_tunnels }
+  Workings { cave, chambers, exit_chamber, main_tunnels }
 }
 
 // Makes the bottom gallery of a level: one long hall with two rows of props, and her home in place

@@ -88,17 +88,32 @@ fn hang_wires(workings: Workings, breaks: Size, edit rng: Rng) -> Wiring {
     strings.fittings[halfway(tunnel)] = :bulb
   }
 
-  // The first tunnel is left whole, so that her first pulse always shows another chamber.
-  for tunnel in rng.sample(workings.main_tunnels[1..], breaks) {
-    strings.fittings[halfway(tunnel)] = if rng.chance(0.5) { :cut } else { :blown_bulb }
-  }
-
   for index, center in workings.chambers {
     strings.fittings[center] = :bulb
     if index == 0 or rng.chance(0.6) { hang_bare_wire(edit strings, center) }
   }
 
+  for cell in choose_breaks(workings, strings, edit rng).first_items(breaks) {
+    strings.fittings[cell] = if rng.chance(0.5) { :cut } else { :blown_bulb }
+  }
+
   strings
+}
+
+// The places where the whole string may break, in a random order. The first one hides the way out,
+// so that there's always something worth mending.
+fn choose_breaks(workings: Workings, whole: Wiring, edit rng: Rng) -> List<Cell> {
+  // The first tunnel is left whole, so that her first pulse always shows another chamber.
+  var places = workings.main_tunnels[1..].map(halfway)
+  rng.shuffle(edit places)
+  hiding = places.find_where(cell => {
+    var broken = copy whole
+    broken.fittings[cell] = :cut
+    not broken.connected_bulbs(workings.chambers[0]).has(workings.exit_chamber)
+  }) else panic("the way out is at least two tunnels away")
+
+  places.swap(0, hiding)
+  places
 }
 
 fn halfway(tunnel: [Cell]) -> Cell { tunnel[tunnel.size / 2] }

@@ -55,3 +55,14 @@ test "the seed and the depth decide the level" {
   expect generate(5, :sump, 100).cave != generate(6, :sump, 100).cave
   expect generate(5, :sump, 100).cave != generate(5, :old_stopes, 100).cave
 }
+
+test "the bulb by the way out can't be lit from the start until something is mended" (
+  seed: u32,
+  depth: Level,
+) {
+  level = generate(seed, depth, 100)
+  exit = level.cave.tiles.find_where(tile => tile.is_exit()) else panic("there's no way out")
+  nearest =
+    cells_with(level, :bulb).min_by(cell => grid.distance(cell, Cell(exit))) else panic("no bulbs")
+  expect not level.wiring.connected_bulbs(level.eel.cell).has(nearest)
+}
