@@ -1,0 +1,53 @@
+#!/usr/bin/env python3
+"""Continues and saves an expedition with the built program, $PROGRAM, on a real disk."""
+import fcntl
+import json
+import os
+import pty
+import signal
+import struct
+import subprocess
+import termios
+
+signal.alarm(50)
+
+REPORT = {"turns": 90, "fish_eaten": 3, "bulbs_lit": 5, "bulb_count": 12}
+EXPEDITION = {
+    "seed": 4294967295,
+    "charge": 200,
+    "health": 12,
+    "pouch": {"clips": 9, "bulbs": 9},
+    "finished": [REPORT] * 6,
+}
+
+
+def check_saving(path, arguments):
+    with open(path, "w") as file:
+        json.dump(EXPEDITION, file)
+
+    keyboard, terminal = pty.openpty()
+    fcntl.ioctl(terminal, termios.TIOCSWINSZ, struct.pack("4H", 24, 80, 0, 0))
+    program = subprocess.Popen([os.environ["PROGRAM"], *arguments], stdin=terminal, stdout=terminal)
+    os.close(terminal)
+
+    screen = b""
+    while b"continue" not in screen:
+        screen += os.read(keyboard, 4096)
+
+    # The game has read the file, so if it's there at the end, the game wrote it.
+    os.remove(path)
+    os.write(keyboard, b"cs\rgww.. qy")
+    try:
+        while os.read(keyboard, 4096):
+            pass
+    except OSError:
+        pass  # On Linux, this is how a read says that the program has closed the terminal.
+
+    assert program.wait() == 0
+    with open(path) as file:
+        assert json.load(file) == EXPEDITION
+
+
+check_saving("lamplighter.json", [])
+os.mkdir("elsewhere")
+check_saving("elsewhere/eel.json", ["--save", "elsewhere/eel.json"])
