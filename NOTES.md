@@ -12,3 +12,23 @@
 4. Creatures go by the light that reaches them. Nothing finds me through the dark.
 5. I can always swim to the way down, even with no charge, clips or bulbs.
 6. A saved expedition comes back just as I left it, and a save that fails doesn't cost me the last one.
+
+## Other rules
+- She and the creatures move in four directions. An action that can't be done takes no turn.
+- She starts with 150 charge and holds 200 at most. What a meal would add past that is lost.
+- When she's dark she still lights the eight cells around her, for nothing. She enters each level dark.
+- Light fades with distance, turns corners and stops at rock. Where lights overlap, the brightest counts.
+- The units that don't divide evenly go to the bulbs that are nearest along the wire.
+- A bulb burns a unit every ten turns, and any pulse restarts that count for all of them. More units make it brighter, up to five.
+- A blown bulb breaks the string, as a cut does. On every level, a break lies between her and the bulb by the way out.
+- She starts with one clip and one spare bulb, and can carry nine of each. She picks them up by swimming over them.
+- A creature sees up to seven cells, along a straight line of lit water. Otherwise it swims toward brighter water, or wanders if there's none.
+- A fish flees when it sees her within three cells, unless a bulb dazzles it. A conger won't enter water that bright, or strike into it.
+- A hunter goes for the nearest prey that it sees, and a fish wins a tie. It rests for two turns after a bite, and eight after a meal.
+- A pike's bite takes 2 of her 12 health, a conger's 3 and a catfish's 4. She gets 2 back on each landing, and at 0 the expedition ends.
+- Swimming into a hunter changes places with it. Hunters can't be killed, and no new fish appear in a level.
+- A shock stuns for twelve turns, and lights the water as her glow does for one.
+- There's no going back up. A level is the same each time it's entered with the same seed.
+- There's one save in a file, and it's written only when the player asks. If two games share a file, the last save wins.
+- The game won't start if the save file is there but can't be read, so that it's never overwritten.
+- `q` asks first if progress would be lost. Ctrl-C doesn't.
