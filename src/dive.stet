@@ -23,6 +23,8 @@ pub data Glimpse {
 pub type Memory = [Glimpse?; cell_count]
 
 pub type Dive { world: World, pub readonly light: Light, pub readonly memory: Memory }
+  claim @light == @world.light()
+
   // A place that's lit is shown as it is now.
   claim every cell: Cell {
     if @light.is_lit(cell) { @memory[cell] == glimpse(@world, cell) }

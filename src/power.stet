@@ -74,6 +74,11 @@ pub fn Power.pulse(edit self, connected: [Cell]) -> Charge? {
     }
   }
 
+  // No bulb gets less than an even share, rounded down.
+  claim if result is some(sent) {
+    every cell in connected { @bulbs[cell] >= old @bulbs[cell] + sent / connected.size }
+  }
+
   units = @pulse_size()
   if connected.is_empty() or units < connected.size { return none }
   shares = divide(units, connected.size)

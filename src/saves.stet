@@ -17,6 +17,7 @@ fn to_text(expedition: Expedition) -> Text { json.encode(expedition) }
 
 fn from_bytes(saved: [u8]) -> Expedition { json.decode_saved<Expedition>(saved) }
 
+// Nothing calls this. It states the round trip, for every expedition.
 pub fn reads_back(expedition: Expedition) -> Bool {
   claim succeeds and result
 

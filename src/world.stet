@@ -114,7 +114,8 @@ pub fn World.act(edit self, action: Action) -> List<Event> {
 
   // She can swim into any open cell, whatever is in it and however weak she is.
   claim if action is :swim(direction)
-      and (old @cave).open_step(old @eel.cell, direction) is some(next) {
+      and grid.step(old @eel.cell, direction) is some(next)
+      and (old @cave).tiles[next] is :water | :shaft | :home {
     succeeds and @eel.cell == next
   }
 
