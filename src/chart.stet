@@ -51,14 +51,25 @@ const wire_glyphs: [Str; 16] = [
   "─", "│", "─", "└", "│", "│", "┌", "├", "─", "┘", "─", "┴", "┐", "┤", "┬", "┼",
 ]
 
+// The sign for a place that she remembers. Whether it's lit now has no part in this.
+spec fn is_sign_for(glyph: Str, current: Dive, cell: Cell) -> Bool {
+  seen = current.memory[cell] else return false
+  if cell == current.eel().cell { glyph == "@" } else { glyph == mark_for(seen).glyph }
+}
+
 pub fn draw(edit frame: Frame, current: Dive, tints_water: Bool) {
+  // Every place that she remembers is drawn as she remembers it, and no other place is drawn.
+  claim before put_cell(_, _, cell, glyph, _) { is_sign_for(glyph, current, cell) }
+  claim every cell: Cell {
+    if current.memory[cell] is not none { put_cell(cell: cell) called }
+  }
+
+  claim never uses Frame.put except [fill_with_water, put_cell]
+
   eel = current.eel().cell
   left = margin(frame.columns, grid.columns, grid.column_of(eel))
   top = margin(frame.rows, grid.rows, grid.row_of(eel))
-  for row in 0..frame.rows {
-    frame.put(0, row, " ".repeat(frame.columns), Style { background: deep_water })
-  }
-
+  fill_with_water(edit frame)
   for cell in 0..grid.cell_count {
     seen = current.memory[cell] else continue
     mark = if cell == eel { eel_mark } else { mark_for(seen) }
@@ -70,8 +81,18 @@ pub fn draw(edit frame: Frame, current: Dive, tints_water: Bool) {
       mark.style()
     }
 
-    frame.put(left + grid.column_of(cell), top + grid.row_of(cell), mark.glyph, style)
+    put_cell(edit frame, (left, top), cell, mark.glyph, style)
   }
+}
+
+fn fill_with_water(edit frame: Frame) {
+  for row in 0..frame.rows {
+    frame.put(0, row, " ".repeat(frame.columns), Style { background: deep_water })
+  }
+}
+
+fn put_cell(edit frame: Frame, corner: (Int, Int), cell: Cell, glyph: Str, style: Style) {
+  frame.put(corner.0 + grid.column_of(cell), corner.1 + grid.row_of(cell), glyph, style)
 }
 
 // Where the level begins on one axis. It's centered if there's room, and follows her if not.
