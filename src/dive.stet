@@ -31,6 +31,11 @@ pub type Dive { world: World, pub readonly light: Light, pub readonly memory: Me
   }
 
 pub fn Dive.new(take world: World) -> Dive {
+  // She knows nothing of a new level but what's lit.
+  claim every cell: Cell {
+    (result.memory[cell] is not none) == result.light.is_lit(cell)
+  }
+
   light = world.light()
   var memory: Memory = [none; cell_count]
   look(edit memory, world, light)
@@ -70,6 +75,20 @@ fn look(edit memory: Memory, world: World, light: Light) {
 }
 
 fn glimpse(world: World, cell: Cell) -> Glimpse {
+  // The memory claims lean on this function, so these say that it leaves nothing out.
+  claim result.tile == world.cave.tiles[cell] and result.fitting == world.wiring.fittings[cell]
+  claim result.is_burning == (world.power.bulbs[cell] > 0)
+  claim result.spare == world.spares.get(cell)
+  claim if result.creature is some(species) {
+    any creature in world.wildlife.creatures {
+      creature.cell == cell
+        and creature.species == species
+        and result.is_stunned == (creature.stunned_turns > 0)
+    }
+  } else {
+    not result.is_stunned and every creature in world.wildlife.creatures { creature.cell != cell }
+  }
+
   creature = world.wildlife.find(cell).map(index => world.wildlife.creatures[index])
   Glimpse {
     tile: world.cave.tiles[cell],

@@ -29,6 +29,27 @@ test "a fish is still shown where she last saw it, until light falls there again
   expect current.memory[6]?.creature is none
 }
 
+test "clips and spare bulbs are seen and remembered, until she takes them" {
+  var current = Dive.new(world_of("&@..\n!..."))
+  for _ in 0..2 { _ = current.act(:swim(:east)) }
+  expect not current.light.is_lit(at(0, 0))
+  expect current.memory[at(0, 0)]?.spare == :clip and current.memory[at(0, 1)]?.spare == :bulb
+
+  for _ in 0..3 { _ = current.act(:swim(:west)) }
+  expect current.memory[at(0, 0)]?.spare is none and current.memory[at(0, 1)]?.spare == :bulb
+}
+
+test "a hunter looks stunned on just the turns after which it can't bite" {
+  var current = Dive.new(world_of("@p"))
+  _ = current.act(:shock)
+  for _ in 0..11 {
+    expect current.memory[1]?.is_stunned == true
+    expect current.act(:wait).is_empty()
+  }
+
+  expect current.memory[1]?.is_stunned == false and current.act(:wait) == [:bitten(:pike)]
+}
+
 fn all_charge(level: World) -> Int { level.power.store + level.power.bulbs.sum() }
 
 fn check_turn(before: Dive, after: Dive, events: [Event]) {
