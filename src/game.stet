@@ -75,10 +75,18 @@ pub fn Game.resume(edit self, take expedition: Expedition) {
 
 // The game goes on after a failure, so that the player can make room and try again.
 pub fn Game.save(edit self, expedition: Expedition, write: fn(Expedition) fails io.Error) {
-  write(expedition) catch e { return @report("Couldn't save: {e}") }
+  // It counts as saved only once it has been written, and saving never changes the game.
+  claim @saved == if write_with returned _ { some(expedition) } else { old @saved }
+  claim write_with(expedition: expedition) called
+  claim identical(@scene, old @scene)
+
+  write_with(write, expedition) catch e { return @report("Couldn't save: {e}") }
   @saved = expedition
   @report("")
 }
+
+// A claim can't name the calls of a parameter, so it names these.
+fn write_with(write: fn(Expedition) fails io.Error, expedition: Expedition) { write(expedition) }
 
 // Whether quitting now would lose something.
 pub fn Game.has_unsaved_progress(self) -> Bool {

@@ -17,6 +17,9 @@ data Options is cli.Cli {
   save: cli.File?,  // where to keep the expedition, in place of lamplighter.json
 }
 
+// Nothing else can remove the save, or write a part of it.
+claim never uses files except [saves.load, saves.save]
+
 // How long the program has to finish after a signal such as SIGTERM.
 const time_to_stop = 5s
 

@@ -68,6 +68,14 @@ test "a file that isn't a save is left alone" {
   expect Log.lines.any(line => line.contains("isn't a saved expedition"))
 }
 
+test "a save that can't be opened isn't taken for no save" {
+  run_as_written()
+  saves.save("lamplighter.json", Expedition.new(7))
+  Fs.denied = ["lamplighter.json"]
+  Stdin.after(1s, "q")
+  expect main() == 1 and Log.lines.any(line => line.contains("can't read the save"))
+}
+
 table key_for(action: Action) -> Str {
   :swim(:north) => "w"
   :swim(:east)  => "d"
@@ -104,4 +112,15 @@ test "an expedition that's saved and continued goes just as if she had never sto
   Env.arguments = []
   Stdin.after(1s, "c\r{second_keys}sq")
   expect main() == 0 and saves.load("lamplighter.json") == third
+}
+
+test "when a full disk can't take her progress, q asks, and the old save is still there" {
+  run_as_written()
+  (keys, _) = rehearse(Expedition.new(7))
+  saves.save("lamplighter.json", Expedition.new(7))
+  Fs.free_bytes = 0
+  Stdin.after(1s, "c\r{keys}sq")
+  Stdin.after(2s, "y")
+  expect main() == 0 and Stdout.out.contains("lose")
+  expect saves.load("lamplighter.json") == Expedition.new(7)
 }

@@ -6,12 +6,23 @@ import ./expedition { Expedition }
 // Returns none if there's no file. One that can't be read is a failure, and not a fresh start,
 // since the next save would overwrite it.
 pub fn load(path: Path) -> Expedition? {
+  claim never uses files except [io.read]
+
   saved = io.read(path) catch io.Error { reason: :missing, .. } { return none }
   from_bytes(saved)
 }
 
 // The file is replaced whole, so it holds the old expedition or the new one whatever goes wrong.
-pub fn save(path: Path, expedition: Expedition) { io.save(path, to_text(expedition)) }
+pub fn save(path: Path, expedition: Expedition) {
+  claim never uses files except [io.save]
+  claim before io.save(to, bytes, durable) {
+    to == path and bytes == to_text(expedition).bytes and durable
+  }
+
+  claim succeeds == (io.save returned _)
+
+  io.save(path, to_text(expedition))
+}
 
 fn to_text(expedition: Expedition) -> Text { json.encode(expedition) }
 

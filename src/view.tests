@@ -100,15 +100,50 @@ test "help fits the screen, and the key that closes it does nothing else" {
   expect press(edit state, "d").contains("@·")
 }
 
-test "quitting asks first if something would be lost" {
-  (keys, quits) = each(("q", false), ("qy", true), ("qny", false), ("deq", false), ("desq", true))
-  var state = playing("@>"), session = ui.Session.new((80, 24))
+// Whether the keys quit the game, when saving fails this many times before it works.
+fn quits_after(edit state: Game, keys: Str, failures: Size = 0) -> Bool {
+  var session = ui.Session.new((80, 24)), failures_left = failures
   session.send_keys(keys)
   _ = session.render((edit provider) => with ui.View = edit provider {
-    show(edit state, _ => {})
+    show(edit state, _ => {
+      if failures_left > 0 {
+        failures_left -= 1
+        fail io.error("save", :full)
+      }
+    })
   })
 
-  expect session.has_quit() == quits
+  session.has_quit()
+}
+
+test "quitting asks first if something would be lost" {
+  (keys, quits) = each(("q", false), ("qy", true), ("qny", false), ("deq", false), ("desq", true))
+  var state = Game { ..playing("@>"), saved: each(none, some(Expedition.new(3))) }
+  expect quits_after(edit state, keys) == quits
+}
+
+test "quitting doesn't ask on the title, after a death or at an ending" {
+  var state = playing("@C")
+  expect quits_after(edit state, "..........{each("", "\r", "\r\r")}q")
+}
+
+test "after a save that failed, quitting still asks, until one works" {
+  earlier = each(none, some(Expedition.new(3)))
+  var state = Game { ..playing("@>"), saved: earlier }
+  expect not quits_after(edit state, "desq", failures: 1)
+  expect state.interruption is some(:confirming_quit) and state.saved == earlier
+  expect press(edit state, "n").contains("Couldn't save")
+  expect quits_after(edit state, "ssq", failures: 1) and state.saved?.seed == 7
+}
+
+test "nothing is saved unasked, and a death leaves the save to continue" {
+  var state = Game { ..playing("@>"), saved: Expedition.new(3) }
+  _ = press(edit state, "de\r")
+  expect state.scene is :diving(_, _) and state.saved == Expedition.new(3)
+
+  state.scene = playing("@C").scene
+  expect press(edit state, "..........\r\r").contains("continue above The Adit")
+  expect press(edit state, "c").contains("Saved.")
 }
 
 test "any keys can be pressed, on a screen of any size" (choices: List<u8>, columns: u8, rows: u8) {
