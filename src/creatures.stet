@@ -39,6 +39,8 @@ pub fn Creature.choose(self, senses: Senses, whim: Whim) -> Move {
       and (senses.eel?.cell == cell or senses.nearest_fish?.cell == cell)
   }
 
+  claim if result is :drift(way) | :dart(way) { senses.ways.has(way) }
+
   if @species.is_hunter() { @hunt(senses, whim) } else { @forage(senses, whim) }
 }
 

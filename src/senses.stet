@@ -19,6 +19,14 @@ pub fn sense(at: Cell, cave: Cave, light: Light, bodies: Bodies) -> Senses {
   claim (result.eel is not none) == can_see(at, bodies.eel, cave, light)
   claim if result.nearest_fish is some(fish) { can_see(at, fish.cell, cave, light) }
   claim if not light.is_lit(at) { result.eel is none and result.nearest_fish is none }
+  claim every way in result.ways {
+    grid.distance(at, way.cell) == 1
+      and cave.is_open(way.cell)
+      and way.light == light.at(way.cell)
+      and way.cell != bodies.eel
+      and not bodies.fish.has(way.cell)
+      and not bodies.hunters.has(way.cell)
+  }
 
   ways = Direction.all.filter_map(direction => {
     cell = try cave.open_step(at, direction)

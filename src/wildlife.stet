@@ -32,9 +32,39 @@ pub fn Wildlife.stun(edit self, reaches: fn(Cell) -> Bool) -> Size {
   count
 }
 
+// What one turn can make of a creature. If it has turns to sit out, it has exactly one fewer.
+spec fn is_a_turn_on(before: Creature, after: Creature) -> Bool {
+  if before.stunned_turns > 0 {
+    after == Creature { ..before, stunned_turns: before.stunned_turns - 1 }
+  } else if before.pause > 0 {
+    after == Creature { ..before, pause: before.pause - 1 }
+  } else {
+    after.species == before.species
+      and after.stunned_turns == 0
+      and grid.distance(before.cell, after.cell) <= 1
+  }
+}
+
 pub fn Wildlife.take_turns(edit self, cave: Cave, light: Light, eel: Cell) -> List<Strike> {
+  // No creature misses its turn or gets two, whoever is eaten meanwhile.
+  claim every after in @creatures {
+    any before in old @creatures { is_a_turn_on(before, after) }
+  }
+
+  // Nothing appears, and nothing goes without being eaten.
+  claim @creatures.size == old @creatures.size - result.count(strike => strike is :ate_fish(_))
+
   var strikes = List<Strike>(), index = 0
   while index < @creatures.size {
+    invariant 0 <= index <= @creatures.size
+    invariant every done in 0..index {
+      any before in old @creatures { is_a_turn_on(before, @creatures[done]) }
+    }
+
+    invariant every waiting in index..@creatures.size { (old @creatures).has(@creatures[waiting]) }
+    invariant @creatures.size
+      == old @creatures.size - strikes.count(strike => strike is :ate_fish(_))
+
     species = @creatures[index].species
     match @take_turn(index, cave, light, eel) {
       none => {}
@@ -56,6 +86,9 @@ pub fn Wildlife.take_turns(edit self, cave: Cave, light: Light, eel: Cell) -> Li
 // Returns the cell that it strikes at, if it does.
 fn Wildlife.take_turn(edit self, index: Size, cave: Cave, light: Light, eel: Cell) -> Cell? {
   require index < @creatures.size
+
+  claim @creatures == (old @creatures).with_item_at(index, @creatures[index])
+  claim is_a_turn_on(old @creatures[index], @creatures[index])
 
   // Nothing strikes from the dark, into it, or from a distance, and nothing that's stunned strikes.
   spec striker = old @creatures[index]

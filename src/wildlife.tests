@@ -60,3 +60,23 @@ test "in the dark, creatures do the same wherever she is" (seed: u32, first: u8,
   expect after_turns(hiding[0], 30, seed) == after_turns(hiding[1], 30, seed)
   expect after_turns(hiding[0], 30, seed).size == 5
 }
+
+// Creatures take their turns in the order of the list, which shifts when a fish is eaten.
+test "each creature has one turn, wherever an eaten fish is in the order" {
+  var level = world_of("fpo..C.c#@")
+  [fish, pike, catfish, conger] = level.wildlife.creatures else panic("there are four")
+  var order: List<Creature> = [Creature { ..catfish, stunned_turns: 5 }]
+  order.insert(each(0..2), Creature { ..conger, pause: 5 })
+  order.insert(each(0..3), pike)
+  order.insert(each(0..4), Creature { ..fish, stunned_turns: 5 })
+  level.wildlife.creatures = order
+
+  light =
+    Light.cast(level.cave, Source { cell: 9, strength: 4 }, [Source { cell: 2, strength: 14 }])
+  expect level.wildlife.take_turns(level.cave, light, level.eel.cell) == [:ate_fish(:pike)]
+  expect level.wildlife.creatures.sorted_by(creature => creature.cell) == [
+    Creature { ..pike, pause: 8 },
+    Creature { ..catfish, stunned_turns: 4 },
+    Creature { ..conger, pause: 4 },
+  ]
+}
