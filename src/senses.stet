@@ -17,7 +17,10 @@ pub data Bodies { eel: Cell, fish: List<Cell> = [], hunters: List<Cell> = [] }
 
 pub fn sense(at: Cell, cave: Cave, light: Light, bodies: Bodies) -> Senses {
   claim (result.eel is not none) == can_see(at, bodies.eel, cave, light)
-  claim if result.nearest_fish is some(fish) { can_see(at, fish.cell, cave, light) }
+  claim if result.nearest_fish is some(fish) {
+    bodies.fish.has(fish.cell) and can_see(at, fish.cell, cave, light)
+  }
+
   claim if not light.is_lit(at) { result.eel is none and result.nearest_fish is none }
   claim every way in result.ways {
     grid.distance(at, way.cell) == 1

@@ -19,6 +19,19 @@ pub fn Wildlife.find(self, cell: Cell) -> Size? {
   @creatures.find_where(creature => creature.cell == cell)
 }
 
+// Each creature has a cell of open water to itself, and none is in hers.
+pub spec fn Wildlife.is_well_placed(self, cave: Cave, eel: Cell) -> Bool {
+  every index, creature in @creatures {
+    cave.is_open(creature.cell) and creature.cell != eel and every other in 0..@creatures.size {
+      if other != index { @creatures[other].cell != creature.cell }
+    }
+  }
+}
+
+pub spec fn Wildlife.hunter_count(self) -> Int {
+  @creatures.count(creature => creature.species is not :minnow)
+}
+
 // Stuns every creature in a cell that the shock reaches, and returns how many there were.
 pub fn Wildlife.stun(edit self, reaches: fn(Cell) -> Bool) -> Size {
   var count: Size = 0
@@ -54,6 +67,12 @@ pub fn Wildlife.take_turns(edit self, cave: Cave, light: Light, eel: Cell) -> Li
   // Nothing appears, and nothing goes without being eaten.
   claim @creatures.size == old @creatures.size - result.count(strike => strike is :ate_fish(_))
 
+  // They keep out of the rock and each other's way, and only fish are eaten.
+  spec was_well_placed = old @is_well_placed(cave, eel)
+  claim if was_well_placed {
+    @is_well_placed(cave, eel) and @hunter_count() == old @hunter_count()
+  }
+
   var strikes = List<Strike>(), index = 0
   while index < @creatures.size {
     invariant 0 <= index <= @creatures.size
@@ -64,6 +83,9 @@ pub fn Wildlife.take_turns(edit self, cave: Cave, light: Light, eel: Cell) -> Li
     invariant every waiting in index..@creatures.size { (old @creatures).has(@creatures[waiting]) }
     invariant @creatures.size
       == old @creatures.size - strikes.count(strike => strike is :ate_fish(_))
+    invariant if was_well_placed {
+      @is_well_placed(cave, eel) and @hunter_count() == old @hunter_count()
+    }
 
     species = @creatures[index].species
     match @take_turn(index, cave, light, eel) {
@@ -89,6 +111,10 @@ fn Wildlife.take_turn(edit self, index: Size, cave: Cave, light: Light, eel: Cel
 
   claim @creatures == (old @creatures).with_item_at(index, @creatures[index])
   claim is_a_turn_on(old @creatures[index], @creatures[index])
+  claim if old @is_well_placed(cave, eel) { @is_well_placed(cave, eel) }
+  claim if result is some(cell) and cell != eel {
+    any prey in @creatures { prey.cell == cell and prey.species is :minnow }
+  }
 
   // Nothing strikes from the dark, into it, or from a distance, and nothing that's stunned strikes.
   spec striker = old @creatures[index]
@@ -129,6 +155,15 @@ fn go(edit creature: Creature, way: Way, pause: Size) {
 }
 
 fn Wildlife.bodies(self, eel: Cell) -> Bodies {
+  claim result.eel == eel
+  claim every creature in @creatures {
+    result.fish.has(creature.cell) or result.hunters.has(creature.cell)
+  }
+
+  claim every cell in result.fish {
+    any creature in @creatures { creature.cell == cell and creature.species is :minnow }
+  }
+
   var bodies = Bodies { eel }
   for creature in @creatures {
     edit group = if creature.species.is_hunter() { bodies.hunters } else { bodies.fish }

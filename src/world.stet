@@ -100,6 +100,10 @@ spec fn World.is_a_meal(self, action: Action) -> Bool {
   }
 }
 
+spec fn World.is_well_placed(self) -> Bool {
+  @cave.is_open(@eel.cell) and @wildlife.is_well_placed(@cave, @eel.cell)
+}
+
 // Plays a turn.
 pub fn World.act(edit self, action: Action) -> List<Event> {
   require @fate is none
@@ -118,6 +122,19 @@ pub fn World.act(edit self, action: Action) -> List<Event> {
       and (old @cave).tiles[next] is :water | :shaft | :home {
     succeeds and @eel.cell == next
   }
+
+  // Nothing that she does can cut her off from the way down, or keep her from taking it.
+  claim @cave == old @cave
+  claim if action is :use and (old @cave).tiles[old @eel.cell] is :shaft | :home {
+    succeeds and @fate == :got_through
+  }
+
+  // No two bodies ever share a cell or enter the rock, no hunter dies, and no fish appears.
+  claim if old @is_well_placed() {
+    @is_well_placed() and @wildlife.hunter_count() == old @wildlife.hunter_count()
+  }
+
+  claim @wildlife.creatures.size <= old @wildlife.creatures.size
 
   var events = List<Event>()
   match action {
