@@ -15,6 +15,40 @@ pub data Senses { light: Brightness, ways: List<Way>, eel: Sighting?, nearest_fi
 // Where everyone really is.
 pub data Bodies { eel: Cell, fish: List<Cell> = [], hunters: List<Cell> = [] }
 
+// The claims define a line of sight by geometry, so that they don't lean on `can_see`.
+
+// The number of steps from one cell to the other, if a step may be diagonal.
+spec fn span(from: Cell, to: Cell) -> Int {
+  max((column_of(to) - column_of(from)).abs(), (row_of(to) - row_of(from)).abs())
+}
+
+// Whether the straight line between two centers passes within half a cell of this one's center.
+spec fn is_on_line(cell: Cell, from: Cell, to: Cell) -> Bool {
+  skew = (column_of(cell) - column_of(from)) * (row_of(to) - row_of(from))
+    - (row_of(cell) - row_of(from)) * (column_of(to) - column_of(from))
+  span(from, cell) + span(cell, to) == span(from, to) and 2 * skew.abs() <= span(from, to)
+}
+
+// Both ends are lit, and so is the water at each step of the line between them.
+pub spec fn is_in_sight(from: Cell, to: Cell, cave: Cave, light: Light) -> Bool {
+  light.is_lit(from)
+    and light.is_lit(to)
+    and grid.distance(from, to) <= 7
+    and every steps in 1..span(from, to) {
+      any cell: Cell {
+        span(from, cell) == steps
+          and is_on_line(cell, from, to)
+          and cave.is_open(cell)
+          and light.is_lit(cell)
+      }
+    }
+}
+
+// Neither in sight nor touching.
+pub spec fn is_hidden(from: Cell, eel: Cell, cave: Cave, light: Light) -> Bool {
+  not is_in_sight(from, eel, cave, light) and grid.distance(from, eel) > 1
+}
+
 pub fn sense(at: Cell, cave: Cave, light: Light, bodies: Bodies) -> Senses {
   claim (result.eel is not none) == can_see(at, bodies.eel, cave, light)
   claim if result.nearest_fish is some(fish) {
@@ -22,6 +56,11 @@ pub fn sense(at: Cell, cave: Cave, light: Light, bodies: Bodies) -> Senses {
   }
 
   claim if not light.is_lit(at) { result.eel is none and result.nearest_fish is none }
+  claim if result.eel is some(eel) {
+    eel.cell == bodies.eel and is_in_sight(at, eel.cell, cave, light)
+  }
+
+  claim if result.nearest_fish is some(fish) { is_in_sight(at, fish.cell, cave, light) }
   claim every way in result.ways {
     grid.distance(at, way.cell) == 1
       and cave.is_open(way.cell)
@@ -46,7 +85,7 @@ pub fn sense(at: Cell, cave: Cave, light: Light, bodies: Bodies) -> Senses {
   }
 }
 
-// A creature in the dark senses just the same wherever she is, unless she's touching it.
+// A creature senses just the same wherever she's hidden, even if it's in the light itself.
 pub proof fn the_dark_hides_her(
   at: Cell,
   cave: Cave,
@@ -54,11 +93,26 @@ pub proof fn the_dark_hides_her(
   bodies: Bodies,
   elsewhere: Cell,
 ) {
-  require not light.is_lit(at)
-  require grid.distance(at, bodies.eel) > 1 and grid.distance(at, elsewhere) > 1
+  require is_hidden(at, bodies.eel, cave, light) and is_hidden(at, elsewhere, cave, light)
 
   claim sense(at, cave, light, bodies)
     == sense(at, cave, light, Bodies { ..bodies, eel: elsewhere })
+}
+
+// A ring of dark water around her hides her from everything outside it, however bright it is there.
+pub proof fn a_dark_ring_hides_her(at: Cell, cave: Cave, light: Light, eel: Cell, radius: Size) {
+  require cave.is_open(at) and 2 <= radius <= span(at, eel)
+  require every cell: Cell {
+    if span(cell, eel) == radius and cave.is_open(cell) { not light.is_lit(cell) }
+  }
+
+  claim is_hidden(at, eel, cave, light)
+
+  prove every cell: Cell {
+    if span(at, cell) == span(at, eel) - radius and is_on_line(cell, at, eel) {
+      span(cell, eel) == radius
+    }
+  }
 }
 
 fn nearest_seen(at: Cell, targets: [Cell], cave: Cave, light: Light) -> Sighting? {
@@ -69,6 +123,23 @@ fn nearest_seen(at: Cell, targets: [Cell], cave: Cave, light: Light) -> Sighting
 
 // A creature sees only along a short, straight line of water that's lit all the way.
 fn can_see(at: Cell, target: Cell, cave: Cave, light: Light) -> Bool {
+  claim if result { is_in_sight(at, target, cave, light) }
+
+  // Nothing but darkness, rock or distance hides her.
+  claim if light.is_lit(at)
+      and light.is_lit(target)
+      and grid.distance(at, target) <= 7
+      and every cell: Cell {
+        if is_on_line(cell, at, target) { cave.is_open(cell) and light.is_lit(cell) }
+      } {
+    result
+  }
+
+  spec line = cells_between(at, target)
+  prove every steps in 1..span(at, target) {
+    span(at, line[steps - 1]) == steps and is_on_line(line[steps - 1], at, target)
+  }
+
   light.is_lit(at)
     and light.is_lit(target)
     and grid.distance(at, target) <= sight_range
@@ -76,16 +147,41 @@ fn can_see(at: Cell, target: Cell, cave: Cave, light: Light) -> Bool {
 }
 
 fn cells_between(from: Cell, to: Cell) -> List<Cell> {
-  across = column_of(to) - column_of(from)
-  down = row_of(to) - row_of(from)
-  length = max(across.abs(), down.abs())
-  var cells = List<Cell>()
-  for done in 1..length {
-    cell = grid.offset(from, rounded(across * done, length), rounded(down * done, length))
-    cells.push(cell else panic("a line between two cells stays on the level"))
-  }
+  claim result.size == max(span(from, to) - 1, 0)
+  claim every index, cell in result { span(from, cell) == index + 1 and is_on_line(cell, from, to) }
 
+  length = max((column_of(to) - column_of(from)).abs(), (row_of(to) - row_of(from)).abs())
+  var cells = List<Cell>()
+  for done in 1..length { cells.push(cell_along(from, to, done, length)) }
   cells
 }
 
-fn rounded(dividend: Int, divisor: Int) -> Int { (2 * dividend + divisor).floor_div(2 * divisor) }
+fn cell_along(from: Cell, to: Cell, done: Int, length: Int) -> Cell {
+  proved require 0 < done < length and length == span(from, to)
+  claim span(from, result) == done and is_on_line(result, from, to)
+
+  across = share_of(column_of(to) - column_of(from), done, length)
+  down = share_of(row_of(to) - row_of(from), done, length)
+  cell = grid.offset(from, across, down) else panic("a line between two cells stays on the level")
+  prove column_of(cell) - column_of(from) == across and row_of(cell) - row_of(from) == down
+  spec wide = column_of(to) - column_of(from)
+  spec tall = row_of(to) - row_of(from)
+  prove 2 * (across * tall - down * wide).abs() <= length by {
+    cases wide == length
+    cases wide == -length
+    cases tall == length
+  }
+
+  cell
+}
+
+// This much of the whole, rounded to the nearest.
+fn share_of(whole: Int, done: Int, length: Int) -> Int {
+  proved require 0 < done < length and whole.abs() <= length
+  claim 2 * (result * length - whole * done).abs() <= length
+  claim min(whole, 0) <= result <= max(whole, 0)
+  claim result.abs() <= done and (whole - result).abs() <= length - done
+  claim if whole.abs() == length { result == done * whole.sign() }
+
+  (2 * whole * done + length).floor_div(2 * length)
+}

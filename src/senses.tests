@@ -2,8 +2,8 @@ import ./grid { cell_count }
 import ./sketch { cave_of, marked }
 
 // Whether the f sees the @, when everything is lit but the cells marked _.
-fn sees_her(drawing: Str) -> Bool {
-  var light = Light { from_eel: [0; cell_count], from_bulbs: [9; cell_count] }
+fn sees_her(drawing: Str, brightness: Brightness = 9) -> Bool {
+  var light = Light { from_eel: [0; cell_count], from_bulbs: [brightness; cell_count] }
   for cell in marked(drawing, '_') { light.from_bulbs[cell] = 0 }
   at = marked(drawing, 'f')[0]
   sense(at, cave_of(drawing), light, Bodies { eel: marked(drawing, '@')[0] }).eel is not none
@@ -19,6 +19,13 @@ test "rock or darkness on the line hides her" {
   expect not sees_her("f.{blocker}.@")
   expect not sees_her("f..\n.{blocker}.\n..@")
   expect sees_her("f.{blocker}\n...\n{blocker}.@")
+}
+
+test "one dark cell anywhere on the line hides her, however bright the rest is" {
+  brightness = each(1, 13, 22)
+  dark = each(0..6)
+  expect sees_her("f......@", brightness)
+  expect not sees_her("f{".".repeat(dark)}_{".".repeat(5 - dark)}@", brightness)
 }
 
 test "a line of sight has no holes in it" (from: Cell, to: Cell) {

@@ -150,19 +150,37 @@ fn Wildlife.take_turn(edit self, index: Size, cave: Cave, light: Light, eel: Cel
   none
 }
 
+// Nothing calls this. It states that a creature's whole turn is the same wherever she's hidden.
+pub fn Wildlife.ignores_where_she_hides(
+  self,
+  index: Size,
+  cave: Cave,
+  light: Light,
+  here: Cell,
+  there: Cell,
+) -> ProofOnly<Bool> {
+  proved require index < @creatures.size
+  proved require senses.is_hidden(@creatures[index].cell, here, cave, light)
+  proved require senses.is_hidden(@creatures[index].cell, there, cave, light)
+  claim result
+
+  prove @bodies(there) == Bodies { ..@bodies(here), eel: there }
+  proof senses.the_dark_hides_her(@creatures[index].cell, cave, light, @bodies(here), there)
+  var first = copy self, second = copy self
+  strikes = (first.take_turn(index, cave, light, here), second.take_turn(index, cave, light, there))
+  proof_only(strikes.0 == strikes.1 and identical(first, second))
+}
+
 fn go(edit creature: Creature, way: Way, pause: Size) {
   creature = Creature { ..creature, cell: way.cell, heading: way.direction, pause }
 }
 
 fn Wildlife.bodies(self, eel: Cell) -> Bodies {
   claim result.eel == eel
-  claim every creature in @creatures {
-    result.fish.has(creature.cell) or result.hunters.has(creature.cell)
-  }
-
-  claim every cell in result.fish {
-    any creature in @creatures { creature.cell == cell and creature.species is :minnow }
-  }
+  claim result.fish
+    == @creatures.filter(creature => creature.species is :minnow).map(creature => creature.cell)
+  claim result.hunters
+    == @creatures.filter(creature => creature.species is not :minnow).map(creature => creature.cell)
 
   var bodies = Bodies { eel }
   for creature in @creatures {

@@ -80,3 +80,21 @@ test "each creature has one turn, wherever an eaten fish is in the order" {
     Creature { ..conger, pause: 4 },
   ]
 }
+
+// Her light is kept the same, so that nothing but her place differs.
+test "creatures in a bulb's light do the same wherever she is, across dark water" (seed: u32) {
+  level = world_of("p.f..C.....@\n.f...c......\n............")
+  var light = Light { from_eel: [0; grid.cell_count], from_bulbs: [0; grid.cell_count] }
+  for row in 0..3 {
+    for column in 0..6 { light.from_bulbs[at(column, row)] = 12 }
+    for column in 8..12 { light.from_eel[at(column, row)] = 4 }
+  }
+
+  var near = Wildlife { ..level.wildlife, rng: random.new(seed) }
+  var far = copy near
+  for _ in 0..2 {
+    expect near.take_turns(level.cave, light, at(8, 1))
+      == far.take_turns(level.cave, light, at(11, 2))
+    expect near.creatures == far.creatures
+  }
+}
