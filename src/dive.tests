@@ -69,6 +69,9 @@ fn check_turn(before: Dive, after: Dive, events: [Event]) {
     }
   }
 
+  damage = events.sum(event => if event is :bitten(species) { Int(species.bite) } else { 0 })
+  expect after.eel().health == max(before.eel().health - damage, 0)
+
   // Nothing bites her from out of sight.
   if after.eel().health < before.eel().health {
     expect after.world.wildlife.creatures.any(creature => {

@@ -58,6 +58,16 @@ spec fn is_a_turn_on(before: Creature, after: Creature) -> Bool {
   }
 }
 
+// A hunter that's awake and next to her, with both of them in the light.
+pub spec fn is_poised(creature: Creature, light: Light, eel: Cell) -> Bool {
+  creature.species is not :minnow
+    and creature.stunned_turns == 0
+    and creature.pause == 0
+    and grid.distance(creature.cell, eel) == 1
+    and light.is_lit(creature.cell)
+    and light.is_lit(eel)
+}
+
 pub fn Wildlife.take_turns(edit self, cave: Cave, light: Light, eel: Cell) -> List<Strike> {
   // No creature misses its turn or gets two, whoever is eaten meanwhile.
   claim every after in @creatures {
@@ -73,6 +83,13 @@ pub fn Wildlife.take_turns(edit self, cave: Cave, light: Light, eel: Cell) -> Li
     @is_well_placed(cave, eel) and @hunter_count() == old @hunter_count()
   }
 
+  // She's bitten only by a hunter that began the turn poised to.
+  claim every strike in result {
+    if strike is :bit_her(species) {
+      any hunter in old @creatures { hunter.species == species and is_poised(hunter, light, eel) }
+    }
+  }
+
   var strikes = List<Strike>(), index = 0
   while index < @creatures.size {
     invariant 0 <= index <= @creatures.size
@@ -85,6 +102,12 @@ pub fn Wildlife.take_turns(edit self, cave: Cave, light: Light, eel: Cell) -> Li
       == old @creatures.size - strikes.count(strike => strike is :ate_fish(_))
     invariant if was_well_placed {
       @is_well_placed(cave, eel) and @hunter_count() == old @hunter_count()
+    }
+
+    invariant every strike in strikes {
+      if strike is :bit_her(species) {
+        any hunter in old @creatures { hunter.species == species and is_poised(hunter, light, eel) }
+      }
     }
 
     species = @creatures[index].species
@@ -123,6 +146,8 @@ fn Wildlife.take_turn(edit self, index: Size, cave: Cave, light: Light, eel: Cel
       and light.is_lit(cell)
       and grid.distance(striker.cell, cell) == 1
       and striker.stunned_turns == 0
+      and striker.pause == 0
+      and striker.species is not :minnow
   }
 
   bodies = @bodies(eel)

@@ -104,6 +104,10 @@ spec fn World.is_well_placed(self) -> Bool {
   @cave.is_open(@eel.cell) and @wildlife.is_well_placed(@cave, @eel.cell)
 }
 
+spec fn damage(events: [Event]) -> Int {
+  events.sum(event => if event is :bitten(species) { species.bite } else { 0 })
+}
+
 // Plays a turn.
 pub fn World.act(edit self, action: Action) -> List<Event> {
   require @fate is none
@@ -135,6 +139,25 @@ pub fn World.act(edit self, action: Action) -> List<Event> {
   }
 
   claim @wildlife.creatures.size <= old @wildlife.creatures.size
+
+  // She loses health only by the bites that she's told of, and dies just when it runs out.
+  claim if succeeds { @eel.health == max(old @eel.health - damage(result), 0) }
+  claim if old @eel.health > 0 { (@fate is some(:killed_by(_))) == (@eel.health == 0) }
+
+  // Each bite is from a hunter that was awake, and that she ended her move beside or swam into.
+  // It's in the light that she sees by.
+  claim if succeeds {
+    every event in result {
+      if event is :bitten(species) {
+        any hunter in old @wildlife.creatures {
+          hunter.species == species
+            and hunter.stunned_turns == 0
+            and grid.distance(hunter.cell, @eel.cell) <= 1
+            and @light().is_lit(hunter.cell)
+        }
+      }
+    }
+  }
 
   var events = List<Event>()
   match action {
@@ -229,6 +252,8 @@ fn World.pay_for_glow(edit self, edit events: List<Event>) {
 }
 
 fn World.move_creatures(edit self, edit events: List<Event>) {
+  claim @eel.health == max(old @eel.health - (damage(events) - damage(old events)), 0)
+
   for strike in @wildlife.take_turns(@cave, @light(), @eel.cell) {
     match strike {
       :ate_fish(species) => events.push(:fish_taken(species))

@@ -95,6 +95,25 @@ test "a hunter next to her bites every third turn" {
   expect level.play([:wait; 4]) == [:bitten(:pike), :bitten(:pike)] and level.eel.health == 8
 }
 
+test "a pike's bite takes 2 health, a conger's 3 and a catfish's 4" {
+  (hunter, left) = each(("p", 10), ("c", 9), ("C", 8))
+  var level = world_of("@{hunter}")
+  _ = level.act(:wait)
+  expect level.eel.health == left
+}
+
+test "a pike in a bulb's light doesn't notice her across dark water, until she glows" {
+  is_glowing = each(true, false)
+  var level = world_of("@...p.....o", charge: 1)
+  _ = level.power.pulse([10])
+  _ = level.power.feed(10)
+  expect level.light().is_lit(4) and not level.light().is_lit(3)
+
+  level.eel.is_glowing = is_glowing
+  _ = level.act(:wait)
+  expect level.wildlife.creatures[0].cell == if is_glowing { 3 } else { 5 }
+}
+
 test "a hunter takes a fish before her, if they're as near" {
   var level = world_of("@pfo")
   level.wildlife.creatures[0].pause = 1
