@@ -41,6 +41,20 @@ pub fn Creature.choose(self, senses: Senses, whim: Whim) -> Move {
 
   claim if result is :drift(way) | :dart(way) { senses.ways.has(way) }
 
+  // Light draws it. If it sees no one and can bear the glare, it takes the brightest way, when
+  // that's brighter than here.
+  spec is_calm = senses.eel is none and (@species is :minnow or senses.nearest_fish is none)
+  spec can_go_on = if @species is :pike | :catfish {
+    true
+  } else {
+    senses.light < dazzling
+      and (@species is :minnow or senses.ways.all(way => way.light < dazzling))
+  }
+
+  claim if is_calm and can_go_on and senses.ways.any(way => way.light > senses.light) {
+    result is :drift(chosen) and every way in senses.ways { way.light <= chosen.light }
+  }
+
   if @species.is_hunter() { @hunt(senses, whim) } else { @forage(senses, whim) }
 }
 

@@ -49,6 +49,13 @@ pub spec fn is_hidden(from: Cell, eel: Cell, cave: Cave, light: Light) -> Bool {
   not is_in_sight(from, eel, cave, light) and grid.distance(from, eel) > 1
 }
 
+spec fn is_free(cell: Cell, cave: Cave, bodies: Bodies) -> Bool {
+  cave.is_open(cell)
+    and cell != bodies.eel
+    and not bodies.fish.has(cell)
+    and not bodies.hunters.has(cell)
+}
+
 pub fn sense(at: Cell, cave: Cave, light: Light, bodies: Bodies) -> Senses {
   claim (result.eel is not none) == can_see(at, bodies.eel, cave, light)
   claim if result.nearest_fish is some(fish) {
@@ -61,13 +68,19 @@ pub fn sense(at: Cell, cave: Cave, light: Light, bodies: Bodies) -> Senses {
   }
 
   claim if result.nearest_fish is some(fish) { is_in_sight(at, fish.cell, cave, light) }
+
+  // It feels the light in its own cell, and in each free one next to it.
+  claim result.light == light.at(at)
+  claim every direction: Direction {
+    if grid.step(at, direction) is some(next) and is_free(next, cave, bodies) {
+      result.ways.has(Way { direction, cell: next, light: light.at(next) })
+    }
+  }
+
   claim every way in result.ways {
     grid.distance(at, way.cell) == 1
-      and cave.is_open(way.cell)
+      and is_free(way.cell, cave, bodies)
       and way.light == light.at(way.cell)
-      and way.cell != bodies.eel
-      and not bodies.fish.has(way.cell)
-      and not bodies.hunters.has(way.cell)
   }
 
   ways = Direction.all.filter_map(direction => {

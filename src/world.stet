@@ -159,6 +159,13 @@ pub fn World.act(edit self, action: Action) -> List<Event> {
     }
   }
 
+  // The creatures move once in each turn that she stays for, and by just the light that she then
+  // sees.
+  claim if succeeds and @fate != :got_through { Wildlife.take_turns.calls.size == 1 }
+  claim every Wildlife.take_turns(_, cave, light, eel) returned _ {
+    cave == @cave and light == @light() and eel == @eel.cell
+  }
+
   var events = List<Event>()
   match action {
     :swim(direction) => @swim(direction, edit events)

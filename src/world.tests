@@ -37,6 +37,27 @@ test "touching a bare wire lights the bulbs up to the break" {
   expect level.power.store == 60 and level.power.bulbs[..9] == [0, 0, 14, 0, 13, 0, 13, 0, 0]
 }
 
+// The fish and the hunter start at the very edge of the bulb's light, far from her own.
+test "a touch of a wire draws a fish to the bulb, and then the hunter that eats it" (seed: u32) {
+  drawing = """
+    @*-------------
+    ##############-
+    ....H.........o.........f....
+    """
+  var level = world_of(drawing.replace("H", each("p", "C")))
+  level.wildlife.rng = random.new(seed)
+  bulb = at(14, 2)
+  expect level.act(:swim(:east)) == [:pulsed(40, 1)]
+
+  // Each comes one cell closer with every move, and the fish moves more often.
+  _ = level.play([:wait; 5])
+  [fish, hunter] = level.wildlife.creatures else panic("both are still there")
+  expect fish.cell == bulb + 4
+  expect hunter.cell == bulb - if hunter.species is :pike { 7 } else { 8 }
+
+  expect level.play([:wait; 40]) == [:fish_taken(hunter.species)]
+}
+
 test "she can stay on the wire and pulse again, but insulated wire takes nothing" {
   var level = world_of("@*-o")
   expect level.act(:use) fails :nothing_to_use
