@@ -43,6 +43,11 @@ test "a key that does nothing says why" {
   expect screen_after("@", "e").contains("There's nothing here to use.")
 }
 
+test "a pulse that she's too weak for says what the string needs" {
+  screen = screen_after("@*ooo", "dee{each("e", "ad")}")
+  expect screen.contains("You're too weak. This string needs a charge of 3.")
+}
+
 test "a break says how to mend it, and the pouch is counted" {
   expect screen_after("@x", "d").contains("splice it with a clip")
   expect screen_after("@x!", "ded").contains("Clips 1  Bulbs 3")

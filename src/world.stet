@@ -40,7 +40,13 @@ pub type Event =
   | fish_taken(Species)
 
 // Why an action can't be done.
-pub type Refusal = blocked | too_weak_to_glow | too_weak_to_shock | nothing_to_use | has_no(Spare)
+pub type Refusal =
+  | blocked
+  | too_weak_to_glow
+  | too_weak_to_shock
+  | too_weak_to_pulse(bulbs: Size)
+  | nothing_to_use
+  | has_no(Spare)
 
 // How a level ended.
 pub type Fate = got_through | killed_by(Species)
@@ -216,7 +222,11 @@ fn World.pick_up(edit self, spare: Spare) -> Event {
 
 fn World.use(edit self) -> Event {
   fitting = @wiring.fittings[@eel.cell] else fail Refusal.nothing_to_use
-  if fitting is :bare_wire { return @touch_wire() }
+  if fitting is :bare_wire {
+    touch = @touch_wire()
+    if touch is :too_weak_to_pulse(bulbs) { fail Refusal.too_weak_to_pulse(bulbs) }
+    return touch
+  }
 
   spare = pouch.spare_for(fitting) else fail Refusal.nothing_to_use
   if not @eel.pouch.remove(spare) { fail Refusal.has_no(spare) }

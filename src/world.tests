@@ -70,6 +70,14 @@ test "with fewer units than bulbs, she keeps them" {
   expect level.act(:swim(:east)) == [:too_weak_to_pulse(3)] and level.power.store == 2
 }
 
+test "trying a pulse that she's too weak for takes no turn, so nothing bites her for it" {
+  var level = world_of("@*ooo\n#p###", charge: 2)
+  level.wildlife.creatures[0].pause = 1
+  _ = level.act(:swim(:east))
+  expect level.act(:use) fails :too_weak_to_pulse(3)
+  expect level.turns == 1 and level.eel.health == 12
+}
+
 test "a bulb dims as it burns, and goes out" {
   var level = world_of("@*{"-".repeat(20)}o", charge: 2)
   _ = level.act(:swim(:east))
