@@ -36,6 +36,11 @@ pub fn distance(from: Cell, to: Cell) -> Int {
   (column_of(from) - column_of(to)).abs() + (row_of(from) - row_of(to)).abs()
 }
 
+// The number of steps from one cell to the other, if a step may be diagonal.
+pub spec fn span(from: Cell, to: Cell) -> Int {
+  max((column_of(to) - column_of(from)).abs(), (row_of(to) - row_of(from)).abs())
+}
+
 test "a step never wraps around to another row" (cell: Cell, direction: Direction) {
   if step(cell, direction) is some(next) { expect distance(cell, next) == 1 }
   expect step(columns - 1, :east) is none and step(columns, :west) is none

@@ -1,6 +1,6 @@
 // What reaches a creature. It learns of the eel, or of anything else, only by light.
 import ./cave { Cave }
-import ./grid { Cell, Direction, column_of, row_of }
+import ./grid { Cell, Direction, column_of, row_of, span }
 import ./light { Brightness, Light }
 
 const sight_range = 7
@@ -16,11 +16,6 @@ pub data Senses { light: Brightness, ways: List<Way>, eel: Sighting?, nearest_fi
 pub data Bodies { eel: Cell, fish: List<Cell> = [], hunters: List<Cell> = [] }
 
 // The claims define a line of sight by geometry, so that they don't lean on `can_see`.
-
-// The number of steps from one cell to the other, if a step may be diagonal.
-spec fn span(from: Cell, to: Cell) -> Int {
-  max((column_of(to) - column_of(from)).abs(), (row_of(to) - row_of(from)).abs())
-}
 
 // Whether the straight line between two centers passes within half a cell of this one's center.
 spec fn is_on_line(cell: Cell, from: Cell, to: Cell) -> Bool {

@@ -80,9 +80,32 @@ pub fn World.new(take cave: Cave, wiring: Wiring, start: Cell, charge: Charge) -
 }
 
 pub fn World.light(self) -> Light {
+  // She's never quite blind, and every bulb with charge shines.
+  claim result.is_lit(@eel.cell)
+  claim every cell: Cell {
+    if @power.bulbs[cell] > 0 { result.is_lit(cell) }
+  }
+
+  // There's no other light. When she's dark, hers reaches only the cells that touch her.
+  spec reach = if @eel.is_glowing or @eel.is_shocking { 5 } else { 1 }
+  claim every cell: Cell {
+    if result.is_lit(cell) {
+      grid.span(@eel.cell, cell) <= reach
+        or any bulb: Cell { @power.bulbs[bulb] > 0 and grid.span(bulb, cell) <= 10 }
+    }
+  }
+
   strength = if @eel.is_glowing or @eel.is_shocking { glow_strength } else { ember_strength }
   var burning = List<Source>()
   for cell in 0..cell_count {
+    invariant every done in 0..cell {
+      if @power.bulbs[done] > 0 {
+        any source in burning { source.cell == done and source.strength > 0 }
+      }
+    }
+
+    invariant every source in burning { @power.bulbs[source.cell] > 0 and source.strength <= 22 }
+
     units = @power.bulbs[cell]
     if units > 0 {
       burning.push(Source { cell, strength: bulb_strength(units) })

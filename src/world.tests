@@ -78,6 +78,13 @@ test "trying a pulse that she's too weak for takes no turn, so nothing bites her
   expect level.turns == 1 and level.eel.health == 12
 }
 
+test "more units make a bulb brighter, up to five" {
+  (charge, brightness) = each((1, 14), (4, 20), (5, 22), (6, 22), (40, 22))
+  var level = world_of("@*o", charge: charge)
+  _ = level.act(:swim(:east))
+  expect level.light().at(2) == brightness
+}
+
 test "a bulb dims as it burns, and goes out" {
   var level = world_of("@*{"-".repeat(20)}o", charge: 2)
   _ = level.act(:swim(:east))
