@@ -129,6 +129,18 @@ spec fn World.is_a_meal(self, action: Action) -> Bool {
   }
 }
 
+// The bulbs on the string whose bare wire this action touches, or none of them if it touches none.
+spec fn World.bulbs_touched(self, action: Action) -> [Cell] {
+  reached = match action {
+    :swim(direction) => @cave.open_step(@eel.cell, direction)
+    :use if not @cave.tiles[@eel.cell].is_exit() => some(@eel.cell)
+    else => none
+  }
+
+  cell = reached else return []
+  if @wiring.fittings[cell] is some(:bare_wire) { @wiring.connected_bulbs(cell) } else { [] }
+}
+
 spec fn World.is_well_placed(self) -> Bool {
   @cave.is_open(@eel.cell) and @wildlife.is_well_placed(@cave, @eel.cell)
 }
@@ -145,6 +157,24 @@ pub fn World.act(edit self, action: Action) -> List<Event> {
   spec food = if old @is_a_meal(action) { fish_charge } else { 0 }
   claim @power.total() <= old @power.total() + food
   claim @power.store <= old @power.store + food
+
+  // A touch lights every connected bulb, if she has a unit for each, and nothing else charges one.
+  spec touched = old @bulbs_touched(action)
+  spec is_a_pulse = 0 < touched.size <= min(old @power.store, power.full_pulse)
+  claim if is_a_pulse {
+    succeeds and every cell in touched {
+      @power.bulbs[cell] > old @power.bulbs[cell] and @light().is_lit(cell)
+    }
+  }
+
+  claim every cell: Cell {
+    if @power.bulbs[cell] > old @power.bulbs[cell] { touched.has(cell) }
+  }
+
+  // In the turn of a pulse, the bulbs get all that she loses, apart from what her glow costs.
+  claim if is_a_pulse and food == 0 {
+    @power.total() == old @power.total() - if @eel.is_glowing { glow_cost } else { 0 }
+  }
 
   // An action that's refused takes no turn, and changes nothing.
   claim if fails { identical(self, old self) }

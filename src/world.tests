@@ -1,3 +1,4 @@
+import ./creatures { Creature }
 import ./sketch { at, world_of }
 
 fn World.play(edit self, actions: [Action]) -> List<Event> {
@@ -56,6 +57,16 @@ test "a touch of a wire draws a fish to the bulb, and then the hunter that eats 
   expect hunter.cell == bulb - if hunter.species is :pike { 7 } else { 8 }
 
   expect level.play([:wait; 40]) == [:fish_taken(hunter.species)]
+}
+
+test "a bare wire is touched whatever is on it, and whether or not she glows" {
+  is_glowing = each(true, false)
+  (species, meal) = each((Species.minnow, 20), (Species.pike, 0))
+  var level = world_of("@*o")
+  level.eel.is_glowing = is_glowing
+  level.wildlife.creatures.push(Creature { species, cell: 1 })
+  expect level.act(:swim(:east)).has(:pulsed(40, 1)) and level.power.bulbs[2] == 40
+  expect level.power.store == 60 + meal - if is_glowing { 1 } else { 0 }
 }
 
 test "she can stay on the wire and pulse again, but insulated wire takes nothing" {
