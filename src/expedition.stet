@@ -34,6 +34,11 @@ pub fn Expedition.new(seed: u32) -> Expedition {
 pub fn Expedition.level(self) -> Level { Level.all[@finished.size] }
 
 pub fn Expedition.enter(self) -> World {
+  // She enters dark, with just what she had on the landing, and no bulb has any charge.
+  claim result.power.store == @charge and result.power.total() == @charge
+  claim result.eel.health == @health and result.eel.pouch == @pouch
+  claim not result.eel.is_glowing and not result.eel.is_shocking and result.fate is none
+
   var entered = levels.generate(@seed, @level(), @charge)
   (entered.eel.health, entered.eel.pouch) = (@health, @pouch)
   entered

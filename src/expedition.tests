@@ -2,6 +2,12 @@ import ./world { Eel }
 
 const report = Report { turns: 90, fish_eaten: 3, bulbs_lit: 5, bulb_count: 12 }
 
+test "she starts with 150 charge, full health, a clip and a spare bulb" {
+  entered = Expedition.new(7).enter()
+  expect entered.power.store == 150 and entered.eel.health == 12
+  expect entered.eel.pouch == Pouch { clips: 1, bulbs: 1 }
+}
+
 test "she takes her charge and her pouch down, and rests a little" {
   eel = Eel { cell: 0, health: 5, is_glowing: true, pouch: Pouch { clips: 4, bulbs: 0 } }
   next = Expedition.new(7).descend(33, eel, report) else panic("there's a second level")

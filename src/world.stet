@@ -7,7 +7,7 @@ import ./light { Brightness, Light, Source }
 import ./pouch { Pouch, Spare }
 import ./power { Charge, Power }
 import ./wildlife { Wildlife }
-import ./wiring { Wiring }
+import ./wiring { Fitting, Wiring }
 
 pub const glow_cost = 1  // for each turn
 pub const shock_cost = 25
@@ -141,6 +141,12 @@ spec fn World.bulbs_touched(self, action: Action) -> [Cell] {
   if @wiring.fittings[cell] is some(:bare_wire) { @wiring.connected_bulbs(cell) } else { [] }
 }
 
+spec fn is_a_repair(broken: Fitting?, mended: Fitting?, had: Pouch, has: Pouch) -> Bool {
+  used = (had.clips - has.clips, had.bulbs - has.bulbs)
+  (broken is some(:cut) and mended is some(:wire) and used == (1, 0))
+    or (broken is some(:blown_bulb) and mended is some(:bulb) and used == (0, 1))
+}
+
 spec fn World.is_well_placed(self) -> Bool {
   @cave.is_open(@eel.cell) and @wildlife.is_well_placed(@cave, @eel.cell)
 }
@@ -174,6 +180,20 @@ pub fn World.act(edit self, action: Action) -> List<Event> {
   // In the turn of a pulse, the bulbs get all that she loses, apart from what her glow costs.
   claim if is_a_pulse and food == 0 {
     @power.total() == old @power.total() - if @eel.is_glowing { glow_cost } else { 0 }
+  }
+
+  // A string changes only where she mends it, which takes one spare of the right kind.
+  claim every cell: Cell {
+    if @wiring.fittings[cell] != old @wiring.fittings[cell] {
+      action is :use
+        and cell == @eel.cell
+        and is_a_repair(
+          old @wiring.fittings[cell],
+          @wiring.fittings[cell],
+          old @eel.pouch,
+          @eel.pouch,
+        )
+    }
   }
 
   // An action that's refused takes no turn, and changes nothing.

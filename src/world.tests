@@ -109,6 +109,7 @@ test "a bulb dims as it burns, and goes out" {
 test "a clip and a spare bulb join the strings, and the next pulse goes all the way" {
   var level = world_of("*@....\nox0o..")
   expect level.play([:swim(:south), :use, :swim(:east), :use]) == [:mended(:clip), :mended(:bulb)]
+  expect level.wiring.fittings[at(1, 1)] == :wire and level.wiring.fittings[at(2, 1)] == :bulb
   expect level.eel.pouch == Pouch { clips: 1, bulbs: 1 } and level.power.store == 100
   expect level.act(:use) fails :nothing_to_use
   expect level.play([:swim(:north), :swim(:west), :swim(:west)]) == [:pulsed(40, 3)]
