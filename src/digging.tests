@@ -1,18 +1,5 @@
 import random
-
-fn swimmable_from(cave: Cave, start: Cell) -> Set<Cell> {
-  var reached = Set.of([start]), waiting: List<Cell> = [start]
-  while waiting.pop() is some(cell) {
-    for direction in Direction.all {
-      if cave.open_step(cell, direction) is some(next) and not reached.has(next) {
-        reached.add(next)
-        waiting.push(next)
-      }
-    }
-  }
-
-  reached
-}
+import ./sketch { swimmable_from }
 
 test "all the water can be reached from the start, and so can the one exit" (
   seed: u32,

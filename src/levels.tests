@@ -1,4 +1,5 @@
 import ./grid { cell_count }
+import ./sketch { swimmable_from }
 import ./wiring { Fitting }
 
 fn cells_with(level: World, fitting: Fitting) -> List<Cell> {
@@ -8,6 +9,25 @@ fn cells_with(level: World, fitting: Fitting) -> List<Cell> {
   }
 
   cells
+}
+
+// digging.tests looks at the bare cave. This is the level as she gets it, from where she arrives.
+test "she can swim to all the water of a level, and to its one exit" (seed: u32, depth: Level) {
+  level = generate(seed, depth, 0)
+  reached = swimmable_from(level.cave, level.eel.cell)
+  expect level.cave.is_open(level.eel.cell)
+  expect reached.size == level.cave.tiles.count(tile => tile.is_open)
+
+  exits = level.cave.tiles.filter(tile => tile.is_exit())
+  expect exits == [if depth is :bottom_gallery { :home } else { :shaft }]
+}
+
+test "each level has two clips and two spare bulbs, in plain water" (seed: u32, depth: Level) {
+  level = generate(seed, depth, 100)
+  expect level.spares.size == 4 and level.spares.count((_, spare) => spare is :clip) == 2
+  for cell, _ in level.spares {
+    expect level.cave.tiles[cell] is :water and level.wiring.fittings[cell] is none
+  }
 }
 
 test "every fitting hangs in plain water" (seed: u32, depth: Level) {

@@ -1,7 +1,7 @@
 // Builds small levels from drawings, which go in the top left corner of solid rock.
 import ./cave { Cave }
 import ./creatures { Creature, Species }
-import ./grid { Cell }
+import ./grid { Cell, Direction }
 import ./power { Charge }
 import ./wiring { Fitting, Wiring }
 import ./world { World }
@@ -34,6 +34,20 @@ pub fn cave_of(drawing: Str) -> Cave {
   }
 
   drawn
+}
+
+pub fn swimmable_from(cave: Cave, start: Cell) -> Set<Cell> {
+  var reached = Set.of([start]), waiting: List<Cell> = [start]
+  while waiting.pop() is some(cell) {
+    for direction in Direction.all {
+      if cave.open_step(cell, direction) is some(next) and not reached.has(next) {
+        reached.add(next)
+        waiting.push(next)
+      }
+    }
+  }
+
+  reached
 }
 
 table fitting_for(mark: Char) -> Fitting? {
