@@ -106,6 +106,16 @@ test "a bulb dims as it burns, and goes out" {
   expect not level.light().is_lit(at(22, 0))
 }
 
+test "a bulb that goes out hides her in the same turn" {
+  var level = world_of("@..p.o", charge: 1)
+  _ = level.power.pulse([5])
+  level.wildlife.creatures[0].pause = 10
+  _ = level.play([:wait; 11])
+
+  // A pike that darts has no pause, so this one only drifted.
+  expect not level.light().is_lit(5) and level.wildlife.creatures[0].pause == 1
+}
+
 test "a clip and a spare bulb join the strings, and the next pulse goes all the way" {
   var level = world_of("*@....\nox0o..")
   expect level.play([:swim(:south), :use, :swim(:east), :use]) == [:mended(:clip), :mended(:bulb)]
@@ -190,8 +200,9 @@ test "a shock stuns what's within three cells, but not through rock" {
   expect stunned.map(creature => creature.cell) == [3, 5]
 }
 
-test "a stunned hunter is harmless for twelve turns" {
+test "a stunned hunter is harmless for twelve turns, even if it was resting" {
   var level = world_of("@p")
+  level.wildlife.creatures[0].pause = each(0, 8)
   _ = level.act(:shock)
   expect level.play([:wait; 11]).is_empty()
   expect level.act(:wait) == [:bitten(:pike)]
