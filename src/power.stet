@@ -18,6 +18,9 @@ pub type Power {
 
 pub spec fn Power.total(self) -> Int { @store + @bulbs.sum() }
 
+// No turn has passed since the last pulse, so the next one burns nothing.
+pub spec fn Power.is_fresh(self) -> Bool { @turns_burned == 0 }
+
 pub fn Power.new(store: Charge) -> Power { Power { store, bulbs: [0; cell_count] } }
 
 // Spends all of the cost, or none of it and returns false.
@@ -66,6 +69,7 @@ pub fn Power.pulse(edit self, connected: [Cell]) -> Charge? {
   claim (result is not none) == (0 < connected.size <= min(old @store, full_pulse))
   claim @store == old @store - (result else 0)
   claim @total() == old @total()
+  claim if result is not none { @is_fresh() }
   claim every cell: Cell {
     if result is not none and connected.has(cell) {
       @bulbs[cell] > old @bulbs[cell]
@@ -95,6 +99,7 @@ pub fn Power.burn(edit self) {
   claim @store == old @store
   claim every cell: Cell { @bulbs[cell] <= old @bulbs[cell] }
   claim @total() <= old @total()
+  claim if old @is_fresh() { @bulbs == old @bulbs }
 
   if @turns_burned == burn_turns {
     @turns_burned = 0

@@ -171,14 +171,11 @@ fn cell_along(from: Cell, to: Cell, done: Int, length: Int) -> Cell {
   across = share_of(column_of(to) - column_of(from), done, length)
   down = share_of(row_of(to) - row_of(from), done, length)
   cell = grid.offset(from, across, down) else panic("a line between two cells stays on the level")
-  prove column_of(cell) - column_of(from) == across and row_of(cell) - row_of(from) == down
+
+  // The line is exact along its longer side, and within half a cell along the other.
   spec wide = column_of(to) - column_of(from)
   spec tall = row_of(to) - row_of(from)
-  prove 2 * (across * tall - down * wide).abs() <= length by {
-    cases wide == length
-    cases wide == -length
-    cases tall == length
-  }
+  prove 2 * (across * tall - down * wide).abs() <= length
 
   cell
 }

@@ -92,23 +92,11 @@ pub fn Wildlife.take_turns(edit self, cave: Cave, light: Light, eel: Cell) -> Li
 
   var strikes = List<Strike>(), index = 0
   while index < @creatures.size {
-    invariant 0 <= index <= @creatures.size
     invariant every done in 0..index {
       any before in old @creatures { is_a_turn_on(before, @creatures[done]) }
     }
 
     invariant every waiting in index..@creatures.size { (old @creatures).has(@creatures[waiting]) }
-    invariant @creatures.size
-      == old @creatures.size - strikes.count(strike => strike is :ate_fish(_))
-    invariant if was_well_placed {
-      @is_well_placed(cave, eel) and @hunter_count() == old @hunter_count()
-    }
-
-    invariant every strike in strikes {
-      if strike is :bit_her(species) {
-        any hunter in old @creatures { hunter.species == species and is_poised(hunter, light, eel) }
-      }
-    }
 
     species = @creatures[index].species
     match @take_turn(index, cave, light, eel) {
@@ -189,7 +177,6 @@ pub fn Wildlife.ignores_where_she_hides(
   proved require senses.is_hidden(@creatures[index].cell, there, cave, light)
   claim result
 
-  prove @bodies(there) == Bodies { ..@bodies(here), eel: there }
   proof senses.the_dark_hides_her(@creatures[index].cell, cave, light, @bodies(here), there)
   var first = copy self, second = copy self
   strikes = (first.take_turn(index, cave, light, here), second.take_turn(index, cave, light, there))

@@ -258,6 +258,11 @@ pub fn World.act(edit self, action: Action) -> List<Event> {
     :use => events.push(@use())
   }
 
+  // The rest of the turn takes nothing from bulbs that have just been given a pulse.
+  prove if is_a_pulse {
+    @power.is_fresh() and every cell in touched { @power.bulbs[cell] > old @power.bulbs[cell] }
+  }
+
   @turns += 1
   @eel.is_shocking = action is :shock
   @pay_for_glow(edit events)
