@@ -38,16 +38,13 @@ test "touching a bare wire lights the bulbs up to the break" {
   expect level.power.store == 60 and level.power.bulbs[..9] == [0, 0, 14, 0, 13, 0, 13, 0, 0]
 }
 
-// The fish and the hunter start at the very edge of the bulb's light, far from her own.
+// The fish and the hunter start at the very edge of the bulb's light, and out of her own. The
+// tunnel is straight, since a fish that went round a corner could be out of sight for any time.
 test "a touch of a wire draws a fish to the bulb, and then the hunter that eats it" (seed: u32) {
-  drawing = """
-    @*-------------
-    ##############-
-    ....H.........o.........f....
-    """
-  var level = world_of(drawing.replace("H", each("p", "C")))
+  var level = world_of("@*--{each("p", "C")}---------o.........f....")
+  level.wiring.fittings[4] = :wire
   level.wildlife.rng = random.new(seed)
-  bulb = at(14, 2)
+  bulb = at(14, 0)
   expect level.act(:swim(:east)) == [:pulsed(40, 1)]
 
   // Each comes one cell closer with every move, and the fish moves more often.
