@@ -90,6 +90,11 @@ pub fn Wildlife.take_turns(edit self, cave: Cave, light: Light, eel: Cell) -> Li
     }
   }
 
+  // Each of them is given the light as it is.
+  claim before Wildlife.take_turn(_, _, its_cave, its_light, its_eel) {
+    its_cave == cave and its_light == light and its_eel == eel
+  }
+
   var strikes = List<Strike>(), index = 0
   while index < @creatures.size {
     invariant every done in 0..index {
@@ -136,6 +141,16 @@ fn Wildlife.take_turn(edit self, index: Size, cave: Cave, light: Light, eel: Cel
       and striker.stunned_turns == 0
       and striker.pause == 0
       and striker.species is not :minnow
+  }
+
+  // One that's awake chooses from what it senses in this light, and goes where it chose.
+  claim if striker.stunned_turns == 0 and striker.pause == 0 {
+    any Creature.choose(chooser, sensed, _) returned move {
+      chooser == striker
+        and sensed == senses.sense(striker.cell, cave, light, old @bodies(eel))
+        and @creatures[index].cell
+          == if move is :drift(way) | :dart(way) { way.cell } else { striker.cell }
+    }
   }
 
   bodies = @bodies(eel)
