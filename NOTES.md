@@ -14,7 +14,7 @@
 6. A saved expedition comes back just as I left it, and a save that fails doesn't cost me the last one.
 
 ## Other rules
-- She and the creatures move in four directions. An action that can't be done takes no turn.
+- She and the creatures move in four directions. An action that can't be done takes no turn, and that includes `e` on a wire that she's too weak to light. Swimming into that wire takes one.
 - She starts with 150 charge and holds 200 at most. What a meal would add past that is lost.
 - When she's dark she still lights the eight cells around her, for nothing. She enters each level dark.
 - Light fades with distance, turns corners and stops at rock. Where lights overlap, the brightest counts.
@@ -31,4 +31,5 @@
 - There's no going back up. A level is the same each time it's entered with the same seed.
 - There's one save in a file, and it's written only when the player asks. If two games share a file, the last save wins.
 - The game won't start if the save file is there but can't be read, so that it's never overwritten.
+- A save that's reported as failed leaves her unsaved, though the file may hold it if the disk failed at the very last step.
 - `q` asks first if progress would be lost. Ctrl-C doesn't.
