@@ -21,6 +21,8 @@ pub fn Wildlife.find(self, cell: Cell) -> Size? {
 
 // Each creature has a cell of open water to itself, and none is in hers.
 pub spec fn Wildlife.is_well_placed(self, cave: Cave, eel: Cell) -> Bool {
+  opaque
+
   every index, creature in @creatures {
     cave.is_open(creature.cell) and creature.cell != eel and every other in 0..@creatures.size {
       if other != index { @creatures[other].cell != creature.cell }

@@ -263,15 +263,41 @@ pub fn World.act(edit self, action: Action) -> List<Event> {
     @power.is_fresh() and every cell in touched { @power.bulbs[cell] > old @power.bulbs[cell] }
   }
 
+  // Her own move wakes nothing, and moves only a hunter that she swims into.
+  prove every event in events { event is not :bitten(_) }
+  prove every now in @wildlife.creatures {
+    if now.stunned_turns == 0 {
+      any before in old @wildlife.creatures {
+        before.species == now.species
+          and before.stunned_turns == 0
+          and (before.cell == now.cell or before.cell == @eel.cell)
+      }
+    }
+  }
+
   @turns += 1
   @eel.is_shocking = action is :shock
   @pay_for_glow(edit events)
   @power.burn()
   @move_creatures(edit events)
+
+  // So those bulbs still have charge, and they shine.
+  prove if is_a_pulse {
+    every cell in touched { @power.bulbs[cell] > old @power.bulbs[cell] }
+  }
+
+  prove every cell: Cell {
+    if @power.bulbs[cell] > 0 { @light().is_lit(cell) }
+  }
+
   events
 }
 
 fn World.swim(edit self, direction: Direction, edit events: List<Event>) {
+  claim if old @is_well_placed() {
+    @is_well_placed() and @wildlife.hunter_count() == old @wildlife.hunter_count()
+  }
+
   next = @cave.open_step(@eel.cell, direction) else fail Refusal.blocked
   if @wildlife.find(next) is some(index) { events.push(@meet(index)) }
   @eel.cell = next
@@ -299,6 +325,8 @@ fn World.pick_up(edit self, spare: Spare) -> Event {
 }
 
 fn World.use(edit self) -> Event {
+  claim if fails { identical(self, old self) }
+
   fitting = @wiring.fittings[@eel.cell] else fail Refusal.nothing_to_use
   if fitting is :bare_wire {
     touch = @touch_wire()
@@ -321,6 +349,8 @@ fn World.touch_wire(edit self) -> Event {
   }
 
   claim @power.total() == old @power.total()
+  claim if is_strong_enough and on_string.size > 0 { @power.is_fresh() }
+  claim if result is :too_weak_to_pulse(_) { identical(self, old self) }
 
   connected = @wiring.connected_bulbs(@eel.cell)
   units = @power.pulse(connected) else return :too_weak_to_pulse(connected.size)
@@ -329,6 +359,10 @@ fn World.touch_wire(edit self) -> Event {
 }
 
 fn World.shock(edit self) -> Event {
+  claim if old @is_well_placed() {
+    @is_well_placed() and @wildlife.hunter_count() == old @wildlife.hunter_count()
+  }
+
   if not @power.spend(shock_cost) { fail Refusal.too_weak_to_shock }
   field = light.scatter(@cave, [Source { cell: @eel.cell, strength: shock_strength }])
   :shocked(@wildlife.stun(cell => field[cell] > 0))
@@ -348,6 +382,18 @@ fn World.pay_for_glow(edit self, edit events: List<Event>) {
 
 fn World.move_creatures(edit self, edit events: List<Event>) {
   claim @eel.health == max(old @eel.health - (damage(events) - damage(old events)), 0)
+  claim every event in events[old events.size..] {
+    if event is :bitten(species) {
+      any hunter in old @wildlife.creatures {
+        hunter.species == species and wildlife.is_poised(hunter, @light(), @eel.cell)
+      }
+    }
+  }
+
+  claim (old events).is_prefix_of(events)
+  claim if old @is_well_placed() {
+    @is_well_placed() and @wildlife.hunter_count() == old @wildlife.hunter_count()
+  }
 
   for strike in @wildlife.take_turns(@cave, @light(), @eel.cell) {
     match strike {
