@@ -1,6 +1,7 @@
 // These tests run the real main on a fake terminal. Time is simulated, so waiting takes no time.
 import sockets { FakeSignals }
 import system { FakeDisk, FakeEnv, FakeLog, FakeStdin, FakeStdout }
+import tasks
 import unix { FakeTerminal }
 import ./dive { Dive }
 import ./expedition { Expedition }
@@ -122,5 +123,30 @@ test "when a full disk can't take her progress, q asks, and the old save is stil
   Stdin.after(1s, "c\r{keys}sq")
   Stdin.after(2s, "y")
   expect main() == 0 and Stdout.out.contains("lose")
+  expect saves.load("lamplighter.json") == Expedition.new(7)
+}
+
+// Runs the game while something else happens, two seconds in.
+fn main_with(meanwhile: concurrent fn() fails io.Error) -> u8 {
+  (code, _) = tasks.all(
+    () => main(),
+    () => {
+      _ = tasks.sleep(2s)
+      meanwhile()
+    },
+  )
+
+  code
+}
+
+test "when another game has saved over her expedition, q asks" {
+  run_as_written()
+  saves.save("lamplighter.json", Expedition.new(7))
+  Stdin.after(1s, "c")
+  Stdin.after(3s, "q")
+  Stdin.after(4s, "n")
+  Stdin.after(5s, "sq")
+  expect main_with(() => saves.save("lamplighter.json", Expedition.new(9))) == 0
+  expect Stdout.out.contains("lose") and Stdout.out.contains("mine 9")
   expect saves.load("lamplighter.json") == Expedition.new(7)
 }
