@@ -150,3 +150,31 @@ test "when another game has saved over her expedition, q asks" {
   expect Stdout.out.contains("lose") and Stdout.out.contains("mine 9")
   expect saves.load("lamplighter.json") == Expedition.new(7)
 }
+
+// What can become of the save file while she rests on a landing.
+type Mishap = replaced(Expedition) | put_back | removed | scribbled_on
+
+test "whatever becomes of the file, q asks just when it doesn't hold her expedition" (
+  hers: Expedition,
+  mishaps: List<Mishap>,
+) {
+  run_as_written()
+  saves.save("lamplighter.json", hers)
+  kept = io.read("lamplighter.json")
+  Stdin.after(1s, each("c", "cs"))
+  Stdin.after(3s, "q")
+  Stdin.after(4s, "y")
+  code = main_with(() => {
+    for mishap in mishaps {
+      match mishap {
+        :replaced(other) => io.save("lamplighter.json", json.encode(other))
+        :put_back => io.save("lamplighter.json", kept)
+        :removed => io.remove("lamplighter.json")
+        :scribbled_on => io.save("lamplighter.json", "shopping list")
+      }
+    }
+  })
+
+  is_kept = Fs.files.get("lamplighter.json") == kept
+  expect code == 0 and Stdout.out.contains("lose") == not is_kept
+}
