@@ -23,8 +23,8 @@ pub data Game {
   seed: u32? = none,
   // A terminal with only 16 colors has none dark enough to draw over.
   tints_water: Bool = true,
-  // What the save file holds.
-  saved: Expedition? = none,
+  // What the last save tried to write, if it failed. The file may show it, and yet not keep it.
+  failed_save: Expedition? = none,
   // The last thing that happened. It stays on the screen, faded, until something else does.
   news: Text = "",
   tone: Tone = :stale,
@@ -75,25 +75,36 @@ pub fn Game.resume(edit self, take expedition: Expedition) {
 
 // The game goes on after a failure, so that the player can make room and try again.
 pub fn Game.save(edit self, expedition: Expedition, write: fn(Expedition) fails io.Error) {
-  // It counts as saved only once it has been written, and saving never changes the game.
-  claim @saved == if write_with returned _ { some(expedition) } else { old @saved }
+  // It counts as saved just when it has been written, and saving never changes the game.
+  claim @is_saved(expedition, in_file: expedition) == (write_with returned _)
   claim write_with(expedition: expedition) called
   claim identical(@scene, old @scene)
 
-  write_with(write, expedition) catch e { return @report("Couldn't save: {e}") }
-  @saved = expedition
+  write_with(write, expedition) catch e {
+    @failed_save = expedition
+    return @report("Couldn't save: {e}")
+  }
+
+  @failed_save = none
   @report("")
 }
 
 // A claim can't name the calls of a parameter, so it names these.
 fn write_with(write: fn(Expedition) fails io.Error, expedition: Expedition) { write(expedition) }
 
+// The game keeps no copy of what's in the file, since another game may write to it at any time.
+pub fn Game.is_saved(self, expedition: Expedition, in_file: Expedition?) -> Bool {
+  claim if result { in_file == expedition }
+
+  in_file == expedition and @failed_save != expedition
+}
+
 // Whether quitting now would lose something.
-pub fn Game.has_unsaved_progress(self) -> Bool {
+pub fn Game.has_unsaved_progress(self, in_file: Expedition?) -> Bool {
   match @scene {
     :title | :ended(_) => false
     :diving(_, current) => current.fate() is none
-    :landing(next) => @saved != next
+    :landing(next) => not @is_saved(next, in_file)
   }
 }
 

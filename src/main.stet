@@ -29,7 +29,12 @@ fn play(edit state: Game, save_file: Path) -> ui.Ending {
   (ending, received) = terminal.full_screen(time_to_stop, screen => with ScreenIo = screen.io() {
     state.tints_water = ScreenIo.palette() is :ansi256 | :true_color
     ui.run(edit state, options, (edit draft, edit provider) => with ui.View = edit provider {
-      view.show(edit draft, expedition => saves.save(save_file, expedition))
+      view.show(
+        edit draft,
+        // A file that can no longer be read keeps nothing for her, so she counts as unsaved.
+        load: () => saves.load(save_file) catch _ { none },
+        save: expedition => saves.save(save_file, expedition),
+      )
     })
   })
 
@@ -41,14 +46,14 @@ fn play(edit state: Game, save_file: Path) -> ui.Ending {
 fn main() -> u8 {
   options = cli.read<Options>("lamplighter") catch e { return cli.report(e) }
   save_file: Path = options.save?.path() else "lamplighter.json"
-  saved = saves.load(save_file) catch e {
+  _ = saves.load(save_file) catch e {
     return io.report(1, match e {
       io.Error(problem) => "lamplighter: can't read the save: {problem}"
       json.Error(problem) => "lamplighter: {save_file} isn't a saved expedition, so move it or choose another file with --save: {problem}"
     })
   }
 
-  var state = Game { seed: options.seed, saved }
+  var state = Game { seed: options.seed }
   ending = play(edit state, save_file) catch e {
     return io.report(1, "lamplighter: can't use the terminal: {e}")
   }

@@ -126,6 +126,16 @@ test "when a full disk can't take her progress, q asks, and the old save is stil
   expect saves.load("lamplighter.json") == Expedition.new(7)
 }
 
+test "a save that fails at its last step leaves her unsaved, though the file shows it" {
+  run_as_written()
+  (keys, next) = rehearse(Expedition.new(7))
+  saves.save("lamplighter.json", Expedition.new(7))
+  Fs.syncs_before_failure = 1
+  Stdin.after(1s, "c\r{keys}sq")
+  Stdin.after(2s, "y")
+  expect main() == 0 and Stdout.out.contains("lose") and saves.load("lamplighter.json") == next
+}
+
 // Runs the game while something else happens, two seconds in.
 fn main_with(meanwhile: concurrent fn() fails io.Error) -> u8 {
   (code, _) = tasks.all(

@@ -19,29 +19,34 @@ const story = """
 // Short enough to read off the screen and pass to a friend.
 const random_seeds = 1_000_000
 
-pub fn title(edit state: Game) {
+pub fn title(edit state: Game, in_file: Expedition?) {
   page(() => {
     ui.label(string_of_bulbs, style: accent, align: :center)
     ui.label("T H E   L A M P L I G H T E R   E E L", style: plain, align: :center)
     ui.label("-~≈~-_-~≈~-_-~≈@", style: electric, align: :center)
     ui.text(story, style: faded, align: :center)
-    if state.saved is some(saved) { key_line([("c", "continue above {saved.level().title}")]) }
+    if in_file is some(saved) { key_line([("c", "continue above {saved.level().title}")]) }
     key_line([("n", "new expedition"), ("?", "help"), ("q", "quit")])
   })
 
-  if state.saved is some(saved) and ui.is_pressed(:char('c')) { state.resume(saved) }
+  if in_file is some(saved) and ui.is_pressed(:char('c')) { state.resume(saved) }
   if ui.is_pressed(:char('n')) {
     state.enter(Expedition.new(state.seed else u32(Random.below(random_seeds))))
   }
 }
 
-pub fn landing(edit state: Game, next: Expedition, save: fn(Expedition) fails io.Error) {
+pub fn landing(
+  edit state: Game,
+  next: Expedition,
+  in_file: Expedition?,
+  save: fn(Expedition) fails io.Error,
+) {
   page(() => {
     ui.label("You rest on a landing above {next.level().title}.", style: accent, align: :center)
     log_book(next.finished)
     ui.styled_text(widgets.condition(next.charge, next.health, next.pouch), align: :center)
     if state.news.is_empty() {
-      ui.label(save_status(state.saved, next), style: faded, align: :center)
+      ui.label(save_status(state, next, in_file), style: faded, align: :center)
     } else {
       ui.text(state.news, style: alarm, align: :center)
     }
@@ -53,10 +58,13 @@ pub fn landing(edit state: Game, next: Expedition, save: fn(Expedition) fails io
   if ui.is_pressed(:enter) { state.enter(next) }
 }
 
-fn save_status(saved: Expedition?, current: Expedition) -> Text {
-  other = saved else return "Not saved yet."
-  if other == current { return "Saved." }
-  "Saving replaces your save above {other.level().title}, in mine {other.seed}."
+fn save_status(state: Game, current: Expedition, in_file: Expedition?) -> Text {
+  if state.is_saved(current, in_file) { return "Saved." }
+  if in_file is some(other) and other != current {
+    return "Saving replaces your save above {other.level().title}, in mine {other.seed}."
+  }
+
+  "Not saved yet."
 }
 
 pub fn ending(edit state: Game, ended: Ending) {

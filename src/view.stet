@@ -41,7 +41,8 @@ table news_style(tone: Tone) -> Style {
   :urgent => alarm
 }
 
-pub fn show(edit state: Game, save: fn(Expedition) fails io.Error) {
+// `load` gives what the save file holds now.
+pub fn show(edit state: Game, load: fn() -> Expedition?, save: fn(Expedition) fails io.Error) {
   // This comes first, so that no key reaches the scene behind an interruption.
   ui.intercept_keys(event => {
     interruption = state.interruption else return false
@@ -54,15 +55,19 @@ pub fn show(edit state: Game, save: fn(Expedition) fails io.Error) {
   ui.column(height: :fill, style: plain, () => match state.scene {
     _ if state.interruption is some(:help) => help.show()
     _ if state.interruption is some(:confirming_quit) => pages.quit_question()
-    :title => pages.title(edit state)
+    :title => pages.title(edit state, load())
     :diving(expedition, current) => level(edit state, expedition.level(), current)
-    :landing(next) => pages.landing(edit state, next, save)
+    :landing(next) => pages.landing(edit state, next, load(), save)
     :ended(ending) => pages.ending(edit state, ending)
   })
 
   if ui.is_pressed(:char('?')) { state.interruption = :help }
   if ui.is_pressed(:char('q')) {
-    if state.has_unsaved_progress() { state.interruption = :confirming_quit } else { ui.quit() }
+    if state.has_unsaved_progress(load()) {
+      state.interruption = :confirming_quit
+    } else {
+      ui.quit()
+    }
   }
 }
 

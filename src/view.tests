@@ -9,14 +9,43 @@ fn playing(drawing: Str, depth: Size = 1) -> Game {
   Game { scene: :diving(expedition, Dive.new(world_of(drawing))) }
 }
 
-fn press(edit state: Game, keys: Str) -> Text {
-  var session = ui.Session.new((80, 24))
+// A save file, whose next `failures` writes fail.
+shared type FakeFile { held: Expedition? = none, failures: Size = 0 }
+
+shared port SaveFile = FakeFile { load, save }
+
+fn FakeFile.load(self) -> Expedition? { @held }
+
+fn FakeFile.save(edit self, expedition: Expedition) -> Bool {
+  if @failures > 0 {
+    @failures -= 1
+    return false
+  }
+
+  @held = expedition
+  true
+}
+
+with SaveFile = FakeFile {}
+
+fn render(edit session: ui.Session, edit state: Game, keys: Str) -> Text {
   session.send_keys(keys)
   session
     .render((edit provider) => with ui.View = edit provider {
-      show(edit state, _ => {})
+      show(
+        edit state,
+        () => SaveFile.load(),
+        expedition => {
+          if not SaveFile.save(expedition) { fail io.error("save", :full) }
+        },
+      )
     })
     .text()
+}
+
+fn press(edit state: Game, keys: Str) -> Text {
+  var session = ui.Session.new((80, 24))
+  render(edit session, edit state, keys)
 }
 
 fn screen_after(drawing: Str, keys: Str) -> Text {
@@ -86,15 +115,16 @@ test "after a death the level stays on the screen until Enter" {
 }
 
 test "a landing says what saving would replace" {
-  var state = Game { ..playing("@>"), saved: Expedition.new(3) }
+  SaveFile.held = Expedition.new(3)
+  var state = playing("@>")
   expect press(edit state, "de").contains("Saving replaces your save above The Adit, in mine 3.")
-  expect press(edit state, "s").contains("Saved.") and state.saved?.seed == 7
+  expect press(edit state, "s").contains("Saved.") and SaveFile.held?.seed == 7
 }
 
 test "there's no saving in the middle of a level, and nothing to continue without a save" {
   var state = playing("@\n."), fresh = Game {}
   _ = press(edit state, "s")
-  expect state.saved is none
+  expect SaveFile.held is none
   expect not press(edit fresh, "c").contains("continue") and fresh.scene is :title
 }
 
@@ -105,25 +135,16 @@ test "help fits the screen, and the key that closes it does nothing else" {
   expect press(edit state, "d").contains("@·")
 }
 
-// Whether the keys quit the game, when saving fails this many times before it works.
-fn quits_after(edit state: Game, keys: Str, failures: Size = 0) -> Bool {
-  var session = ui.Session.new((80, 24)), failures_left = failures
-  session.send_keys(keys)
-  _ = session.render((edit provider) => with ui.View = edit provider {
-    show(edit state, _ => {
-      if failures_left > 0 {
-        failures_left -= 1
-        fail io.error("save", :full)
-      }
-    })
-  })
-
+fn quits_after(edit state: Game, keys: Str) -> Bool {
+  var session = ui.Session.new((80, 24))
+  _ = render(edit session, edit state, keys)
   session.has_quit()
 }
 
 test "quitting asks first if something would be lost" {
   (keys, quits) = each(("q", false), ("qy", true), ("qny", false), ("deq", false), ("desq", true))
-  var state = Game { ..playing("@>"), saved: each(none, some(Expedition.new(3))) }
+  SaveFile.held = each(none, some(Expedition.new(3)))
+  var state = playing("@>")
   expect quits_after(edit state, keys) == quits
 }
 
@@ -134,17 +155,30 @@ test "quitting doesn't ask on the title, after a death or at an ending" {
 
 test "after a save that failed, quitting still asks, until one works" {
   earlier = each(none, some(Expedition.new(3)))
-  var state = Game { ..playing("@>"), saved: earlier }
-  expect not quits_after(edit state, "desq", failures: 1)
-  expect state.interruption is some(:confirming_quit) and state.saved == earlier
+  (SaveFile.held, SaveFile.failures) = (earlier, 1)
+  var state = playing("@>")
+  expect not quits_after(edit state, "desq")
+  expect state.interruption is some(:confirming_quit) and SaveFile.held == earlier
   expect press(edit state, "n").contains("Couldn't save")
-  expect quits_after(edit state, "ssq", failures: 1) and state.saved?.seed == 7
+
+  SaveFile.failures = 1
+  expect quits_after(edit state, "ssq") and SaveFile.held?.seed == 7
+}
+
+test "the title offers what the file holds now" {
+  var state = Game {}
+  expect not press(edit state, "").contains("continue")
+  SaveFile.held = Expedition.new(3)
+  expect press(edit state, "c").contains("Saved.")
+    and state.scene is :landing(next)
+    and next.seed == 3
 }
 
 test "nothing is saved unasked, and a death leaves the save to continue" {
-  var state = Game { ..playing("@>"), saved: Expedition.new(3) }
+  SaveFile.held = Expedition.new(3)
+  var state = playing("@>")
   _ = press(edit state, "de\r")
-  expect state.scene is :diving(_, _) and state.saved == Expedition.new(3)
+  expect state.scene is :diving(_, _) and SaveFile.held == Expedition.new(3)
 
   state.scene = playing("@C").scene
   expect press(edit state, "..........\r\r").contains("continue above The Adit")
@@ -155,10 +189,7 @@ test "any keys can be pressed, on a screen of any size" (choices: List<u8>, colu
   keys = "wasddddeeg .n\rc?q".char_list()
   var state = playing("@*o>\n.f.x\n!..p"), session = ui.Session.new((Int(columns), Int(rows)))
   for choice in choices.first_items(40) {
-    session.send_keys("{keys[choice % keys.size]}")
-    _ = session.render((edit provider) => with ui.View = edit provider {
-      show(edit state, _ => {})
-    })
+    _ = render(edit session, edit state, "{keys[choice % keys.size]}")
   }
 }
 

@@ -21,6 +21,12 @@ EXPEDITION = {
 }
 
 
+def wait_for(keyboard, text):
+    screen = b""
+    while text not in screen:
+        screen += os.read(keyboard, 4096)
+
+
 def check_saving(path, arguments):
     with open(path, "w") as file:
         json.dump(EXPEDITION, file)
@@ -30,13 +36,13 @@ def check_saving(path, arguments):
     program = subprocess.Popen([os.environ["PROGRAM"], *arguments], stdin=terminal, stdout=terminal)
     os.close(terminal)
 
-    screen = b""
-    while b"continue" not in screen:
-        screen += os.read(keyboard, 4096)
+    wait_for(keyboard, b"continue")
+    os.write(keyboard, b"c")
+    wait_for(keyboard, b"Saved.")
 
     # The game has read the file, so if it's there at the end, the game wrote it.
     os.remove(path)
-    os.write(keyboard, b"cs\rgww.. qy")
+    os.write(keyboard, b"s\rgww.. qy")
     try:
         while os.read(keyboard, 4096):
             pass
