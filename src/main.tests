@@ -188,3 +188,14 @@ test "whatever becomes of the file, q asks just when it doesn't hold her expedit
   is_kept = Fs.files.get("lamplighter.json") == kept
   expect code == 0 and Stdout.out.contains("lose") == not is_kept
 }
+
+test "a file that isn't a save is left alone, even if it turns up during the game" {
+  run_as_written()
+  saves.save("lamplighter.json", Expedition.new(7))
+  Stdin.after(1s, "c")
+  Stdin.after(3s, "s")
+  Stdin.after(4s, "qy")
+  expect main_with(() => io.save("lamplighter.json", "shopping list")) == 0
+  expect Fs.files["lamplighter.json"] == "shopping list"
+  expect Stdout.out.contains("Couldn't save") and Stdout.out.contains("isn't a saved expedition")
+}
