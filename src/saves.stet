@@ -21,6 +21,9 @@ pub fn save(path: Path, expedition: Expedition) {
 
   claim succeeds == (io.save returned _)
 
+  // It writes only where it has just found a save, or no file.
+  claim before io.save(to, _, _) { load(to) returned _ }
+
   io.save(path, to_text(expedition))
 }
 
