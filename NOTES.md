@@ -30,6 +30,6 @@
 - A shock stuns for twelve turns, and lights the water as her glow does for one.
 - There's no going back up. A level is the same each time it's entered with the same seed.
 - There's one save in a file, and it's written only when the player asks. If two games share a file, the last save wins. The title, the landing and `q` go by what the file holds at the latest key.
-- The game won't start if the save file is there but can't be read, so that it's never overwritten.
+- A save file that's there but can't be read is never overwritten. The game won't start, or if it's running, won't save until the file is moved.
 - A save that's reported as failed leaves her unsaved, though the file may hold it if the disk failed at the very last step.
 - `q` asks first if progress would be lost. Ctrl-C doesn't.

@@ -3,6 +3,7 @@ import io
 import ./dive { Dive }
 import ./expedition { Expedition }
 import ./narration
+import ./saves { NotASave }
 import ./world { Action, Fate, Report }
 
 // `reports` has an entry for each level that she entered, and `fate` is how the last one ended.
@@ -74,7 +75,11 @@ pub fn Game.resume(edit self, take expedition: Expedition) {
 }
 
 // The game goes on after a failure, so that the player can make room and try again.
-pub fn Game.save(edit self, expedition: Expedition, write: fn(Expedition) fails io.Error) {
+pub fn Game.save(
+  edit self,
+  expedition: Expedition,
+  write: fn(Expedition) fails io.Error | NotASave,
+) {
   // It counts as saved just when it has been written, and saving never changes the game.
   claim @is_saved(expedition, in_file: expedition) == (write_with returned _)
   claim write_with(expedition: expedition) called
@@ -90,7 +95,9 @@ pub fn Game.save(edit self, expedition: Expedition, write: fn(Expedition) fails 
 }
 
 // A claim can't name the calls of a parameter, so it names these.
-fn write_with(write: fn(Expedition) fails io.Error, expedition: Expedition) { write(expedition) }
+fn write_with(write: fn(Expedition) fails io.Error | NotASave, expedition: Expedition) {
+  write(expedition)
+}
 
 // The game keeps no copy of what's in the file, since another game may write to it at any time.
 pub fn Game.is_saved(self, expedition: Expedition, in_file: Expedition?) -> Bool {

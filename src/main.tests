@@ -137,7 +137,7 @@ test "a save that fails at its last step leaves her unsaved, though the file sho
 }
 
 // Runs the game while something else happens, two seconds in.
-fn main_with(meanwhile: concurrent fn() fails io.Error) -> u8 {
+fn main_with<E>(meanwhile: concurrent fn() fails E) -> u8 {
   (code, _) = tasks.all(
     () => main(),
     () => {

@@ -4,6 +4,7 @@ import extra/term_ui as ui
 import ./expedition { Expedition }
 import ./game { Ending, Game }
 import ./levels { Level }
+import ./saves { NotASave }
 import ./widgets { accent, alarm, electric, faded, key_line, page, plain }
 import ./world { Report }
 
@@ -39,7 +40,7 @@ pub fn landing(
   edit state: Game,
   next: Expedition,
   in_file: Expedition?,
-  save: fn(Expedition) fails io.Error,
+  save: fn(Expedition) fails io.Error | NotASave,
 ) {
   page(() => {
     ui.label("You rest on a landing above {next.level().title}.", style: accent, align: :center)

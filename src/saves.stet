@@ -3,8 +3,15 @@ import io
 import json
 import ./expedition { Expedition }
 
-// Returns none if there's no file. One that can't be read is a failure, and not a fresh start,
-// since the next save would overwrite it.
+pub type NotASave {}
+
+pub NotASave is Shown {
+  fn text(self) -> LogLine {
+    "the file isn't a saved expedition now, so move it and try again"
+  }
+}
+
+// Returns none if there's no file. One that can't be read is a failure, and not a fresh start.
 pub fn load(path: Path) -> Expedition? {
   claim never uses files except [io.read]
 
@@ -14,7 +21,7 @@ pub fn load(path: Path) -> Expedition? {
 
 // The file is replaced whole, so it holds the old expedition or the new one whatever goes wrong.
 pub fn save(path: Path, expedition: Expedition) {
-  claim never uses files except [io.save]
+  claim never uses files except [load, io.save]
   claim before io.save(to, bytes, durable) {
     to == path and bytes == to_text(expedition).bytes and durable
   }
@@ -24,6 +31,7 @@ pub fn save(path: Path, expedition: Expedition) {
   // It writes only where it has just found a save, or no file.
   claim before io.save(to, _, _) { load(to) returned _ }
 
+  _ = load(path) catch json.Error(_) { fail NotASave {} }
   io.save(path, to_text(expedition))
 }
 

@@ -10,6 +10,7 @@ import ./help
 import ./levels { Level }
 import ./narration
 import ./pages
+import ./saves { NotASave }
 import ./widgets { accent, alarm, electric, faded, key_line, plain }
 import ./world { Action }
 
@@ -42,7 +43,11 @@ table news_style(tone: Tone) -> Style {
 }
 
 // `load` gives what the save file holds now.
-pub fn show(edit state: Game, load: fn() -> Expedition?, save: fn(Expedition) fails io.Error) {
+pub fn show(
+  edit state: Game,
+  load: fn() -> Expedition?,
+  save: fn(Expedition) fails io.Error | NotASave,
+) {
   // This comes first, so that no key reaches the scene behind an interruption.
   ui.intercept_keys(event => {
     interruption = state.interruption else return false
