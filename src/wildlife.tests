@@ -98,3 +98,14 @@ test "creatures in a bulb's light do the same wherever she is, across dark water
     expect near.creatures == far.creatures
   }
 }
+
+// The first fish is in the glare, and the second is as near to the conger as she is.
+test "a fish that a conger can't reach doesn't hide the one that it can" {
+  var level = world_of("o..fcf\n####@#")
+  for edit fish in level.wildlife.creatures[..2] { fish.stunned_turns = 5 }
+  light = Light.cast(level.cave, Source { cell: at(4, 1), strength: 4 }, [
+    Source { cell: 0, strength: 20 },
+  ])
+  expect level.wildlife.take_turns(level.cave, light, level.eel.cell) == [:ate_fish(:conger)]
+  expect level.wildlife.creatures.map(creature => creature.cell) == [3, 4]
+}
