@@ -109,3 +109,42 @@ test "a fish that a conger can't reach doesn't hide the one that it can" {
   expect level.wildlife.take_turns(level.cave, light, level.eel.cell) == [:ate_fish(:conger)]
   expect level.wildlife.creatures.map(creature => creature.cell) == [3, 4]
 }
+
+// Its room is five cells square, all lit and in plain sight, with glare anywhere but on the hunter.
+test "a hunter goes for the nearest prey that it can bear to, and a fish wins a tie" (
+  places: List<u8>,
+  glare: [Bool; 25],
+  seed: u32,
+) {
+  species = each(Species.pike, :catfish, :conger)
+  home = at(2, 2)
+  var light = Light { from_eel: [5; grid.cell_count], from_bulbs: [0; grid.cell_count] }
+  for place, is_bright in glare {
+    if is_bright { light.from_bulbs[at(place % 5, place / 5)] = 13 }
+  }
+
+  light.from_bulbs[home] = 0
+  cells = Set.of(places.map(place => at(place % 5, place / 5 % 5))).keys().filter(it => it != home)
+  eel = cells.first() else return
+  var room = Wildlife { creatures: [Creature { species, cell: home }], rng: random.new(seed) }
+  for cell in cells[1..] { room.creatures.push(Creature { species: :minnow, cell }) }
+  struck = room.take_turn(0, sketch.cave_of(".....\n".repeat(5)), light, eel)
+
+  bearable = cells.filter(cell => species is not :conger or light.at(cell) < 13)
+  nearest = bearable.map(cell => grid.distance(home, cell)).min() else return
+  tied = bearable.filter(cell => grid.distance(home, cell) == nearest)
+  rightful = if tied == [eel] { tied } else { tied.filter(cell => cell != eel) }
+  if nearest == 1 {
+    expect struck is some(cell) and rightful.has(cell)
+    return
+  }
+
+  // It closes on one of them, unless the glare or a body shuts it off from that one.
+  free = grid.Direction.all
+    .filter_map(direction => grid.step(home, direction))
+    .filter(cell => not cells.has(cell) and (species is not :conger or light.at(cell) < 13))
+  expect struck is none and rightful.any(prey => {
+    closer = free.filter(cell => grid.distance(cell, prey) < nearest)
+    closer.is_empty() or closer.has(room.creatures[0].cell)
+  })
+}
