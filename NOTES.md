@@ -24,7 +24,7 @@
 - She starts with one clip and one spare bulb, and can carry nine of each. She picks them up by swimming over them.
 - A creature sees up to seven cells, along a straight line of lit water. Otherwise it swims toward brighter water, or wanders if there's none.
 - A fish flees when it sees her within three cells, unless a bulb dazzles it. A conger won't enter water that bright, or strike into it.
-- A hunter goes for the nearest prey that it sees, and a fish wins a tie. It rests for two turns after a bite, and eight after a meal.
+- A hunter goes for the nearest prey that it sees, and a fish wins a tie. A conger counts only prey that's out of the glare. It rests for two turns after a bite, and eight after a meal.
 - A pike's bite takes 2 of her 12 health, a conger's 3 and a catfish's 4. She gets 2 back on each landing, and at 0 the expedition ends.
 - Swimming into a hunter changes places with it. Hunters can't be killed, and no new fish appear in a level.
 - A shock stuns for twelve turns, and lights the water as her glow does for one.

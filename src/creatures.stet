@@ -1,7 +1,7 @@
 // How each kind of creature chooses its move. A choice has nothing to go on but its Senses.
 import ./grid { Cell, Direction }
 import ./light { Brightness, dazzling }
-import ./senses { Senses, Sighting, Way }
+import ./senses { Senses, Way }
 
 // A pause is the number of turns that it sits out after that kind of move. Hunters drift more
 // slowly than fish, so they come to a bulb later.
@@ -36,14 +36,14 @@ pub fn Creature.choose(self, senses: Senses, whim: Whim) -> Move {
   claim if result is :strike(cell) {
     @species.is_hunter()
       and grid.distance(@cell, cell) == 1
-      and (senses.eel?.cell == cell or senses.nearest_fish?.cell == cell)
+      and (senses.eel?.cell == cell or senses.fish.any(fish => fish.cell == cell))
   }
 
   claim if result is :drift(way) | :dart(way) { senses.ways.has(way) }
 
   // Light draws it. If it sees no one and can bear the glare, it takes the brightest way, when
   // that's brighter than here.
-  spec is_calm = senses.eel is none and (@species is :minnow or senses.nearest_fish is none)
+  spec is_calm = senses.eel is none and (@species is :minnow or senses.fish.is_empty())
   spec can_go_on = if @species is :pike | :catfish {
     true
   } else {
@@ -77,19 +77,12 @@ fn Creature.can_bear(self, light: Brightness) -> Bool {
   not @species.shuns_bulbs or light < dazzling
 }
 
-// A fish wins a tie, so a shoal gives her some cover.
+// She comes last, so a fish wins a tie, and a shoal gives her some cover.
 fn Creature.quarry(self, senses: Senses) -> Cell? {
-  eel = @within_reach(senses.eel)
-  fish = @within_reach(senses.nearest_fish) else return eel
-  if eel is some(cell) and grid.distance(@cell, cell) < grid.distance(@cell, fish) {
-    cell
-  } else {
-    fish
-  }
-}
-
-fn Creature.within_reach(self, seen: Sighting?) -> Cell? {
-  if seen is some(prey) and @can_bear(prey.light) { prey.cell } else { none }
+  var prey = copy senses.fish
+  if senses.eel is some(eel) { prey.push(eel) }
+  prey.retain(seen => @can_bear(seen.light))
+  prey.min_by(seen => grid.distance(@cell, seen.cell))?.cell
 }
 
 // A fish swims toward light but away from the eel, until a bulb dazzles it and it forgets her.

@@ -1,4 +1,5 @@
 // These give a creature its senses directly, in a straight tunnel along the top row.
+import ./senses { Sighting }
 
 const here: Cell = 10
 
@@ -7,7 +8,7 @@ fn tunnel(west: Brightness, light: Brightness, east: Brightness) -> Senses {
     Way { direction: :east, cell: here + 1, light: east },
     Way { direction: :west, cell: here - 1, light: west },
   ]
-  Senses { light, ways, eel: none, nearest_fish: none }
+  Senses { light, ways, eel: none, fish: [] }
 }
 
 fn seen(cell: Cell, light: Brightness = 5) -> Sighting { Sighting { cell, light } }
@@ -24,11 +25,7 @@ test "a fish flees from three cells, and not from four" (whim: Whim) {
 
 test "a hunter goes for the nearer prey, and for the fish in a tie" (whim: Whim) {
   (eel_distance, way) = each((2, Direction.east), (3, Direction.west), (4, Direction.west))
-  senses = Senses {
-    ..tunnel(5, 5, 5),
-    eel: seen(here + eel_distance),
-    nearest_fish: seen(here - 3),
-  }
+  senses = Senses { ..tunnel(5, 5, 5), eel: seen(here + eel_distance), fish: [seen(here - 3)] }
 
   expect choice(each(:pike, :catfish, :conger), senses, whim) is :dart(chosen)
     and chosen.direction == way
@@ -39,7 +36,7 @@ test "a conger alone won't strike into a bulb's glare" (whim: Whim) {
   light = each(12, 13)
   prey = seen(here + 1, light)
   beside = Senses { ..tunnel(9, 11, 0), ways: [] }
-  senses = each(Senses { ..beside, eel: prey }, Senses { ..beside, nearest_fish: prey })
+  senses = each(Senses { ..beside, eel: prey }, Senses { ..beside, fish: [prey] })
   expect choice(species, senses, whim)
     == if species is :conger and light == 13 { :stay } else { :strike(here + 1) }
 }

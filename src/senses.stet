@@ -10,7 +10,7 @@ pub data Way { direction: Direction, cell: Cell, light: Brightness }
 
 pub data Sighting { cell: Cell, light: Brightness }
 
-pub data Senses { light: Brightness, ways: List<Way>, eel: Sighting?, nearest_fish: Sighting? }
+pub data Senses { light: Brightness, ways: List<Way>, eel: Sighting?, fish: List<Sighting> }
 
 // Where everyone really is.
 pub data Bodies { eel: Cell, fish: List<Cell> = [], hunters: List<Cell> = [] }
@@ -53,16 +53,20 @@ spec fn is_free(cell: Cell, cave: Cave, bodies: Bodies) -> Bool {
 
 pub fn sense(at: Cell, cave: Cave, light: Light, bodies: Bodies) -> Senses {
   claim (result.eel is not none) == can_see(at, bodies.eel, cave, light)
-  claim if result.nearest_fish is some(fish) {
+  claim every fish in result.fish {
     bodies.fish.has(fish.cell) and can_see(at, fish.cell, cave, light)
   }
 
-  claim if not light.is_lit(at) { result.eel is none and result.nearest_fish is none }
+  claim every cell in bodies.fish {
+    if can_see(at, cell, cave, light) { result.fish.has(Sighting { cell, light: light.at(cell) }) }
+  }
+
+  claim if not light.is_lit(at) { result.eel is none and result.fish.is_empty() }
   claim if result.eel is some(eel) {
     eel.cell == bodies.eel and is_in_sight(at, eel.cell, cave, light)
   }
 
-  claim if result.nearest_fish is some(fish) { is_in_sight(at, fish.cell, cave, light) }
+  claim every fish in result.fish { is_in_sight(at, fish.cell, cave, light) }
 
   // It feels the light in its own cell, and in each free one next to it.
   claim result.light == light.at(at)
@@ -84,13 +88,8 @@ pub fn sense(at: Cell, cave: Cave, light: Light, bodies: Bodies) -> Senses {
     Way { direction, cell, light: light.at(cell) }
   })
 
-  eel = nearest_seen(at, [bodies.eel], cave, light)
-  Senses {
-    light: light.at(at),
-    ways,
-    eel,
-    nearest_fish: nearest_seen(at, bodies.fish, cave, light),
-  }
+  fish = bodies.fish.filter_map(cell => sight(at, cell, cave, light))
+  Senses { light: light.at(at), ways, eel: sight(at, bodies.eel, cave, light), fish }
 }
 
 // A creature senses just the same wherever she's hidden, even if it's in the light itself.
@@ -123,10 +122,8 @@ pub proof fn a_dark_ring_hides_her(at: Cell, cave: Cave, light: Light, eel: Cell
   }
 }
 
-fn nearest_seen(at: Cell, targets: [Cell], cave: Cave, light: Light) -> Sighting? {
-  seen = targets.filter(target => can_see(at, target, cave, light))
-  cell = try seen.min_by(target => grid.distance(at, target))
-  Sighting { cell, light: light.at(cell) }
+fn sight(at: Cell, cell: Cell, cave: Cave, light: Light) -> Sighting? {
+  if can_see(at, cell, cave, light) { Sighting { cell, light: light.at(cell) } } else { none }
 }
 
 // A creature sees only along a short, straight line of water that's lit all the way.

@@ -28,10 +28,10 @@ test "one dark cell anywhere on the line hides her, however bright the rest is" 
   expect not sees_her("f{".".repeat(dark)}_{".".repeat(5 - dark)}@", brightness)
 }
 
-test "a hunter senses the nearest fish that it can see" {
+test "a hunter senses every fish that it can see" {
   light = Light { from_eel: [0; cell_count], from_bulbs: [9; cell_count] }
   bodies = Bodies { eel: 20, fish: [9, 1, 7, 8] }
-  expect sense(3, cave_of("..#......."), light, bodies).nearest_fish?.cell == 7
+  expect sense(3, cave_of("..#......."), light, bodies).fish.map(fish => fish.cell) == [9, 7, 8]
 }
 
 test "a line of sight has no holes in it" (from: Cell, to: Cell) {
