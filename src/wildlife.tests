@@ -148,3 +148,11 @@ test "a hunter goes for the nearest prey that it can bear to, and a fish wins a 
     closer.is_empty() or closer.has(room.creatures[0].cell)
   })
 }
+
+test "a cornered fish doesn't flee toward her" (seed: u32) {
+  expect after_turns("@.f#", 1, seed, glow: 12)[0].cell == 2
+}
+
+test "a conger that's cornered in the glare doesn't go deeper in" (seed: u32) {
+  expect after_turns("o..c#@", 1, seed)[0].cell == 3
+}
