@@ -55,6 +55,27 @@ pub fn Creature.choose(self, senses: Senses, whim: Whim) -> Move {
     result is :drift(chosen) and every way in senses.ways { way.light <= chosen.light }
   }
 
+  // A fish that's shy of her never comes nearer, and it gets further away if it can.
+  claim if @species is :minnow
+      and senses.light < dazzling
+      and senses.eel is some(eel)
+      and grid.distance(@cell, eel.cell) <= 3 {
+    end = if result is :drift(way) | :dart(way) { way.cell } else { @cell }
+    grid.distance(end, eel.cell) >= grid.distance(@cell, eel.cell) and every way in senses.ways {
+      grid.distance(end, eel.cell) >= grid.distance(way.cell, eel.cell)
+    }
+  }
+
+  // A conger never enters the glare or goes deeper in, and it makes for dimmer water if it can.
+  claim if @species is :conger {
+    end = if result is :drift(way) | :dart(way) { way.light } else { senses.light }
+    if senses.light < dazzling {
+      end < dazzling
+    } else {
+      end <= senses.light and every way in senses.ways { end <= way.light }
+    }
+  }
+
   if @species.is_hunter() { @hunt(senses, whim) } else { @forage(senses, whim) }
 }
 
