@@ -23,9 +23,10 @@
 - A blown bulb breaks the string, as a cut does. On every level, a break lies between her and the bulb by the way out.
 - She starts with one clip and one spare bulb, and can carry nine of each. She picks them up by swimming over them.
 - A creature sees up to seven cells, along a straight line of lit water. Otherwise it swims toward brighter water, or wanders if there's none.
-- A fish flees when it sees her within three cells, unless a bulb dazzles it. A conger won't enter water that bright, or strike into it.
+- A fish flees when it sees her within three cells, unless a bulb dazzles it. A conger won't enter water that bright, or strike into it, and one that's caught there makes for dimmer water. Either stays where it is when it's cornered.
 - A hunter goes for the nearest prey that it sees, and a fish wins a tie. A conger counts only prey that's out of the glare. It rests for two turns after a bite, and eight after a meal.
 - A pike's bite takes 2 of her 12 health, a conger's 3 and a catfish's 4. She gets 2 back on each landing, and at 0 the expedition ends.
+- A hunter whose way to its prey is shut takes another, even one that leads away, and so can get round what's in front of it.
 - Swimming into a hunter changes places with it. Hunters can't be killed, and no new fish appear in a level.
 - A shock stuns for twelve turns, and lights the water as her glow does for one.
 - There's no going back up. A level is the same each time it's entered with the same seed.

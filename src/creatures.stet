@@ -82,7 +82,7 @@ pub fn Creature.choose(self, senses: Senses, whim: Whim) -> Move {
 // A hunter goes for the nearest prey that it sees, and otherwise follows the light.
 fn Creature.hunt(self, senses: Senses, whim: Whim) -> Move {
   if @species.shuns_bulbs and senses.light >= dazzling {
-    return dart(best_way(senses.ways, whim, way => -way.light))
+    return flee(senses.ways, whim, -senses.light, way => -way.light)
   }
 
   ways = senses.ways.filter(way => @can_bear(way.light))
@@ -110,10 +110,17 @@ fn Creature.quarry(self, senses: Senses) -> Cell? {
 fn Creature.forage(self, senses: Senses, whim: Whim) -> Move {
   if senses.light >= dazzling { return mill_about(senses, whim) }
   if senses.eel is some(eel) and grid.distance(@cell, eel.cell) <= shy_distance {
-    return dart(best_way(senses.ways, whim, way => grid.distance(way.cell, eel.cell)))
+    gap = grid.distance(@cell, eel.cell)
+    return flee(senses.ways, whim, gap, way => grid.distance(way.cell, eel.cell))
   }
 
   toward_light(senses.light, senses.ways, whim) else @cruise(senses.ways, whim)
+}
+
+// Takes the safest way, or stays if it's safer here.
+fn flee(ways: [Way], whim: Whim, safety_here: Int, safety: fn(Way) -> Int) -> Move {
+  safest = best_way(ways, whim, safety) else return :stay
+  if safety(safest) >= safety_here { :dart(safest) } else { :stay }
 }
 
 fn mill_about(senses: Senses, whim: Whim) -> Move {
