@@ -67,6 +67,7 @@ pub fn divide(units: Size, count: Size) -> List<Size> {
 // there are none, it doesn't leave her.
 pub fn Power.pulse(edit self, connected: [Cell]) -> Charge? {
   claim (result is not none) == (0 < connected.size <= min(old @store, full_pulse))
+  claim if result is some(sent) { sent == min(old @store, 40) }
   claim @store == old @store - (result else 0)
   claim @total() == old @total()
   claim if result is not none { @is_fresh() }

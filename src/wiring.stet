@@ -55,7 +55,7 @@ spec fn Wiring.stays_within(self, from: Cell, cells: [Cell]) -> Bool {
 // Every cell that current reaches from this one, nearest first.
 fn Wiring.circuit(self, start: Cell) -> List<Cell> {
   claim result.size > 0 and result[0] == start
-  claim @is_unbroken(result)
+  claim @is_unbroken(result) and result.all_distinct(cell => cell)
   claim every cell in result { @stays_within(cell, result) }
 
   var cells: List<Cell> = [start], done = 0
@@ -77,6 +77,9 @@ pub fn Wiring.connected_bulbs(self, start: Cell) -> List<Cell> {
   claim every cell: Cell {
     result.has(cell) == (@fittings[cell] is some(:bulb) and @circuit(start).has(cell))
   }
+
+  // A pulse is shared by the size of this list, so each bulb is in it just once.
+  claim result.all_distinct(cell => cell)
 
   @circuit(start).filter(cell => @fittings[cell] is some(:bulb))
 }
