@@ -182,6 +182,16 @@ pub fn World.act(edit self, action: Action) -> List<Event> {
     @power.total() == old @power.total() - if @eel.is_glowing { glow_cost } else { 0 }
   }
 
+  // A shock lights the water only for its own turn, and a glow begins only when she asks.
+  claim if succeeds and @fate != :got_through { @eel.is_shocking == (action is :shock) }
+  claim if @eel.is_glowing and not old @eel.is_glowing { action is :switch_glow }
+
+  // With no meal and no wire, she pays 25 for a shock and 1 for a glow, and for nothing else.
+  spec for_shock = if action is :shock { 25 } else { 0 }
+  claim if succeeds and @fate != :got_through and food == 0 and touched.is_empty() {
+    @power.store == old @power.store - for_shock - if @eel.is_glowing { 1 } else { 0 }
+  }
+
   // A string changes only where she mends it, which takes one spare of the right kind.
   claim every cell: Cell {
     if @wiring.fittings[cell] != old @wiring.fittings[cell] {
