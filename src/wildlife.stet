@@ -76,6 +76,9 @@ pub fn Wildlife.take_turns(edit self, cave: Cave, light: Light, eel: Cell) -> Li
     any before in old @creatures { is_a_turn_on(before, after) }
   }
 
+  // Staying put would meet that claim, so this one says that all but the eaten are given a turn.
+  claim @creatures.size <= Wildlife.take_turn.calls.size <= old @creatures.size
+
   // Nothing appears, and nothing goes without being eaten.
   claim @creatures.size == old @creatures.size - result.count(strike => strike is :ate_fish(_))
 
@@ -103,6 +106,9 @@ pub fn Wildlife.take_turns(edit self, cave: Cave, light: Light, eel: Cell) -> Li
       any before in old @creatures { is_a_turn_on(before, @creatures[done]) }
     }
 
+    invariant index
+      <= Wildlife.take_turn.calls.size
+      <= index + old @creatures.size - @creatures.size
     invariant every waiting in index..@creatures.size { (old @creatures).has(@creatures[waiting]) }
 
     species = @creatures[index].species
