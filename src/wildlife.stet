@@ -102,6 +102,7 @@ pub fn Wildlife.take_turns(edit self, cave: Cave, light: Light, eel: Cell) -> Li
 
   var strikes = List<Strike>(), index = 0
   while index < @creatures.size {
+    // Those before `index` have had their turn, and the rest are as they were.
     invariant every done in 0..index {
       any before in old @creatures { is_a_turn_on(before, @creatures[done]) }
     }
