@@ -3,6 +3,7 @@ import sockets { FakeSignals }
 import system { FakeDisk, FakeEnv, FakeLog, FakeStdin, FakeStdout }
 import tasks
 import unix { FakeTerminal }
+import extra/tui
 import ./dive { Dive }
 import ./expedition { Expedition }
 import ./pilot
@@ -16,12 +17,25 @@ with Env = FakeEnv.new(),
   Stdout, Console = FakeStdout.new(),
   Terminal = FakeTerminal.new()
 
+// Whether this text was ever on the screen. Only the cells that change are sent, so the output
+// itself may hold just pieces of it.
+fn was_shown(text: Str) -> Bool {
+  end_of_frame = "\x1b[?2026l"
+  var screen = tui.Pane.new(80, 24, 0)
+  for frame in Stdout.out.utf8_lossy().split_text(end_of_frame) {
+    _ = screen.push("{frame}{end_of_frame}")
+    if screen.frame(0).text().contains(text) { return true }
+  }
+
+  false
+}
+
 test "q quits, the terminal is put back, and nothing is saved unasked" {
   run_as_written()  // If the q were lost, the program would rightly keep running.
   Stdin.after(1s, "n")
   Stdin.after(2s, "qy")
   expect main() == 0 and Terminal.mode is :normal
-  expect Stdout.out.contains("Adit") and Fs.files.is_empty()
+  expect was_shown("Adit") and Fs.files.is_empty()
 }
 
 test "Ctrl-C isn't a success" {
@@ -48,7 +62,7 @@ test "c continues the expedition in the file that --save names" {
   Env.arguments = ["--save", "mine.json"]
   Stdin.after(1s, "c")
   Stdin.after(2s, "q")
-  expect main() == 0 and Stdout.out.contains("123")
+  expect main() == 0 and was_shown("123")
 }
 
 test "a full disk is reported, and the game and the old save both survive" {
@@ -58,7 +72,7 @@ test "a full disk is reported, and the game and the old save both survive" {
   Stdin.after(1s, "cs")
   Stdin.after(2s, "\r")
   Stdin.after(3s, "qy")
-  expect main() == 0 and Stdout.out.contains("Couldn't save") and Stdout.out.contains("shock")
+  expect main() == 0 and was_shown("Couldn't save") and was_shown("shock")
   expect saves.load("lamplighter.json") == Expedition.new(7)
 }
 
@@ -122,7 +136,7 @@ test "when a full disk can't take her progress, q asks, and the old save is stil
   Fs.free_bytes = 0
   Stdin.after(1s, "c\r{keys}sq")
   Stdin.after(2s, "y")
-  expect main() == 0 and Stdout.out.contains("lose")
+  expect main() == 0 and was_shown("lose")
   expect saves.load("lamplighter.json") == Expedition.new(7)
 }
 
@@ -133,7 +147,7 @@ test "a save that fails at its last step leaves her unsaved, though the file sho
   Fs.syncs_before_failure = 1
   Stdin.after(1s, "c\r{keys}sq")
   Stdin.after(2s, "y")
-  expect main() == 0 and Stdout.out.contains("lose") and saves.load("lamplighter.json") == next
+  expect main() == 0 and was_shown("lose") and saves.load("lamplighter.json") == next
 }
 
 // Runs the game while something else happens, two seconds in.
@@ -157,7 +171,7 @@ test "when another game has saved over her expedition, q asks" {
   Stdin.after(4s, "n")
   Stdin.after(5s, "sq")
   expect main_with(() => saves.save("lamplighter.json", Expedition.new(9))) == 0
-  expect Stdout.out.contains("lose") and Stdout.out.contains("mine 9")
+  expect was_shown("lose") and was_shown("mine 9")
   expect saves.load("lamplighter.json") == Expedition.new(7)
 }
 
@@ -172,8 +186,11 @@ test "whatever becomes of the file, q asks just when it doesn't hold her expedit
   saves.save("lamplighter.json", hers)
   kept = io.read("lamplighter.json")
   Stdin.after(1s, each("c", "cs"))
-  Stdin.after(3s, "q")
-  Stdin.after(4s, "y")
+
+  // Each mishap takes some time on the disk, and she quits after the last.
+  quitting = 3s + 100ms * mishaps.size
+  Stdin.after(quitting, "q")
+  Stdin.after(quitting + 1s, "y")
   code = main_with(() => {
     for mishap in mishaps {
       match mishap {
@@ -186,7 +203,7 @@ test "whatever becomes of the file, q asks just when it doesn't hold her expedit
   })
 
   is_kept = Fs.files.get("lamplighter.json") == kept
-  expect code == 0 and Stdout.out.contains("lose") == not is_kept
+  expect code == 0 and was_shown("lose") == not is_kept
 }
 
 test "a file that isn't a save is left alone, even if it turns up during the game" {
@@ -197,5 +214,5 @@ test "a file that isn't a save is left alone, even if it turns up during the gam
   Stdin.after(4s, "qy")
   expect main_with(() => io.save("lamplighter.json", "shopping list")) == 0
   expect Fs.files["lamplighter.json"] == "shopping list"
-  expect Stdout.out.contains("Couldn't save") and Stdout.out.contains("isn't a saved expedition")
+  expect was_shown("Couldn't save") and was_shown("isn't a saved expedition")
 }
