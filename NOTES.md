@@ -4,6 +4,9 @@
 - **What if she has fewer units than the string has bulbs?** The spec says that a touch lights every connected bulb, and also that no charge is created. Both can't be met then, so the pulse doesn't leave her, and she's told why.
 - **Does she see a lit place that's behind rock?** Yes. The spec has bulbs reveal distant chambers, so every lit place is seen, wherever she is.
 - **Is a death final?** No. The spec doesn't say that a save is used up, so the game never deletes one.
+- **Should `s` ask before it replaces another expedition's save?** It doesn't. The landing says what it would replace, but `s` also swims south, so one stray key after `e` can cost a deeper save. Nor does it warn of a save that a second game has made since her last key. The alternative is to ask, or to keep a save for each mine.
+- **Should Ctrl-C ask, as `q` does?** It doesn't, as in most terminal programs, so it loses everything since the last save.
+- **Should the game refuse to start if it has nowhere to save?** It doesn't. With `--save` in a folder that's missing, she finds out on the first landing, and can make the folder and try again.
 
 ## Rules that must always hold
 1. A pulse is shared out in whole units. The bulbs get exactly what I lose, and only eating gives me charge.
@@ -28,9 +31,9 @@
 - A pike's bite takes 2 of her 12 health, a conger's 3 and a catfish's 4. She gets 2 back on each landing, and at 0 the expedition ends.
 - A hunter whose way to its prey is shut takes another, even one that leads away, and so can get round what's in front of it.
 - Swimming into a hunter changes places with it. Hunters can't be killed, and no new fish appear in a level.
-- A shock stuns for twelve turns, and lights the water as her glow does for one.
+- A shock spreads as light does, so rock shelters a creature from it. It stuns for twelve turns, and lights the water as her glow does for one.
 - There's no going back up. A level is the same each time it's entered with the same seed.
 - There's one save in a file, and it's written only when the player asks. If two games share a file, the last save wins. The title, the landing and `q` go by what the file holds at the latest key.
 - A save file that's there but can't be read is never overwritten. The game won't start, or if it's running, won't save until the file is moved.
 - A save that's reported as failed leaves her unsaved, though the file may hold it if the disk failed at the very last step.
-- `q` asks first if progress would be lost. Ctrl-C doesn't.
+- `q` asks first if progress would be lost.
