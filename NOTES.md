@@ -1,25 +1,21 @@
 # Notes
 
 ## Open questions
-- **What if she has fewer units than the string has bulbs?** The spec says that a touch lights every connected bulb, and also that no charge is created. Both can't be met then, so the pulse doesn't leave her, and she's told why.
-- **Does she see a lit place that's behind rock?** Yes. The spec has bulbs reveal distant chambers, so every lit place is seen, wherever she is.
-- **Is a death final?** No. The spec doesn't say that a save is used up, so the game never deletes one.
-- **Should `s` ask before it replaces another expedition's save?** It doesn't. The landing says what it would replace, but `s` also swims south, so one stray key after `e` can cost a deeper save. Nor does it warn of a save that a second game has made since her last key. The alternative is to ask, or to keep a save for each mine.
-- **Should Ctrl-C ask, as `q` does?** It doesn't, as in most terminal programs, so it loses everything since the last save.
-- **Should the game refuse to start if it has nowhere to save?** It doesn't. With `--save` in a folder that's missing, she finds out on the first landing, and can make the folder and try again.
+None.
 
 ## Rules that must always hold
 1. A pulse is shared out in whole units. The bulbs get exactly what I lose, and only eating gives me charge.
-2. Touching a bare wire lights every bulb that's still connected to it, and none beyond a break.
+2. Touching a bare wire lights every bulb that's still connected to it, and none beyond a break. A pulse that's too weak to give each bulb a unit doesn't leave me.
 3. A place that's unlit shows what I last saw there, however it has changed since.
 4. Creatures go by the light that reaches them. Nothing finds me through the dark.
 5. I can always swim to the way down, even with no charge, clips or bulbs.
-6. A saved expedition comes back just as I left it, and a save that fails doesn't cost me the last one.
+6. A saved expedition comes back just as I left it. If the file held a save, a save that fails always leaves a whole one there, the last or the new.
 
 ## Other rules
 - She and the creatures move in four directions. An action that can't be done takes no turn, and that includes `e` on a wire that she's too weak to light. Swimming into that wire takes one.
 - She starts with 150 charge and holds 200 at most. What a meal would add past that is lost.
 - When she's dark she still lights the eight cells around her, for nothing. She enters each level dark.
+- She sees every lit place, even behind rock.
 - Light fades with distance, turns corners and stops at rock. Where lights overlap, the brightest counts.
 - The units that don't divide evenly go to the bulbs that are nearest along the wire.
 - A bulb burns a unit every ten turns, and any pulse restarts that count for all of them. More units make it brighter, up to five.
@@ -33,7 +29,9 @@
 - Swimming into a hunter changes places with it. Hunters can't be killed, and no new fish appear in a level.
 - A shock spreads as light does, so rock shelters a creature from it. It stuns for twelve turns, and lights the water as her glow does for one.
 - There's no going back up. A level is the same each time it's entered with the same seed.
+- A death keeps the save.
+- The game starts even if the save's folder is missing. Saving fails until the folder is made.
 - There's one save in a file, and it's written only when the player asks. If two games share a file, the last save wins. The title, the landing and `q` go by what the file holds at the latest key.
 - A save file that's there but can't be read is never overwritten. The game won't start, or if it's running, won't save until the file is moved.
 - A save that's reported as failed leaves her unsaved, though the file may hold it if the disk failed at the very last step.
-- `q` asks first if progress would be lost.
+- `q` asks first if progress would be lost. Ctrl-C quits without asking.

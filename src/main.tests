@@ -44,6 +44,13 @@ test "Ctrl-C isn't a success" {
   expect main() == 130
 }
 
+test "Ctrl-C quits in the middle of a level without asking" {
+  run_as_written()
+  Stdin.after(1s, "n")
+  Stdin.after(2s, "\x03")
+  expect main() == 130 and was_shown("Adit") and not was_shown("lose")
+}
+
 test "the terminal is put back after SIGTERM" {
   run_as_written()  // If the signal were lost, the program would rightly keep running.
   Signals.after(1s, :term)
@@ -215,4 +222,14 @@ test "a file that isn't a save is left alone, even if it turns up during the gam
   expect main_with(() => io.save("lamplighter.json", "shopping list")) == 0
   expect Fs.files["lamplighter.json"] == "shopping list"
   expect was_shown("Couldn't save") and was_shown("isn't a saved expedition")
+}
+
+test "the game starts without the save's folder, and can save once it's made" {
+  run_as_written()
+  (keys, next) = rehearse(Expedition.new(7))
+  Env.arguments = ["--seed", "7", "--save", "saves/eel.json"]
+  Stdin.after(1s, "n{keys}s")
+  Stdin.after(3s, "sq")
+  expect main_with(() => io.make_folders("saves")) == 0 and was_shown("Couldn't save")
+  expect saves.load("saves/eel.json") == next
 }
