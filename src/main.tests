@@ -233,3 +233,36 @@ test "the game starts without the save's folder, and can save once it's made" {
   expect main_with(() => io.make_folders("saves")) == 0 and was_shown("Couldn't save")
   expect saves.load("saves/eel.json") == next
 }
+
+// A good save, padded with spaces.
+fn save_of_size(size: Size) -> List<u8> {
+  json.encode(Expedition.new(7)).pad_end(size).into_bytes()
+}
+
+test "a save of 65,536 bytes is offered on the title" {
+  run_as_written()
+  Fs.files["lamplighter.json"] = save_of_size(65_536)
+  Stdin.after(1s, "q")
+  expect main() == 0 and was_shown("continue above The Adit")
+}
+
+test "a file of 65,537 bytes isn't a save" {
+  run_as_written()
+  Fs.files["lamplighter.json"] = save_of_size(65_537)
+  Stdin.after(1s, "q")
+  expect main() == 1 and Log.lines.any(line => line.contains("isn't a saved expedition"))
+}
+
+test "a file that grows to 65,537 bytes during the game is left alone, and q asks" {
+  run_as_written()
+  saves.save("lamplighter.json", Expedition.new(7))
+  Stdin.after(1s, "c")
+  keys = each("q", "sq")
+  Stdin.after(3s, keys)
+  Stdin.after(4s, "y")
+  expect main_with(() => io.save("lamplighter.json", save_of_size(65_537))) == 0
+  expect Fs.files["lamplighter.json"] == save_of_size(65_537) and was_shown("lose")
+  if keys == "sq" {
+    expect was_shown("Couldn't save: the file isn't a saved expedition")
+  }
+}
