@@ -20,6 +20,9 @@ data Options is cli.Cli {
 // Nothing else can remove the save, or write a part of it.
 claim never uses files except [saves.load, saves.save]
 
+// Whatever --save names, and whenever it's read, no more than a save's worth of it is taken in.
+claim before io.read(_, max_bytes) { max_bytes <= 65_536 }
+
 // How long the program has to finish after a signal such as SIGTERM.
 const time_to_stop = 5s
 
