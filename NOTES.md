@@ -33,5 +33,6 @@ None.
 - The game starts even if the save's folder is missing. Saving fails until the folder is made.
 - There's one save in a file, and it's written only when the player asks. If two games share a file, the last save wins. The title, the landing and `q` go by what the file holds at the latest key.
 - A save file that's there but can't be read is never overwritten. The game won't start, or if it's running, won't save until the file is moved.
+- A file that's over the size limit in README.md is like any other that isn't a save, and isn't read to its end.
 - A save that's reported as failed leaves her unsaved, though the file may hold it if the disk failed at the very last step.
 - `q` asks first if progress would be lost. Ctrl-C quits without asking.

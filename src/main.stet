@@ -3,12 +3,11 @@
 // The Lamplighter Eel: a cave crawl through a flooded mine, on one store of electric charge.
 import cli
 import io
-import json
 import screen_io { ScreenIo }
 import terminal
 import extra/term_ui as ui
 import ./game { Game }
-import ./saves
+import ./saves { NotASave }
 import ./view
 
 // Guide an electric eel down through a flooded mine.
@@ -52,7 +51,7 @@ fn main() -> u8 {
   _ = saves.load(save_file) catch e {
     return io.report(1, match e {
       io.Error(problem) => "lamplighter: can't read the save: {problem}"
-      json.Error(problem) => "lamplighter: {save_file} isn't a saved expedition, so move it or choose another file with --save: {problem}"
+      NotASave(problem) => "lamplighter: {save_file} isn't a saved expedition, so move it or choose another file with --save: {problem.why}"
     })
   }
 

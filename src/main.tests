@@ -1,4 +1,5 @@
 // These tests run the real main on a fake terminal. Time is simulated, so waiting takes no time.
+import json
 import sockets { FakeSignals }
 import system { FakeDisk, FakeEnv, FakeLog, FakeStdin, FakeStdout }
 import tasks
@@ -257,12 +258,13 @@ test "a file that grows to 65,537 bytes during the game is left alone, and q ask
   run_as_written()
   saves.save("lamplighter.json", Expedition.new(7))
   Stdin.after(1s, "c")
-  keys = each("q", "sq")
-  Stdin.after(3s, keys)
-  Stdin.after(4s, "y")
+  tries_saving = each(false, true)
+  if tries_saving { Stdin.after(3s, "s") }
+  Stdin.after(4s, "q")
+  Stdin.after(5s, "y")
   expect main_with(() => io.save("lamplighter.json", save_of_size(65_537))) == 0
   expect Fs.files["lamplighter.json"] == save_of_size(65_537) and was_shown("lose")
-  if keys == "sq" {
+  if tries_saving {
     expect was_shown("Couldn't save: the file isn't a saved expedition")
   }
 }

@@ -3,7 +3,9 @@ import io
 import json
 import ./expedition { Expedition }
 
-pub type NotASave {}
+const max_bytes = 65_536
+
+pub data NotASave { why: LogLine }
 
 pub NotASave is Shown {
   fn text(self) -> LogLine {
@@ -15,8 +17,13 @@ pub NotASave is Shown {
 pub fn load(path: Path) -> Expedition? {
   claim never uses files except [io.read]
 
-  saved = io.read(path) catch io.Error { reason: :missing, .. } { return none }
-  from_bytes(saved)
+  saved = io.read(path, max_bytes) catch e {
+    if e.reason is :missing { return none }
+    if e.reason is :too_large { fail NotASave { why: "it has more than {max_bytes} bytes" } }
+    fail e
+  }
+
+  from_bytes(saved) catch e { fail NotASave { why: "{e}" } }
 }
 
 // The file is replaced whole, so it holds the old expedition or the new one whatever goes wrong.
@@ -31,7 +38,7 @@ pub fn save(path: Path, expedition: Expedition) {
   // It writes only where it has just found a save, or no file.
   claim before io.save(to, _, _) { load(to) returned _ }
 
-  _ = load(path) catch json.Error(_) { fail NotASave {} }
+  _ = load(path)
   io.save(path, to_text(expedition))
 }
 

@@ -25,6 +25,25 @@ test "an expedition comes back as it was saved" (expedition: Expedition) {
   expect load("save") == expedition
 }
 
+test "the longest save that the game can write is within the limit" {
+  most = 1 << 56
+  longest = Expedition {
+    seed: u32.max_value(),
+    charge: 200,
+    health: 12,
+    pouch: Pouch { clips: 9, bulbs: 9 },
+    finished: List.filled(6, Report {
+      turns: most,
+      fish_eaten: most,
+      bulbs_lit: most,
+      bulb_count: most,
+    }),
+  }
+
+  save("save", longest)
+  expect load("save") == longest
+}
+
 test "the format stays readable" { expect from_bytes(sample_text) == sample }
 
 test "a file that holds an impossible expedition is refused" {

@@ -1,5 +1,5 @@
 #!/usr/bin/env python3
-"""Continues and saves an expedition with the built program, $PROGRAM, on a real disk."""
+"""Continues, saves and refuses files with the built program, $PROGRAM, on a real disk."""
 import fcntl
 import json
 import os
@@ -54,6 +54,18 @@ def check_saving(path, arguments):
         assert json.load(file) == EXPEDITION
 
 
+def check_refused(path):
+    command = [os.environ["PROGRAM"], "--save", path]
+    ended = subprocess.run(command, stdin=subprocess.DEVNULL, capture_output=True, timeout=5)
+    assert ended.returncode == 1 and b"isn't a saved expedition" in ended.stderr, ended
+
+
 check_saving("lamplighter.json", [])
 os.mkdir("elsewhere")
 check_saving("elsewhere/eel.json", ["--save", "elsewhere/eel.json"])
+
+with open("huge", "wb") as file:
+    file.truncate(2 << 30)  # It's sparse, so it takes no room.
+
+check_refused("huge")
+check_refused("/dev/zero")
