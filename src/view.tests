@@ -1,4 +1,6 @@
 // A Session runs the view with no terminal.
+import json
+import system { FakeDisk }
 import ./sketch { world_of }
 import ./world { Report }
 
@@ -9,36 +11,26 @@ fn playing(drawing: Str, depth: Size = 1) -> Game {
   Game { scene: :diving(expedition, Dive.new(world_of(drawing))) }
 }
 
-// A save file, whose next `failures` writes fail.
-shared type FakeFile { held: Expedition? = none, failures: Size = 0 }
+with Fs, Disk, FileInfo, FileControl = FakeDisk.new()
 
-shared port SaveFile = FakeFile { load, save }
-
-fn FakeFile.load(self) -> Expedition? { @held }
-
-fn FakeFile.save(edit self, expedition: Expedition) -> Bool {
-  if @failures > 0 {
-    @failures -= 1
-    return false
-  }
-
-  @held = expedition
-  true
+fn in_file() -> Expedition? {
+  saves.load("save") catch _ { none }
 }
 
-with SaveFile = FakeFile {}
+// Changes the file from outside the game.
+fn put_in_file(held: Expedition?) {
+  if held is some(expedition) {
+    io.save("save", json.encode(expedition))
+  } else {
+    io.remove("save")
+  }
+}
 
 fn render(edit session: ui.Session, edit state: Game, keys: Str) -> Text {
   session.send_keys(keys)
   session
     .render((edit provider) => with ui.View = edit provider {
-      show(
-        edit state,
-        () => SaveFile.load(),
-        expedition => {
-          if not SaveFile.save(expedition) { fail io.error("save", :full) }
-        },
-      )
+      show(edit state, () => in_file(), expedition => saves.save("save", expedition))
     })
     .text()
 }
@@ -115,16 +107,16 @@ test "after a death the level stays on the screen until Enter" {
 }
 
 test "a landing says what saving would replace" {
-  SaveFile.held = Expedition.new(3)
+  put_in_file(Expedition.new(3))
   var state = playing("@>")
   expect press(edit state, "de").contains("Saving replaces your save above The Adit, in mine 3.")
-  expect press(edit state, "s").contains("Saved.") and SaveFile.held?.seed == 7
+  expect press(edit state, "s").contains("Saved.") and in_file()?.seed == 7
 }
 
 test "there's no saving in the middle of a level, and nothing to continue without a save" {
   var state = playing("@\n."), fresh = Game {}
   _ = press(edit state, "s")
-  expect SaveFile.held is none
+  expect in_file() is none
   expect not press(edit fresh, "c").contains("continue") and fresh.scene is :title
 }
 
@@ -143,7 +135,7 @@ fn quits_after(edit state: Game, keys: Str) -> Bool {
 
 test "quitting asks first if something would be lost" {
   (keys, quits) = each(("q", false), ("qy", true), ("qny", false), ("deq", false), ("desq", true))
-  SaveFile.held = each(none, some(Expedition.new(3)))
+  put_in_file(each(none, some(Expedition.new(3))))
   var state = playing("@>")
   expect quits_after(edit state, keys) == quits
 }
@@ -155,30 +147,32 @@ test "quitting doesn't ask on the title, after a death or at an ending" {
 
 test "after a save that failed, quitting still asks, until one works" {
   earlier = each(none, some(Expedition.new(3)))
-  (SaveFile.held, SaveFile.failures) = (earlier, 1)
+  put_in_file(earlier)
+  Fs.free_bytes = 0
   var state = playing("@>")
   expect not quits_after(edit state, "desq")
-  expect state.interruption is some(:confirming_quit) and SaveFile.held == earlier
+  expect state.interruption is some(:confirming_quit) and in_file() == earlier
   expect press(edit state, "n").contains("Couldn't save")
 
-  SaveFile.failures = 1
-  expect quits_after(edit state, "ssq") and SaveFile.held?.seed == 7
+  expect press(edit state, "s").contains("Couldn't save")
+  Fs.free_bytes = 1_000_000
+  expect quits_after(edit state, "sq") and in_file()?.seed == 7
 }
 
 test "the title offers what the file holds now" {
   var state = Game {}
   expect not press(edit state, "").contains("continue")
-  SaveFile.held = Expedition.new(3)
+  put_in_file(Expedition.new(3))
   expect press(edit state, "c").contains("Saved.")
     and state.scene is :landing(next)
     and next.seed == 3
 }
 
 test "nothing is saved unasked, and a death leaves the save to continue" {
-  SaveFile.held = Expedition.new(3)
+  put_in_file(Expedition.new(3))
   var state = playing("@>")
   _ = press(edit state, "de\r")
-  expect state.scene is :diving(_, _) and SaveFile.held == Expedition.new(3)
+  expect state.scene is :diving(_, _) and in_file() == Expedition.new(3)
 
   state.scene = playing("@C").scene
   expect press(edit state, "..........\r\r").contains("continue above The Adit")
