@@ -1,6 +1,7 @@
 // A Session runs the view with no terminal.
 import json
 import system { FakeDisk }
+import ./power { Charge }
 import ./sketch { world_of }
 import ./world { Report }
 
@@ -191,4 +192,26 @@ test "a bite stands out on the turn that it happens" {
   var state = playing("@p")
   expect press(edit state, ".").contains("The pike bites you!") and state.tone is :urgent
   expect press(edit state, ".").contains("The pike bites you!") and state.tone is :stale
+}
+
+fn above(depth: Level, mine: u32, charge: Charge = 120) -> Expedition {
+  report = Report { turns: 90, fish_eaten: 3, bulbs_lit: 5, bulb_count: 12 }
+  Expedition { ..Expedition.new(mine), charge, finished: List.filled(Int(depth), report) }
+}
+
+// She's near the top of one mine, and the file holds a save from the bottom of another.
+fn with_a_deep_save() -> Game {
+  put_in_file(above(:bottom_gallery, mine: 3))
+  Game { scene: :landing(above(:pump_rooms, mine: 7)) }
+}
+
+const deep_question = "Replace your save above The Bottom Gallery, in mine 3?"
+
+test "s asks before it replaces a deeper save, and y replaces it" {
+  var state = with_a_deep_save()
+  screen = press(edit state, "s")
+  expect in_file() == above(:bottom_gallery, mine: 3)
+  expect screen.contains(deep_question)
+  expect press(edit state, "y").contains("Saved.") and in_file() == above(:pump_rooms, mine: 7)
+  expect press(edit state, "s").contains("Saved.")
 }
