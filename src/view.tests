@@ -215,3 +215,67 @@ test "s asks before it replaces a deeper save, and y replaces it" {
   expect press(edit state, "y").contains("Saved.") and in_file() == above(:pump_rooms, mine: 7)
   expect press(edit state, "s").contains("Saved.")
 }
+
+// There are few of these, so that two are often the same, or differ in just one way.
+data Progress { is_other_mine: Bool, levels_done: FewLevels, is_stronger: Bool }
+type FewLevels = Int where 0 <= it <= 2
+
+fn Progress.expedition(self) -> Expedition {
+  above(
+    Level.all[@levels_done],
+    if @is_other_mine { 8 } else { 7 },
+    if @is_stronger { 121 } else { 120 },
+  )
+}
+
+// What can become of the file before a key.
+type Mishap = untouched | replaced(Progress) | removed | scribbled_on
+
+table Keypress | typed: Str {
+  save         | "s"
+  yes          | "y"
+  no           | "n"
+}
+
+test "whatever the keys and the file, a save that matters goes only by a yes to its own question" (
+  progress: Progress,
+  steps: List<(Mishap, Keypress)>,
+) {
+  hers = progress.expedition()
+  var state = Game { scene: :landing(hers) }, asked_about: Expedition? = none
+  for (mishap, key) in steps {
+    match mishap {
+      :untouched => {}
+      :replaced(other) => put_in_file(other.expedition())
+      :removed => put_in_file(none)
+      :scribbled_on => io.save("save", "hello")
+    }
+
+    earlier = copy Fs.files.get("save")
+    is_saving = if asked_about is none { key is :save } else { key is :yes }
+    at_stake = if in_file() is some(held)
+        and held != hers
+        and (held.seed != hers.seed or held.level().depth() >= hers.level().depth()) {
+      some(held)
+    } else {
+      none
+    }
+
+    asked_about = if is_saving and at_stake != asked_about { at_stake } else { none }
+    screen = press(edit state, key.typed)
+    if is_saving and asked_about is none and earlier != "hello" {
+      expect in_file() == hers and screen.contains("Saved.")
+    } else {
+      expect Fs.files.get("save") == earlier
+    }
+
+    expect state.scene is :landing(next) and next == hers
+    expect screen.contains(
+      if asked_about is some(held) {
+        "Replace your save above {held.level().title}, in mine {held.seed}?"
+      } else {
+        "You rest on a landing"
+      }
+    )
+  }
+}
