@@ -10,6 +10,8 @@ None.
 4. Creatures go by the light that reaches them. Nothing finds me through the dark.
 5. I can always swim to the way down, even with no charge, clips or bulbs.
 6. A saved expedition comes back just as I left it. If the file held a save, a save that fails always leaves a whole one there, the last or the new.
+7. A save of another mine, or one that's at least as deep as I am and differs from my expedition, is replaced only after I say yes to a question about that save.
+8. If I don't say yes, the file and my expedition stay just as they were.
 
 ## Other rules
 - She and the creatures move in four directions. An action that can't be done takes no turn, and that includes `e` on a wire that she's too weak to light. Swimming into that wire takes one.
@@ -33,6 +35,8 @@ None.
 - The game starts even if the save's folder is missing. Saving fails until the folder is made.
 - There's one save in a file, and it's written only when the player asks. If two games share a file, the last save wins. The title, the landing and `q` go by what the file holds at the latest key.
 - A save file that's there but can't be read is never overwritten. The game won't start, or if it's running, won't save until the file is moved.
+- `s` asks only where rule 7 calls for it, and names the save's landing and mine. `y` saves, and any other key only goes back to the landing. As with `q`'s question, a key with Ctrl isn't an answer.
+- If the file has changed since the question, `y` is as a fresh `s`. Two saves can differ and have the same landing and mine, so the second question may read just as the first did.
 - A file that's over the size limit in README.md is like any other that isn't a save, and isn't read to its end.
 - A save that's reported as failed leaves her unsaved, though the file may hold it if the disk failed at the very last step.
 - `q` asks first if progress would be lost. Ctrl-C quits without asking.

@@ -33,6 +33,11 @@ pub fn Expedition.new(seed: u32) -> Expedition {
 
 pub fn Expedition.level(self) -> Level { Level.all[@finished.size] }
 
+// Whether saving this in place of `other` loses no progress.
+pub fn Expedition.supersedes(self, other: Expedition) -> Bool {
+  other == self or (other.seed == @seed and other.level().depth() < @level().depth())
+}
+
 pub fn Expedition.enter(self) -> World {
   // She enters dark, with just what she had on the landing, and no bulb has any charge.
   claim result.power.store == @charge and result.power.total() == @charge

@@ -3,7 +3,7 @@ import io
 import ./dive { Dive }
 import ./expedition { Expedition }
 import ./narration
-import ./saves { NotASave }
+import ./saves { NeedsConsent, NotASave }
 import ./world { Action, Fate, Report }
 
 // `reports` has an entry for each level that she entered, and `fate` is how the last one ended.
@@ -12,8 +12,9 @@ pub data Ending { seed: u32, reports: List<Report>, fate: Fate }
 // A dive keeps the expedition as it was at the top of the level.
 pub type Scene = title | diving(Expedition, Dive) | landing(Expedition) | ended(Ending)
 
-// Something that has the keys, in place of the scene.
-pub type Interruption = help | confirming_quit
+// Something that has the keys, in place of the scene. A question on saving keeps the save that it's
+// about, since the file may hold another by the time that she answers.
+pub type Interruption = help | confirming_quit | confirming_save(Expedition)
 
 pub type Tone = stale | fresh | urgent
 
@@ -74,18 +75,36 @@ pub fn Game.resume(edit self, take expedition: Expedition) {
   @report("")
 }
 
+// Saves, or asks first. If the question is already up, this is her yes to it.
 // The game goes on after a failure, so that the player can make room and try again.
 pub fn Game.save(
   edit self,
   expedition: Expedition,
-  write: fn(Expedition) fails io.Error | NotASave,
+  write: fn(Expedition, Expedition?) fails io.Error | NotASave | NeedsConsent,
 ) {
-  // It counts as saved just when it has been written, and saving never changes the game.
-  claim @is_saved(expedition, in_file: expedition) == (write_with returned _)
+  // A question changes nothing else. Otherwise it counts as saved just when it has been written.
+  claim if @interruption is some(:confirming_save(held)) {
+    write_with failed NeedsConsent { held: held }
+      and identical(self, Game { ..old self, interruption: @interruption })
+  } else {
+    @is_saved(expedition, in_file: expedition) == (write_with returned _)
+  }
+
   claim write_with(expedition: expedition) called
   claim identical(@scene, old @scene)
 
-  write_with(write, expedition) catch e {
+  // She agrees to lose only the save that the question is about.
+  claim before write_with(_, _, agreed) {
+    if agreed is some(held) { old @interruption == :confirming_save(held) }
+  }
+
+  agreed = if @interruption.take() is some(:confirming_save(held)) { some(held) } else { none }
+  write_with(write, expedition, agreed) catch e {
+    if e is NeedsConsent(refusal) {
+      @interruption = :confirming_save(refusal.held)
+      return
+    }
+
     @failed_save = expedition
     return @report("Couldn't save: {e}")
   }
@@ -95,8 +114,12 @@ pub fn Game.save(
 }
 
 // A claim can't name the calls of a parameter, so it names these.
-fn write_with(write: fn(Expedition) fails io.Error | NotASave, expedition: Expedition) {
-  write(expedition)
+fn write_with(
+  write: fn(Expedition, Expedition?) fails io.Error | NotASave | NeedsConsent,
+  expedition: Expedition,
+  agreed: Expedition?,
+) {
+  write(expedition, agreed)
 }
 
 // The game keeps no copy of what's in the file, since another game may write to it at any time.

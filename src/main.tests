@@ -177,9 +177,12 @@ test "when another game has saved over her expedition, q asks" {
   Stdin.after(1s, "c")
   Stdin.after(3s, "q")
   Stdin.after(4s, "n")
-  Stdin.after(5s, "sq")
-  expect main_with(() => saves.save("lamplighter.json", Expedition.new(9))) == 0
-  expect was_shown("lose") and was_shown("mine 9")
+  Stdin.after(5s, "s")
+  Stdin.after(6s, "yq")
+  expect main_with(
+    () => saves.save("lamplighter.json", Expedition.new(9), agreed: Expedition.new(7))
+  ) == 0
+  expect was_shown("lose") and was_shown("Replace your save above The Adit, in mine 9?")
   expect saves.load("lamplighter.json") == Expedition.new(7)
 }
 

@@ -4,7 +4,7 @@ import extra/term_ui as ui
 import ./expedition { Expedition }
 import ./game { Ending, Game }
 import ./levels { Level }
-import ./saves { NotASave }
+import ./saves { NeedsConsent, NotASave }
 import ./widgets { accent, alarm, electric, faded, key_line, page, plain }
 import ./world { Report }
 
@@ -40,7 +40,7 @@ pub fn landing(
   edit state: Game,
   next: Expedition,
   in_file: Expedition?,
-  save: fn(Expedition) fails io.Error | NotASave,
+  save: fn(Expedition, Expedition?) fails io.Error | NotASave | NeedsConsent,
 ) {
   page(() => {
     ui.label("You rest on a landing above {next.level().title}.", style: accent, align: :center)
@@ -61,11 +61,13 @@ pub fn landing(
 
 fn save_status(state: Game, current: Expedition, in_file: Expedition?) -> Text {
   if state.is_saved(current, in_file) { return "Saved." }
-  if in_file is some(other) and other != current {
-    return "Saving replaces your save above {other.level().title}, in mine {other.seed}."
-  }
+  if in_file is some(other) and other != current { return "Saving replaces {describe(other)}." }
 
   "Not saved yet."
+}
+
+fn describe(saved: Expedition) -> Text {
+  "your save above {saved.level().title}, in mine {saved.seed}"
 }
 
 pub fn ending(edit state: Game, ended: Ending) {
@@ -94,6 +96,13 @@ pub fn quit_question() {
     ui.text("Quit, and lose what you've done since you last saved?", style: plain, align: :center)
     ui.text("You can save on the landings between levels.", style: faded, align: :center)
     key_line([("y", "quit"), ("any other key", "stay")])
+  })
+}
+
+pub fn save_question(held: Expedition) {
+  page(() => {
+    ui.text("Replace {describe(held)}?", style: plain, align: :center)
+    key_line([("y", "replace it"), ("any other key", "keep it")])
   })
 }
 

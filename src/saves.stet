@@ -13,6 +13,9 @@ pub NotASave is Shown {
   }
 }
 
+// The file holds a save that's only replaced if she agrees.
+pub data NeedsConsent { held: Expedition }
+
 // Returns none if there's no file. One that can't be read is a failure, and not a fresh start.
 pub fn load(path: Path) -> Expedition? {
   claim never uses files except [io.read]
@@ -27,7 +30,8 @@ pub fn load(path: Path) -> Expedition? {
 }
 
 // The file is replaced whole, so it holds the old expedition or the new one whatever goes wrong.
-pub fn save(path: Path, expedition: Expedition) {
+// `agreed` is the save that she has agreed to lose, if any.
+pub fn save(path: Path, expedition: Expedition, agreed: Expedition? = none) {
   claim never uses files except [load, io.save]
   claim before io.save(to, bytes, durable) {
     to == path and bytes == to_text(expedition).bytes and durable
@@ -38,8 +42,28 @@ pub fn save(path: Path, expedition: Expedition) {
   // It writes only where it has just found a save, or no file.
   claim before io.save(to, _, _) { load(to) returned _ }
 
-  _ = load(path)
+  // A save of another mine, or a different one that's at least as deep, goes only if she agreed.
+  claim before io.save(to, _, _) {
+    last load(to) returned found and not is_at_stake(found, expedition, agreed)
+  }
+
+  // She's asked about no other.
+  claim if fails NeedsConsent(_) {
+    last load(path) returned found and is_at_stake(found, expedition, agreed)
+  }
+
+  if load(path) is some(held) and not expedition.supersedes(held) and held != agreed {
+    fail NeedsConsent { held }
+  }
+
   io.save(path, to_text(expedition))
+}
+
+spec fn is_at_stake(found: Expedition?, hers: Expedition, agreed: Expedition?) -> Bool {
+  found is some(held)
+    and held != hers
+    and held != agreed
+    and (held.seed != hers.seed or held.finished.size >= hers.finished.size)
 }
 
 fn to_text(expedition: Expedition) -> Text { json.encode(expedition) }

@@ -62,7 +62,7 @@ test "whatever fails during a save, the file holds the old expedition or the new
   earlier = Expedition.new(1)
   save("save", earlier)
   is_confirmed = simulate(() => sim.with_crashes(() => {
-    save("save", sample) catch _ { return false }
+    save("save", sample, agreed: earlier) catch _ { return false }
     true
   }))
 

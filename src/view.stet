@@ -10,7 +10,7 @@ import ./help
 import ./levels { Level }
 import ./narration
 import ./pages
-import ./saves { NotASave }
+import ./saves { NeedsConsent, NotASave }
 import ./widgets { accent, alarm, electric, faded, key_line, plain }
 import ./world { Action }
 
@@ -42,17 +42,24 @@ table news_style(tone: Tone) -> Style {
   :urgent => alarm
 }
 
-// `load` gives what the save file holds now.
+// `load` gives what the save file holds now. `save` takes her expedition, and any save that she
+// has agreed to lose.
 pub fn show(
   edit state: Game,
   load: fn() -> Expedition?,
-  save: fn(Expedition) fails io.Error | NotASave,
+  save: fn(Expedition, Expedition?) fails io.Error | NotASave | NeedsConsent,
 ) {
   // This comes first, so that no key reaches the scene behind an interruption.
   ui.intercept_keys(event => {
     interruption = state.interruption else return false
     if event is :key(_, :ctrl) { return false }
-    if interruption is :confirming_quit and event is :key(:char('y'), :plain) { ui.quit() }
+    is_yes = event is :key(:char('y'), :plain)
+    if interruption is :confirming_save(_) and is_yes and state.scene is :landing(next) {
+      state.save(next, save)
+      return true
+    }
+
+    if interruption is :confirming_quit and is_yes { ui.quit() }
     state.interruption = none
     true
   })
@@ -60,6 +67,7 @@ pub fn show(
   ui.column(height: :fill, style: plain, () => match state.scene {
     _ if state.interruption is some(:help) => help.show()
     _ if state.interruption is some(:confirming_quit) => pages.quit_question()
+    _ if state.interruption is some(:confirming_save(held)) => pages.save_question(held)
     :title => pages.title(edit state, load())
     :diving(expedition, current) => level(edit state, expedition.level(), current)
     :landing(next) => pages.landing(edit state, next, load(), save)

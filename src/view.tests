@@ -31,7 +31,11 @@ fn render(edit session: ui.Session, edit state: Game, keys: Str) -> Text {
   session.send_keys(keys)
   session
     .render((edit provider) => with ui.View = edit provider {
-      show(edit state, () => in_file(), expedition => saves.save("save", expedition))
+      show(
+        edit state,
+        () => in_file(),
+        (expedition, agreed) => saves.save("save", expedition, agreed),
+      )
     })
     .text()
 }
@@ -111,7 +115,7 @@ test "a landing says what saving would replace" {
   put_in_file(Expedition.new(3))
   var state = playing("@>")
   expect press(edit state, "de").contains("Saving replaces your save above The Adit, in mine 3.")
-  expect press(edit state, "s").contains("Saved.") and in_file()?.seed == 7
+  expect press(edit state, "sy").contains("Saved.") and in_file()?.seed == 7
 }
 
 test "there's no saving in the middle of a level, and nothing to continue without a save" {
@@ -135,10 +139,16 @@ fn quits_after(edit state: Game, keys: Str) -> Bool {
 }
 
 test "quitting asks first if something would be lost" {
-  (keys, quits) = each(("q", false), ("qy", true), ("qny", false), ("deq", false), ("desq", true))
+  (keys, quits) = each(("q", false), ("qy", true), ("qny", false), ("deq", false), ("desyq", true))
   put_in_file(each(none, some(Expedition.new(3))))
   var state = playing("@>")
   expect quits_after(edit state, keys) == quits
+}
+
+test "quitting doesn't ask after a save that needed no question" {
+  put_in_file(each(none, some(Expedition.new(7))))
+  var state = playing("@>")
+  expect quits_after(edit state, "desq")
 }
 
 test "quitting doesn't ask on the title, after a death or at an ending" {
@@ -147,17 +157,17 @@ test "quitting doesn't ask on the title, after a death or at an ending" {
 }
 
 test "after a save that failed, quitting still asks, until one works" {
-  earlier = each(none, some(Expedition.new(3)))
+  (earlier, saving) = each((none, "s"), (some(Expedition.new(3)), "sy"))
   put_in_file(earlier)
   Fs.free_bytes = 0
   var state = playing("@>")
-  expect not quits_after(edit state, "desq")
+  expect not quits_after(edit state, "de{saving}q")
   expect state.interruption is some(:confirming_quit) and in_file() == earlier
   expect press(edit state, "n").contains("Couldn't save")
 
-  expect press(edit state, "s").contains("Couldn't save")
+  expect press(edit state, saving).contains("Couldn't save")
   Fs.free_bytes = 1_000_000
-  expect quits_after(edit state, "sq") and in_file()?.seed == 7
+  expect quits_after(edit state, "{saving}q") and in_file()?.seed == 7
 }
 
 test "the title offers what the file holds now" {
@@ -214,6 +224,56 @@ test "s asks before it replaces a deeper save, and y replaces it" {
   expect screen.contains(deep_question)
   expect press(edit state, "y").contains("Saved.") and in_file() == above(:pump_rooms, mine: 7)
   expect press(edit state, "s").contains("Saved.")
+}
+
+test "any key but y goes back to the landing, and does nothing else" {
+  var state = with_a_deep_save()
+  screen = press(edit state, each("sssss\r", "ss", "sq", "s?", "sY", "s\x1b[B"))
+  expect screen.contains("You rest on a landing above The Pump Rooms.")
+  expect in_file() == above(:bottom_gallery, mine: 3)
+  expect press(edit state, "q").contains("Quit, and lose")
+}
+
+test "s asks only about another mine, or a different save that's at least as deep" {
+  (held, asks) = each<(Expedition?, Bool)>(
+    (none, false),
+    (some(above(:pump_rooms, mine: 7)), false),
+    (some(above(:ore_chutes, mine: 7)), false),
+    (some(above(:pump_rooms, mine: 8)), true),
+    (some(above(:ore_chutes, mine: 7, charge: 121)), true),
+    (some(above(:sump, mine: 7)), true),
+  )
+  put_in_file(held)
+  hers = above(:ore_chutes, mine: 7)
+  var state = Game { scene: :landing(hers) }
+  expect press(edit state, "s").contains(if asks { "Replace your save" } else { "Saved." })
+  expect in_file() == if asks { held } else { some(hers) }
+}
+
+test "y agrees only to the save that was asked about" {
+  var state = with_a_deep_save()
+  _ = press(edit state, "s")
+  put_in_file(above(:sump, mine: 9))
+  expect press(edit state, "").contains(deep_question)
+  expect press(edit state, "y").contains("Replace your save above The Sump, in mine 9?")
+  expect in_file() == above(:sump, mine: 9)
+  expect press(edit state, "y").contains("Saved.") and in_file() == above(:pump_rooms, mine: 7)
+}
+
+test "y doesn't overwrite a file that's no longer a save" {
+  var state = with_a_deep_save()
+  _ = press(edit state, "s")
+  io.save("save", "hello")
+  screen = press(edit state, "y")
+  expect screen.contains("You rest on a landing") and screen.contains("Couldn't save")
+  expect Fs.files["save"] == "hello"
+}
+
+test "y saves if the file has been removed" {
+  var state = with_a_deep_save()
+  _ = press(edit state, "s")
+  put_in_file(none)
+  expect press(edit state, "y").contains("Saved.") and in_file() == above(:pump_rooms, mine: 7)
 }
 
 // There are few of these, so that two are often the same, or differ in just one way.
