@@ -76,3 +76,13 @@ test "of two saves at once, one is kept whole" {
   _ = tasks.map(rivals, rival => save("save", rival))
   expect rivals.has(load("save") else panic("there's no save"))
 }
+
+test "of two mines that are saved at once, the later has to ask about the earlier" {
+  rivals = [sample, Expedition.new(1)]
+  asked_about = tasks.map(rivals, rival => {
+    save("save", rival) catch NeedsConsent(refusal) { return some(refusal.held) }
+    none
+  })
+
+  expect asked_about.filter_map(held => held) == [load("save") else panic("there's no save")]
+}
