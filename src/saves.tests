@@ -86,3 +86,19 @@ test "of two mines that are saved at once, the later has to ask about the earlie
 
   expect asked_about.filter_map(held => held) == [load("save") else panic("there's no save")]
 }
+
+// Each game is in a mine of its own, and has agreed to lose only what the file held at first.
+test "however saves overlap or fail, no game's is replaced by another's" (delays: [u8; 3]) {
+  earlier = each(none, some(sample))
+  if earlier is some(held) { save("save", held) }
+  games = List.filled_by(delays.size, index => (Expedition.new(u32(index)), delays[index] % 32))
+  outcomes = simulate(() => tasks.map(games, ((hers, delay)) => {
+    _ = tasks.sleep(1ms * Int(delay))
+    save("save", hers, agreed: earlier) catch _ { return none }
+    some(hers)
+  }))
+
+  for saved in outcomes.filter_map(outcome => outcome) {
+    expect from_bytes(Fs.files["save"]) == saved
+  }
+}
