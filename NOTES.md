@@ -33,7 +33,7 @@ None.
 - There's no going back up. A level is the same each time it's entered with the same seed.
 - A death keeps the save.
 - The game starts even if the save's folder is missing. Saving fails until the folder is made.
-- There's one save in a file, and it's written only when the player asks. If two games share a file, the last save wins. The title, the landing and `q` go by what the file holds at the latest key.
+- There's one save in a file, and it's written only when the player asks. Games that share a file take turns to save, so the later one finds the save of the earlier. Another program doesn't, and what it writes in the instant before a save can be lost. The title, the landing and `q` go by what the file holds at the latest key.
 - A save file that's there but can't be read is never overwritten. The game won't start, or if it's running, won't save until the file is moved.
 - `s` asks only where rule 7 calls for it, and names the save's landing and mine. `y` saves, and any other key only goes back to the landing. As with `q`'s question, a key with Ctrl isn't an answer.
 - If the file has changed since the question, `y` is as a fresh `s`. Two saves can differ and have the same landing and mine, so the second question may read just as the first did.

@@ -1,9 +1,13 @@
 // Keeps one expedition in a file.
+import file_changes { Snapshot }
 import io
 import json
 import ./expedition { Expedition }
 
 const max_bytes = 65_536
+
+// A new file gets these permissions, less the umask. Without them, it would be private.
+const ordinary_mode = 0o666
 
 pub data NotASave { why: LogLine }
 
@@ -18,45 +22,49 @@ pub data NeedsConsent { held: Expedition }
 
 // Returns none if there's no file. One that can't be read is a failure, and not a fresh start.
 pub fn load(path: Path) -> Expedition? {
-  claim never uses files except [io.read]
+  claim never uses files except [look]
 
-  saved = io.read(path, max_bytes) catch e {
-    if e.reason is :missing { return none }
-    if e.reason is :too_large { fail NotASave { why: "it has more than {max_bytes} bytes" } }
-    fail e
-  }
-
-  from_bytes(saved) catch e { fail NotASave { why: "{e}" } }
+  expedition_in(look(path))
 }
 
 // The file is replaced whole, so it holds the old expedition or the new one whatever goes wrong.
 // `agreed` is the save that she has agreed to lose, if any.
 pub fn save(path: Path, expedition: Expedition, agreed: Expedition? = none) {
-  claim never uses files except [load, io.save]
-  claim before io.save(to, bytes, durable) {
-    to == path and bytes == to_text(expedition).bytes and durable
+  claim never uses files except [look, Snapshot.replace_if_unchanged]
+  claim before Snapshot.replace_if_unchanged(seen, to, bytes, _) {
+    to == path and bytes == to_text(expedition).bytes and last look(to) returned seen
   }
 
-  claim succeeds == (io.save returned _)
+  claim succeeds == (Snapshot.replace_if_unchanged returned _)
 
-  // It writes only where it has just found a save, or no file.
-  claim before io.save(to, _, _) { load(to) returned _ }
-
-  // A save of another mine, or a different one that's at least as deep, goes only if she agreed.
-  claim before io.save(to, _, _) {
-    last load(to) returned found and not is_at_stake(found, expedition, agreed)
+  // It writes only where it has just found a save, or no file. A save of another mine, or a
+  // different one that's at least as deep, goes only if she agreed.
+  claim before Snapshot.replace_if_unchanged(seen, _, _, _) {
+    last expedition_in(seen) returned found and not is_at_stake(found, expedition, agreed)
   }
 
   // She's asked about no other.
-  claim if fails NeedsConsent(_) {
-    last load(path) returned found and is_at_stake(found, expedition, agreed)
+  claim if fails NeedsConsent(refusal) {
+    last expedition_in returned found
+      and found == refusal.held
+      and is_at_stake(found, expedition, agreed)
   }
 
-  if load(path) is some(held) and not expedition.supersedes(held) and held != agreed {
-    fail NeedsConsent { held }
-  }
+  text = to_text(expedition)
+  loop {
+    seen = look(path)
+    if expedition_in(seen) is some(held) and not expedition.supersedes(held) and held != agreed {
+      fail NeedsConsent { held }
+    }
 
-  io.save(path, to_text(expedition))
+    // If another game has saved since that look, it's the new save that has to be judged.
+    seen.replace_if_unchanged(path, text, mode: ordinary_mode) catch e {
+      if e.reason is :changed { continue }
+      fail e
+    }
+
+    return
+  }
 }
 
 spec fn is_at_stake(found: Expedition?, hers: Expedition, agreed: Expedition?) -> Bool {
@@ -64,6 +72,21 @@ spec fn is_at_stake(found: Expedition?, hers: Expedition, agreed: Expedition?) -
     and held != hers
     and held != agreed
     and (held.seed != hers.seed or held.finished.size >= hers.finished.size)
+}
+
+fn look(path: Path) -> Snapshot {
+  claim never uses files except [file_changes.snapshot]
+  claim if succeeds { file_changes.snapshot(path) returned result }
+
+  file_changes.snapshot(path, max_bytes) catch io.Error { reason: :too_large, .. } {
+    fail NotASave { why: "it has more than {max_bytes} bytes" }
+  }
+}
+
+fn expedition_in(seen: Snapshot) -> Expedition? {
+  claim if succeeds { (result is none) == (seen.bytes is none) }
+
+  from_bytes(try seen.bytes) catch e { fail NotASave { why: "{e}" } }
 }
 
 fn to_text(expedition: Expedition) -> Text { json.encode(expedition) }

@@ -73,7 +73,7 @@ test "whatever fails during a save, the file holds the old expedition or the new
 
 test "of two saves at once, one is kept whole" {
   rivals = [sample, Expedition.new(1)]
-  _ = tasks.map(rivals, rival => save("save", rival))
+  _ = tasks.map([0, 1], index => save("save", rivals[index], agreed: rivals[1 - index]))
   expect rivals.has(load("save") else panic("there's no save"))
 }
 
@@ -89,6 +89,7 @@ test "of two mines that are saved at once, the later has to ask about the earlie
 
 // Each game is in a mine of its own, and has agreed to lose only what the file held at first.
 test "however saves overlap or fail, no game's is replaced by another's" (delays: [u8; 3]) {
+  set_time_limit(120s)
   earlier = each(none, some(sample))
   if earlier is some(held) { save("save", held) }
   games = List.filled_by(delays.size, index => (Expedition.new(u32(index)), delays[index] % 32))

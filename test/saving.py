@@ -10,6 +10,7 @@ import subprocess
 import termios
 
 signal.alarm(50)
+os.umask(0o022)
 
 REPORT = {"turns": 90, "fish_eaten": 3, "bulbs_lit": 5, "bulb_count": 12}
 EXPEDITION = {
@@ -52,6 +53,8 @@ def check_saving(path, arguments):
     assert program.wait() == 0
     with open(path) as file:
         assert json.load(file) == EXPEDITION
+
+    assert os.stat(path).st_mode & 0o777 == 0o644
 
 
 def check_refused(path):
