@@ -12,6 +12,9 @@ None.
 6. A saved expedition comes back just as I left it. If the file held a save, a save that fails always leaves a whole one there, the last or the new.
 7. A save of another mine, or one that's at least as deep as I am and differs from my expedition, is replaced only after I say yes to a question about that save.
 8. If I don't say yes, the file and my expedition stay just as they were.
+9. On every landing I have exactly one gift for each level that I joined, and no more than three of a kind. Only one pulse that lights both end bulbs joins a level.
+10. Every level holds enough spares to be joined, even if I arrive with none.
+11. I never have to join a level to leave it, or to win.
 
 ## Other rules
 - She and the creatures move in four directions. An action that can't be done takes no turn, and that includes `e` on a wire that she's too weak to light. Swimming into that wire takes one.
@@ -22,16 +25,23 @@ None.
 - The units that don't divide evenly go to the bulbs that are nearest along the wire.
 - A bulb burns a unit every ten turns, and any pulse restarts that count for all of them. More units make it brighter, up to five.
 - A blown bulb breaks the string, as a cut does. On every level, a break lies between her and the bulb by the way out.
+- A level's end bulbs are the one that she arrives on and the one by the way out. Once joined, it stays joined. Each pulse before that says which ends it missed, and those after it say nothing of the ends.
+- A level holds two clips and two spare bulbs, and more only if the breaks between its ends need them. A spare that she uses on another break may leave her short.
 - She starts with one clip and one spare bulb, and can carry nine of each. She picks them up by swimming over them.
 - A creature sees up to seven cells, along a straight line of lit water. Otherwise it swims toward brighter water, or wanders if there's none.
 - A fish flees when it sees her within three cells, unless a bulb dazzles it. A conger won't enter water that bright, or strike into it, and one that's caught there makes for dimmer water. Either stays where it is when it's cornered.
 - A hunter goes for the nearest prey that it sees, and a fish wins a tie. A conger counts only prey that's out of the glare. It rests for two turns after a bite, and eight after a meal.
-- A pike's bite takes 2 of her 12 health, a conger's 3 and a catfish's 4. She gets 2 back on each landing, and at 0 the expedition ends.
+- A pike's bite takes 2 of her 12 health, a conger's 3 and a catfish's 4. She gets all of it back below a joined level, and none below any other. At 0 the expedition ends.
 - A hunter whose way to its prey is shut takes another, even one that leads away, and so can get round what's in front of it.
 - Swimming into a hunter changes places with it. Hunters can't be killed, and no new fish appear in a level.
-- A shock spreads as light does, so rock shelters a creature from it. It stuns for twelve turns, and lights the water as her glow does for one.
+- A shock spreads as light does, so rock shelters a creature from it. It stuns for twelve turns, or longer with Sting, and lights the water as her glow does for one.
+- On the way out of a level that isn't joined, the hint says that she'd get no rest and no gift. The last level has neither to give, so there it says that the level won't count as joined.
+- She chooses a gift as she leaves a joined level, other than the last, and can't skip the choice or save before it. A fourth of one kind is refused, and she chooses again.
+- The help gives her own numbers until the expedition ends. On the title and at an ending, it gives those of a new expedition.
+- The log book marks a joined level even if she then died in it, and every ending counts those out of seven. The whole mine shines only if she comes home with all seven.
 - There's no going back up. A level is the same each time it's entered with the same seed.
 - A death keeps the save.
+- A save keeps her joined levels and her gifts, though not the order that she chose them in. One from before there were gifts opens with neither. A file whose gifts break rule 9 isn't a save.
 - The game starts even if the save's folder is missing. Saving fails until the folder is made.
 - There's one save in a file, and it's written only when the player asks. Games that share a file take turns to save, so the later one finds the save of the earlier. Another program doesn't, and what it writes in the instant before a save can be lost. The title, the landing and `q` go by what the file holds at the latest key.
 - A save file that's there but can't be read is never overwritten. The game won't start, or if it's running, won't save until the file is moved.
