@@ -16,6 +16,10 @@ pub const deep_water: Color = :rgb(4, 7, 12)
 pub const eel_mark = Mark { glyph: "@", color: (130, 255, 255), is_bold: true }
 pub const burning_bulb = Mark { glyph: "☼", color: (255, 245, 170), is_bold: true }
 
+// The end bulbs have a shape of their own, so that they stand out without color.
+pub const dark_end = Mark { ..fitting_mark(:bulb), glyph: "◇", is_bold: true }
+pub const burning_end = Mark { ..burning_bulb, glyph: "◆" }
+
 const gray: Rgb = (150, 150, 150)
 
 pub table tile_mark(tile: Tile) -> Mark {
@@ -106,6 +110,10 @@ fn mark_for(seen: Glimpse) -> Mark {
   }
 
   if seen.spare is some(spare) { return spare_mark(spare) }
+  if seen.is_end {
+    return if seen.is_burning { burning_end } else { dark_end }
+  }
+
   if seen.is_burning { return burning_bulb }
   fitting = seen.fitting else return tile_mark(seen.tile)
   mark = fitting_mark(fitting)

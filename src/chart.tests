@@ -69,6 +69,18 @@ test "a bulb that has gone out is still drawn burning, until she sees it again" 
   expect top_row(current) == "·*─@o▒"
 }
 
+test "an end bulb has a sign of its own, burning or not, and lit or remembered" {
+  var current = Dive.new(world_of("Z.o@*oA"))
+  _ = current.act(:shock)
+  expect top_row(current) == "◇·o@*o◇▒" and not style_of(current, "◇").dim
+
+  _ = current.act(:wait)
+  expect top_row(current) == "◇·o@*o◇▒" and style_of(current, "◇").dim
+
+  _ = current.act(:swim(:east))
+  expect top_row(current) == "◇·o·@☼◆▒"
+}
+
 test "a stunned hunter is drawn in reverse, and is remembered so after it has woken" {
   var current = Dive.new(world_of("@..p"))
   _ = current.act(:shock)
@@ -104,6 +116,9 @@ fn sign_at(level: World, cell: Cell) -> Char {
   match level.wiring.fittings[cell] {
     some(:wire) => '-'
     some(:bare_wire) => '*'
+    some(:bulb) if cell == level.ends.way_in or cell == level.ends.way_out => {
+      if level.power.bulbs[cell] > 0 { '◆' } else { '◇' }
+    }
     some(:bulb) => if level.power.bulbs[cell] > 0 { '☼' } else { 'o' }
     some(:cut) => 'x'
     some(:blown_bulb) => 'ø'

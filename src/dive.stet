@@ -13,6 +13,7 @@ pub data Glimpse {
   tile: Tile,
   fitting: Fitting?,
   arms: Arms,
+  is_end: Bool,
   is_burning: Bool,
   spare: Spare?,
   creature: Species?,
@@ -77,6 +78,7 @@ fn look(edit memory: Memory, world: World, light: Light) {
 fn glimpse(world: World, cell: Cell) -> Glimpse {
   // The memory claims lean on this function, so these say that it leaves nothing out.
   claim result.tile == world.cave.tiles[cell] and result.fitting == world.wiring.fittings[cell]
+  claim result.is_end == (cell == world.ends.way_in or cell == world.ends.way_out)
   claim result.is_burning == (world.power.bulbs[cell] > 0)
   claim result.spare == world.spares.get(cell)
   claim if result.creature is some(species) {
@@ -94,6 +96,7 @@ fn glimpse(world: World, cell: Cell) -> Glimpse {
     tile: world.cave.tiles[cell],
     fitting: world.wiring.fittings[cell],
     arms: world.wiring.arms(cell),
+    is_end: world.ends.has(cell),
     is_burning: world.power.bulbs[cell] > 0,
     spare: world.spares.get(cell),
     creature: creature?.species,

@@ -38,6 +38,7 @@ pub fn show() {
         (creature_mark(:conger), "conger: shuns a bulb's glare"),
       )
       legend((chart.burning_bulb, "burning bulb"), (tile_mark(:home), "home"))
+      legend((chart.dark_end, "dark end bulb"), (chart.burning_end, "burning end bulb"))
       legend((fitting_mark(:cut), "cut wire, which needs a clip"), (spare_mark(:clip), "clip"))
       legend(
         (fitting_mark(:blown_bulb), "blown bulb, which needs a spare"),

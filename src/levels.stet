@@ -5,7 +5,7 @@ import ./digging { Span, Workings }
 import ./grid { Cell, Direction, cell_count }
 import ./pouch { Spare }
 import ./power { Charge }
-import ./wiring { Wiring }
+import ./wiring { Ends, Wiring }
 import ./world { World }
 
 pub table Level | title: Str | span: Span | breaks: Size | fish: Size | pike: Size | catfish: Size
@@ -34,7 +34,8 @@ pub fn generate(seed: u32, level: Level, charge: Charge) -> World {
   var workings = digging.dig(level.span, edit rng)
   if level is :bottom_gallery { workings.open_into_hall(edit rng) }
   strings = hang_wires(workings, level.breaks, edit rng)
-  var made = World.new(workings.cave, strings, workings.chambers[0], charge)
+  ends = Ends { way_in: workings.chambers[0], way_out: workings.exit_chamber }
+  var made = World.new(workings.cave, strings, ends, ends.way_in, charge)
 
   var places = free_cells(made)
   rng.shuffle(edit places)

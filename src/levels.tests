@@ -86,3 +86,14 @@ test "the bulb by the way out can't be lit from the start until something is men
     cells_with(level, :bulb).min_by(cell => grid.distance(cell, Cell(exit))) else panic("no bulbs")
   expect not level.wiring.connected_bulbs(level.eel.cell).has(nearest)
 }
+
+test "the ends are the bulb that she arrives on, and the one by the way out" (
+  seed: u32,
+  depth: Level,
+) {
+  level = generate(seed, depth, 100)
+  bulbs = cells_with(level, :bulb)
+  exit = level.cave.tiles.find_where(tile => tile.is_exit()) else panic("there's no way out")
+  expect level.ends.way_in == level.eel.cell and bulbs.has(level.ends.way_in)
+  expect bulbs.filter(cell => grid.distance(cell, Cell(exit)) <= 2) == [level.ends.way_out]
+}

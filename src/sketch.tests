@@ -3,7 +3,7 @@ import ./cave { Cave }
 import ./creatures { Creature, Species }
 import ./grid { Cell, Direction }
 import ./power { Charge }
-import ./wiring { Fitting, Wiring }
+import ./wiring { Ends, Fitting, Wiring }
 import ./world { World }
 
 pub fn at(column: Int, row: Int) -> Cell { grid.cell_at(column, row) else panic("off the level") }
@@ -51,12 +51,12 @@ pub fn swimmable_from(cave: Cave, start: Cell) -> Set<Cell> {
 }
 
 table fitting_for(mark: Char) -> Fitting? {
-  '-'  => :wire
-  '*'  => :bare_wire
-  'o'  => :bulb
-  'x'  => :cut
-  '0'  => :blown_bulb
-  else => none
+  '-'               => :wire
+  '*'               => :bare_wire
+  'o' or 'A' or 'Z' => :bulb
+  'x'               => :cut
+  '0'               => :blown_bulb
+  else              => none
 }
 
 pub fn wiring_of(drawing: Str) -> Wiring {
@@ -75,9 +75,19 @@ const species_marks: [(Char, Species); 4] = [
   ('c', :conger),
 ]
 
+// An A is the bulb at the way in, and a Z the one by the way out. An end that isn't drawn is far
+// off in the rock, where every pulse misses it.
+fn ends_of(drawing: Str) -> Ends {
+  Ends {
+    way_in: marked(drawing, 'A').first() else grid.cell_count - 2,
+    way_out: marked(drawing, 'Z').first() else grid.cell_count - 1,
+  }
+}
+
 // She starts at the @. A & is a clip and a ! is a spare bulb. Letters are creatures.
 pub fn world_of(drawing: Str, charge: Charge = 100) -> World {
-  var level = World.new(cave_of(drawing), wiring_of(drawing), marked(drawing, '@')[0], charge)
+  start = marked(drawing, '@')[0]
+  var level = World.new(cave_of(drawing), wiring_of(drawing), ends_of(drawing), start, charge)
   for cell in marked(drawing, '&') { level.spares[cell] = :clip }
   for cell in marked(drawing, '!') { level.spares[cell] = :bulb }
   for (mark, species) in species_marks {

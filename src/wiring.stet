@@ -13,6 +13,11 @@ pub table Fitting | conducts: Bool {
 
 pub data Wiring { fittings: [Fitting?; cell_count] }
 
+// The cells of a level's two end bulbs: the one that she arrives on, and the one by the way out.
+pub data Ends { way_in: Cell, way_out: Cell }
+
+pub fn Ends.has(self, cell: Cell) -> Bool { cell == @way_in or cell == @way_out }
+
 pub fn Wiring.empty() -> Wiring { Wiring { fittings: [none; cell_count] } }
 
 pub fn Wiring.conducts(self, cell: Cell) -> Bool {

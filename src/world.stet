@@ -7,7 +7,7 @@ import ./light { Brightness, Light, Source }
 import ./pouch { Pouch, Spare }
 import ./power { Charge, Power }
 import ./wildlife { Wildlife }
-import ./wiring { Fitting, Wiring }
+import ./wiring { Ends, Fitting, Wiring }
 
 pub const glow_cost = 1  // for each turn
 pub const shock_cost = 25
@@ -65,6 +65,7 @@ pub data Eel {
 pub data World {
   cave: Cave,
   wiring: Wiring,
+  ends: Ends,
   eel: Eel,
   power: Power,
   spares: Map<Cell, Spare> = Map(),
@@ -75,8 +76,14 @@ pub data World {
   fate: Fate? = none,
 }
 
-pub fn World.new(take cave: Cave, wiring: Wiring, start: Cell, charge: Charge) -> World {
-  World { cave, wiring, eel: Eel { cell: start }, power: Power.new(charge) }
+pub fn World.new(
+  take cave: Cave,
+  wiring: Wiring,
+  ends: Ends,
+  start: Cell,
+  charge: Charge,
+) -> World {
+  World { cave, wiring, ends, eel: Eel { cell: start }, power: Power.new(charge) }
 }
 
 pub fn World.light(self) -> Light {
