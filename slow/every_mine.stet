@@ -5,7 +5,9 @@
 import cores
 import /src/grid { Cell, Direction, cell_count }
 import /src/levels { Level }
+import /src/pouch { Spare }
 import /src/power
+import /src/wiring { Wiring }
 import /src/world { World }
 
 const batch_count = 1000
@@ -28,6 +30,20 @@ fn swimmable(level: World) -> List<Cell> {
   cells
 }
 
+// Whether the spares that lie in the level can connect its ends. It tries them on every break.
+fn can_be_joined(level: World, strings: Wiring, spares: [Spare], from: Size) -> Bool {
+  if strings.connected_bulbs(level.ends.way_in).has(level.ends.way_out) { return true }
+  for cell in from..cell_count {
+    spare = pouch.spare_for(strings.fittings[cell] else continue) else continue
+    var mended = copy strings, left = copy spares
+    _ = left.remove(left.find(spare) else continue)
+    mended.fittings[cell] = spare.mends_to
+    if can_be_joined(level, mended, left, cell + 1) { return true }
+  }
+
+  false
+}
+
 fn flaw_in(level: World) -> Str? {
   reached = swimmable(level)
   if not reached.any(cell => level.cave.tiles[cell].is_exit()) { return "she can't get out" }
@@ -38,6 +54,7 @@ fn flaw_in(level: World) -> Str? {
   }
 
   if level.report().bulb_count > power.full_pulse { return "one pulse can't light every bulb" }
+  if not can_be_joined(level, level.wiring, level.spares.values(), 0) { return "too few spares" }
   none
 }
 

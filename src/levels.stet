@@ -33,8 +33,8 @@ pub fn generate(seed: u32, level: Level, charge: Charge) -> World {
   var rng = random.stream(seed, Int(level))
   var workings = digging.dig(level.span, edit rng)
   if level is :bottom_gallery { workings.open_into_hall(edit rng) }
-  strings = hang_wires(workings, level.breaks, edit rng)
   ends = Ends { way_in: workings.chambers[0], way_out: workings.exit_chamber }
+  strings = hang_wires(workings, ends, level.breaks, edit rng)
   var made = World.new(workings.cave, strings, ends, ends.way_in, charge)
 
   var places = free_cells(made)
@@ -49,7 +49,39 @@ pub fn generate(seed: u32, level: Level, charge: Charge) -> World {
   release(edit made, :catfish, level.catfish, edit places, edit rng)
   release(edit made, :conger, level.congers, edit places, edit rng)
   made.wildlife.rng = rng
+
+  // This comes last and throws no dice, so that it changes nothing else in the level.
+  add_missing_spares(edit made, edit places)
   made
+}
+
+fn add_missing_spares(edit made: World, edit places: List<Cell>) {
+  needed = spares_to_join(made.wiring, made.ends)
+  for spare in Spare.all {
+    for _ in spares_of_each_kind..needed.count(kind => kind == spare) {
+      made.spares[next_place(edit places)] = spare
+    }
+  }
+}
+
+// A spare for each break between the ends. The string has no loop, so there's no way round one.
+fn spares_to_join(strings: Wiring, ends: Ends) -> List<Spare> {
+  var whole = copy strings, breaks = Map<Cell, Spare>()
+  for cell in 0..cell_count {
+    if strings.fittings[cell] is some(fitting) and pouch.spare_for(fitting) is some(spare) {
+      whole.fittings[cell] = spare.mends_to
+      breaks[cell] = spare
+    }
+  }
+
+  breaks.filter_map((cell, spare) => if is_between(ends, whole, cell) { some(spare) } else { none })
+}
+
+// Whether a break in this cell of the whole string would part its ends.
+fn is_between(ends: Ends, whole: Wiring, cell: Cell) -> Bool {
+  var broken = copy whole
+  broken.fittings[cell] = :cut
+  not broken.connected_bulbs(ends.way_in).has(ends.way_out)
 }
 
 fn release(
@@ -82,7 +114,7 @@ fn next_place(edit places: List<Cell>) -> Cell {
 
 // One string follows the main tunnels, with a bulb in each chamber and one halfway along each
 // tunnel. Some of the tunnels have a break there instead.
-fn hang_wires(workings: Workings, breaks: Size, edit rng: Rng) -> Wiring {
+fn hang_wires(workings: Workings, ends: Ends, breaks: Size, edit rng: Rng) -> Wiring {
   var strings = Wiring.empty()
   for tunnel in workings.main_tunnels {
     for cell in tunnel { strings.fittings[cell] = :wire }
@@ -94,7 +126,7 @@ fn hang_wires(workings: Workings, breaks: Size, edit rng: Rng) -> Wiring {
     if index == 0 or rng.chance(0.6) { hang_bare_wire(edit strings, center) }
   }
 
-  for cell in choose_breaks(workings, strings, edit rng).first_items(breaks) {
+  for cell in choose_breaks(workings, ends, strings, edit rng).first_items(breaks) {
     strings.fittings[cell] = if rng.chance(0.5) { :cut } else { :blown_bulb }
   }
 
@@ -103,15 +135,12 @@ fn hang_wires(workings: Workings, breaks: Size, edit rng: Rng) -> Wiring {
 
 // The places where the whole string may break, in a random order. The first one hides the way out,
 // so that there's always something worth mending.
-fn choose_breaks(workings: Workings, whole: Wiring, edit rng: Rng) -> List<Cell> {
+fn choose_breaks(workings: Workings, ends: Ends, whole: Wiring, edit rng: Rng) -> List<Cell> {
   // The first tunnel is left whole, so that her first pulse always shows another chamber.
   var places = workings.main_tunnels[1..].map(halfway)
   rng.shuffle(edit places)
-  hiding = places.find_where(cell => {
-    var broken = copy whole
-    broken.fittings[cell] = :cut
-    not broken.connected_bulbs(workings.chambers[0]).has(workings.exit_chamber)
-  }) else panic("the way out is at least two tunnels away")
+  hiding = places.find_where(cell => is_between(ends, whole, cell))
+    else panic("the way out is at least two tunnels away")
 
   places.swap(0, hiding)
   places

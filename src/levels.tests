@@ -1,4 +1,5 @@
 import ./grid { cell_count }
+import ./pouch { Pouch }
 import ./sketch { swimmable_from }
 import ./wiring { Fitting }
 
@@ -22,12 +23,61 @@ test "she can swim to all the water of a level, and to its one exit" (seed: u32,
   expect exits == [if depth is :bottom_gallery { :home } else { :shaft }]
 }
 
-test "each level has two clips and two spare bulbs, in plain water" (seed: u32, depth: Level) {
+fn spares_in(level: World) -> Pouch {
+  Pouch {
+    clips: level.spares.count((_, spare) => spare is :clip),
+    bulbs: level.spares.count((_, spare) => spare is :bulb),
+  }
+}
+
+// Tries every choice of breaks to mend, and returns the smallest that connects the ends.
+fn fewest_repairs(level: World) -> List<Cell> {
+  var choices: List<List<Cell>> = [[]]
+  for cell in cells_with(level, :cut) + cells_with(level, :blown_bulb) {
+    choices.append(choices.map(chosen => chosen + [cell]))
+  }
+
+  connecting = choices.filter(chosen => {
+    var mended = copy level.wiring
+    for cell in chosen { mended.fittings[cell] = :wire }
+    mended.connected_bulbs(level.eel.cell).has(level.ends.way_out)
+  })
+
+  connecting.min_by(chosen => chosen.size) else panic("no repairs connect the ends")
+}
+
+test "each level has two of each spare in plain water, and more only if its ends need them" (
+  seed: u32,
+  depth: Level,
+) {
   level = generate(seed, depth, 100)
-  expect level.spares.size == 4 and level.spares.count((_, spare) => spare is :clip) == 2
+  repairs = fewest_repairs(level)
+  cuts = repairs.count(cell => level.wiring.fittings[cell] == :cut)
+  expect spares_in(level) == Pouch { clips: max(cuts, 2), bulbs: max(repairs.size - cuts, 2) }
   for cell, _ in level.spares {
     expect level.cave.tiles[cell] is :water and level.wiring.fittings[cell] is none
   }
+}
+
+// The places in these two tests were taken from the game before it added any spares.
+test "the missing spares are added, and the others lie where they did" {
+  (seed, depth, bulbs, places) = each<(u32, Level, pouch.Count, [Cell; 4])>(
+    (2, :pony_stables, 3, [366, 1071, 519, 1317]),
+    (26, :sump, 4, [1094, 1201, 1084, 552]),
+    (7, :adit, 2, [335, 204, 1279, 1146]),
+  )
+  level = generate(seed, depth, 100)
+  expect spares_in(level) == Pouch { clips: 2, bulbs }
+  expect places.filter_map(cell => level.spares.get(cell)) == [:clip, :clip, :bulb, :bulb]
+}
+
+test "an added spare moves no creature, and changes no throw of their dice" {
+  var level = generate(2, :pony_stables, 100)
+  expect level.wildlife.creatures.map(creature => creature.cell) == [
+    104, 537, 1305, 504, 999, 315, 1150, 313, 1100, 317, 226, 194, 1047, 1102, 1307, 193, 954, 1116,
+    1201, 314, 105,
+  ]
+  expect level.wildlife.rng.below(1_000_000) == 432_995
 }
 
 test "every fitting hangs in plain water" (seed: u32, depth: Level) {
