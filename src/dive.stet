@@ -59,6 +59,8 @@ pub fn Dive.eel(self) -> Eel { @world.eel }
 
 pub fn Dive.charge(self) -> Charge { @world.power.store }
 
+pub fn Dive.is_joined(self) -> Bool { @world.is_joined }
+
 pub fn Dive.fate(self) -> Fate? { @world.fate }
 
 pub fn Dive.report(self) -> Report { @world.report() }

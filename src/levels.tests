@@ -59,6 +59,26 @@ test "each level has two of each spare in plain water, and more only if its ends
   }
 }
 
+// She's handed the spares, and put down at each break. Another test shows that she can swim there.
+test "she can join any level with its own spares, though she arrives with none" (
+  seed: u32,
+  depth: Level,
+) {
+  var level = generate(seed, depth, 40)
+  (level.eel.pouch, level.wildlife.creatures) = (Pouch {}, [])
+  for spare in level.spares.values() { expect level.eel.pouch.add(spare) }
+  for cell in fewest_repairs(level) {
+    level.eel.cell = cell
+    _ = level.act(:use)
+  }
+
+  level.eel.cell = cells_with(level, :bare_wire)
+      .min_by(cell => grid.distance(cell, level.ends.way_in))
+    else panic("no bare wire")
+  _ = level.act(:use)
+  expect level.is_joined
+}
+
 // The places in these two tests were taken from the game before it added any spares.
 test "the missing spares are added, and the others lie where they did" {
   (seed, depth, bulbs, places) = each<(u32, Level, pouch.Count, [Cell; 4])>(

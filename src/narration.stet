@@ -3,7 +3,7 @@ import ./dive { Glimpse }
 import ./levels { Level }
 import ./pouch { Spare }
 import ./power
-import ./world { Event, Refusal }
+import ./world { Event, Joining, Refusal }
 
 pub table arrival(level: Level) -> Str {
   :adit           => "Press g to glow. Then swim into the bare wire * to light the bulbs, and look for the shaft ▼. Fish f are your food."
@@ -18,7 +18,9 @@ pub table arrival(level: Level) -> Str {
 pub fn tell(event: Event) -> Text {
   match event {
     :glow_failed => "Your charge is gone, and your glow with it."
-    :pulsed(units, bulbs) => "A pulse of {units} lights {bulbs.with_noun("bulb", "bulbs")}."
+    :pulsed(units, bulbs, joining) => {
+      "A pulse of {units} lights {bulbs.with_noun("bulb", "bulbs")}.{remark_on(joining)}"
+    }
     :too_weak_to_pulse(bulbs) => "You're too weak. This string needs a charge of {bulbs}."
     :ate(0) => "You swallow a fish, but you can hold no more charge."
     :ate(gain) => "You swallow a fish, and gain {gain} charge."
@@ -32,6 +34,14 @@ pub fn tell(event: Event) -> Text {
     :mended(:clip) => "You clip the two ends together."
     :mended(:bulb) => "You twist a new bulb into the socket."
   }
+}
+
+table remark_on(joining: Joining) -> Str {
+  :missed_both    => " It missed where you came in, and the way out."
+  :missed_way_in  => " It missed where you came in."
+  :missed_way_out => " It missed the way out."
+  :joined         => " The level is joined!"
+  :was_joined     => ""
 }
 
 table name_of(spare: Spare) -> Str {

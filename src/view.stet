@@ -96,17 +96,25 @@ fn level(edit state: Game, depth: Level, current: Dive) {
   ui.column(height: :fixed(2), () => { ui.text(state.news, style: news_style(state.tone)) })
 
   if current.fate() is not none {
-    ui.label("Your light goes out.", style: alarm)
+    hint_line("Your light goes out.", alarm, current)
     key_line([("enter", "go on")], align: :left)
     if ui.is_pressed(:enter) { state.leave_level() }
     return
   }
 
-  ui.label(narration.hint(current.here()), style: accent)
+  hint_line(narration.hint(current.here()), accent, current)
   key_line(level_keys, align: :left)
   ui.intercept_keys(event => {
     :key(key, :plain) = event else return false
     state.act(action_for(key) else return false)
     true
+  })
+}
+
+// The top row has no room to say that the level is joined.
+fn hint_line(hint: Str, style: Style, current: Dive) {
+  ui.row(height: :fixed(1), () => {
+    ui.label(hint, style: style, width: :fill)
+    if current.is_joined() { ui.label(" Joined", style: electric) }
   })
 }

@@ -65,6 +65,35 @@ test "a pulse is reported, and the wire says how to send another" {
   expect screen.contains("Press e")
 }
 
+test "a pulse says which ends it missed" {
+  (string, remark) = each(
+    ("AxZ", "It missed the way out."),
+    ("ZxA", "It missed where you came in."),
+    ("oxAZ", "It missed where you came in, and the way out."),
+  )
+  screen = screen_after("@*{string}", "d")
+  expect screen.contains("A pulse of 40 lights 1 bulb. {remark}") and not screen.contains("Joined")
+}
+
+test "the pulse that joins a level says so once, and the screen says so from then on" {
+  var state = playing("@*AZ")
+  var screen = press(edit state, "d")
+  expect screen.contains("A pulse of 40 lights 2 bulbs. The level is joined!")
+  expect screen.contains("Joined")
+
+  screen = press(edit state, ".".repeat(200))
+  expect screen.contains("@◇") and screen.contains("Joined")
+
+  screen = press(edit state, "e")
+  expect screen.contains("A pulse of 40 lights 2 bulbs.") and screen.contains("Joined")
+  expect not screen.contains("is joined!") and not screen.contains("missed")
+}
+
+test "the screen still says that the level is joined after she has died in it" {
+  screen = screen_after("@*AZ\n#C##", "d..........")
+  expect screen.contains("Your light goes out.") and screen.contains("Joined")
+}
+
 test "a key that does nothing says why" {
   expect screen_after("@", "e").contains("There's nothing here to use.")
 }

@@ -26,9 +26,20 @@ const shock_strength = 7
 // `use` acts on whatever is in her own cell.
 pub type Action = swim(Direction) | wait | switch_glow | shock | use
 
+// What a pulse did toward joining the level.
+pub type Joining = missed_both | missed_way_in | missed_way_out | joined | was_joined
+
+table joining_by(was_joined: Bool, lights_way_in: Bool, lights_way_out: Bool) -> Joining {
+  true  | _     | _     => :was_joined
+  false | true  | true  => :joined
+  false | true  | false => :missed_way_out
+  false | false | true  => :missed_way_in
+  false | false | false => :missed_both
+}
+
 pub type Event =
   | glow_failed
-  | pulsed(units: Charge, bulbs: Size)
+  | pulsed(units: Charge, bulbs: Size, Joining)
   | too_weak_to_pulse(bulbs: Size)
   | found(Spare)
   | no_room_for(Spare)
@@ -73,6 +84,7 @@ pub data World {
   turns: Size = 0,
   fish_eaten: Size = 0,
   ever_lit: Set<Cell> = Set(),
+  is_joined: Bool = false,
   fate: Fate? = none,
 }
 
@@ -372,7 +384,9 @@ fn World.touch_wire(edit self) -> Event {
   connected = @wiring.connected_bulbs(@eel.cell)
   units = @power.pulse(connected) else return :too_weak_to_pulse(connected.size)
   @ever_lit.extend(connected)
-  :pulsed(units, connected.size)
+  joining = joining_by(@is_joined, connected.has(@ends.way_in), connected.has(@ends.way_out))
+  if joining is :joined { @is_joined = true }
+  :pulsed(units, connected.size, joining)
 }
 
 fn World.shock(edit self) -> Event {

@@ -34,7 +34,7 @@ test "her glow goes out when she can't pay for it, and she can still swim" {
 
 test "touching a bare wire lights the bulbs up to the break" {
   var level = world_of("@*o-o-oxo")
-  expect level.act(:swim(:east)) == [:pulsed(40, 3)]
+  expect level.act(:swim(:east)) == [:pulsed(40, 3, :missed_both)]
   expect level.power.store == 60 and level.power.bulbs[..9] == [0, 0, 14, 0, 13, 0, 13, 0, 0]
 }
 
@@ -45,7 +45,7 @@ test "a touch of a wire draws a fish to the bulb, and then the hunter that eats 
   level.wiring.fittings[4] = :wire
   level.wildlife.rng = random.new(seed)
   bulb = at(14, 0)
-  expect level.act(:swim(:east)) == [:pulsed(40, 1)]
+  expect level.act(:swim(:east)) == [:pulsed(40, 1, :missed_both)]
 
   // Each comes one cell closer with every move, and the fish moves more often.
   _ = level.play([:wait; 5])
@@ -62,14 +62,15 @@ test "a bare wire is touched whatever is on it, and whether or not she glows" {
   var level = world_of("@*o")
   level.eel.is_glowing = is_glowing
   level.wildlife.creatures.push(Creature { species, cell: 1 })
-  expect level.act(:swim(:east)).has(:pulsed(40, 1)) and level.power.bulbs[2] == 40
+  expect level.act(:swim(:east)).has(:pulsed(40, 1, :missed_both)) and level.power.bulbs[2] == 40
   expect level.power.store == 60 + meal - if is_glowing { 1 } else { 0 }
 }
 
 test "she can stay on the wire and pulse again, but insulated wire takes nothing" {
   var level = world_of("@*-o")
   expect level.act(:use) fails :nothing_to_use
-  expect level.play([:swim(:east), :wait, :use, :swim(:east)]) == [:pulsed(40, 1), :pulsed(40, 1)]
+  expect level.play([:swim(:east), :wait, :use, :swim(:east)])
+    == [:pulsed(40, 1, :missed_both), :pulsed(40, 1, :missed_both)]
   expect level.power.store == 20 and level.power.bulbs[3] == 80
 }
 
@@ -119,7 +120,7 @@ test "a clip and a spare bulb join the strings, and the next pulse goes all the 
   expect level.wiring.fittings[at(1, 1)] == :wire and level.wiring.fittings[at(2, 1)] == :bulb
   expect level.eel.pouch == Pouch { clips: 1, bulbs: 1 } and level.power.store == 100
   expect level.act(:use) fails :nothing_to_use
-  expect level.play([:swim(:north), :swim(:west), :swim(:west)]) == [:pulsed(40, 3)]
+  expect level.play([:swim(:north), :swim(:west), :swim(:west)]) == [:pulsed(40, 3, :missed_both)]
 }
 
 test "a break needs the right spare" {
@@ -238,4 +239,49 @@ test "the report counts each bulb once, however often it's lit" {
   var level = world_of("@f*o-o0o")
   _ = level.play([:swim(:east), :swim(:east), :use])
   expect level.report() == Report { turns: 3, fish_eaten: 1, bulbs_lit: 2, bulb_count: 4 }
+}
+
+test "a pulse joins the level if it lights both ends, and otherwise says which it missed" {
+  (string, bulbs, joining) = each<(Str, Size, Joining)>(
+    ("A-*-Z", 2, :joined),
+    ("Ao*xZ", 2, :missed_way_out),
+    ("A0*-Z", 1, :missed_way_in),
+    ("Ax*o.Z", 1, :missed_both),
+  )
+  var level = world_of("..@\n{string}")
+  expect level.act(:swim(:south)) == [:pulsed(40, bulbs, joining)]
+  expect level.is_joined == (joining is :joined)
+}
+
+test "two pulses that light an end each don't join it, nor does mending while they burn" {
+  var level = world_of(".@..\nA*x*Z")
+  expect level.play([:swim(:south), :swim(:east), :swim(:east), :swim(:west), :use])
+    == [:pulsed(40, 1, :missed_way_out), :pulsed(40, 1, :missed_way_in), :mended(:clip)]
+  expect level.power.bulbs[at(0, 1)] > 0 and level.power.bulbs[at(4, 1)] > 0
+  expect not level.is_joined
+  expect level.act(:swim(:west)) == [:pulsed(20, 2, :joined)]
+}
+
+test "a touch joins the level only if she has a unit for every bulb on the string" {
+  drawing = "@*AZ{"o".repeat(13)}"
+  var weak = world_of(drawing, charge: 14), strong = world_of(drawing, charge: 15)
+  expect weak.act(:swim(:east)) == [:too_weak_to_pulse(15)] and not weak.is_joined
+  expect strong.act(:swim(:east)) == [:pulsed(15, 15, :joined)] and strong.power.store == 0
+}
+
+test "a fish on the wire can give her the charge that joins the level" {
+  var level = world_of("@*AZ", charge: 0)
+  level.wildlife.creatures.push(Creature { species: :minnow, cell: 1 })
+  expect level.act(:swim(:east)) == [:ate(20), :pulsed(20, 2, :joined)]
+}
+
+test "a level stays joined after its bulbs burn out, and is joined only once" {
+  var level = world_of("@*AZ.*o", charge: 2)
+  _ = level.act(:swim(:east))
+  _ = level.play([:wait; 10])
+  expect level.power.bulbs.sum() == 0 and level.is_joined
+
+  _ = level.power.feed(80)
+  expect level.act(:use) == [:pulsed(40, 2, :was_joined)]
+  expect level.play([:swim(:east); 4]) == [:pulsed(40, 1, :was_joined)] and level.is_joined
 }
