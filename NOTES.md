@@ -26,6 +26,7 @@ None.
 - A bulb burns a unit every ten turns, and any pulse restarts that count for all of them. More units make it brighter, up to five.
 - A blown bulb breaks the string, as a cut does. On every level, a break lies between her and the bulb by the way out.
 - A level's end bulbs are the one that she arrives on and the one by the way out. Once joined, it stays joined. Each pulse before that says which ends it missed, and those after it say nothing of the ends.
+- News that's too long for its two rows borrows a third from the map.
 - A level holds two clips and two spare bulbs, and more only if the breaks between its ends need them. A spare that she uses on another break may leave her short.
 - She starts with one clip and one spare bulb, and can carry nine of each. She picks them up by swimming over them.
 - A creature sees up to seven cells, along a straight line of lit water. Otherwise it swims toward brighter water, or wanders if there's none.

@@ -93,7 +93,7 @@ fn level(edit state: Game, depth: Level, current: Dive) {
   })
 
   ui.canvas((edit frame) => chart.draw(edit frame, current, state.tints_water))
-  ui.column(height: :fixed(2), () => { ui.text(state.news, style: news_style(state.tone)) })
+  news_lines(state)
 
   if current.fate() is not none {
     hint_line("Your light goes out.", alarm, current)
@@ -108,6 +108,15 @@ fn level(edit state: Game, depth: Level, current: Dive) {
     :key(key, :plain) = event else return false
     state.act(action_for(key) else return false)
     true
+  })
+}
+
+// The news has two rows. When a pulse and bites come in one turn, it may borrow a third from the
+// map.
+fn news_lines(state: Game) {
+  ui.row(height: :at_most(3), () => {
+    ui.column(width: :fixed(0), height: :fixed(2), () => {})
+    ui.text(state.news, style: news_style(state.tone), width: :fill)
   })
 }
 

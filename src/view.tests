@@ -1,8 +1,9 @@
 // A Session runs the view with no terminal.
 import json
 import system { FakeDisk }
+import ./creatures { Creature }
 import ./power { Charge }
-import ./sketch { world_of }
+import ./sketch { at, world_of }
 import ./world { Report }
 
 // A game in which the level at this depth is the drawing.
@@ -92,6 +93,22 @@ test "the pulse that joins a level says so once, and the screen says so from the
 test "the screen still says that the level is joined after she has died in it" {
   screen = screen_after("@*AZ\n#C##", "d..........")
   expect screen.contains("Your light goes out.") and screen.contains("Joined")
+}
+
+test "what a pulse missed doesn't push a bite off the screen" {
+  var level = world_of("#p#\n@*o\n#C#", charge: 10), state = playing("@")
+  level.eel.is_glowing = true
+  level.wildlife.creatures.push(Creature { species: :minnow, cell: at(1, 1) })
+  state.scene = :diving(Expedition.new(7), Dive.new(level))
+  screen = press(edit state, "d")
+  expect state.news.size > 160 and state.news.ends_with("The catfish bites you!")
+  expect screen.words().list().join(" ").contains(state.news) and screen.contains("q quit")
+}
+
+test "the map keeps its place whether the news has no line, one or two" {
+  var state = playing("\n".repeat(18) + "@")
+  state.news = "news ".repeat(each(0, 1, 32))
+  expect press(edit state, "").lines()[19].contains("@")
 }
 
 test "a key that does nothing says why" {
