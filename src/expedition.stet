@@ -7,9 +7,6 @@ import ./world { Health, Report, World }
 
 const starting_charge = 150
 
-// She gets back this much health on each landing.
-pub const rest_health = 2
-
 // An expedition is always at the top of a level. The seed and the depth decide what's in it.
 pub data Expedition {
   seed: u32,
@@ -20,6 +17,8 @@ pub data Expedition {
 } where health > 0 and finished.size < levels.count
 
 pub Expedition is Json { is_saved = true }
+
+pub fn joined_count(reports: [Report]) -> Size { reports.count(report => report.is_joined) }
 
 pub fn Expedition.new(seed: u32) -> Expedition {
   Expedition {
@@ -56,6 +55,6 @@ pub fn Expedition.descend(self, charge: Charge, eel: world.Eel, report: Report) 
 
   finished = @finished + [report]
   if finished.size == levels.count { return none }
-  health = min(eel.health + rest_health, world.max_health)
+  health = if report.is_joined { world.max_health } else { eel.health }
   Expedition { seed: @seed, charge, health, pouch: eel.pouch, finished }
 }

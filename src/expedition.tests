@@ -8,12 +8,15 @@ test "she starts with 150 charge, full health, a clip and a spare bulb" {
   expect entered.eel.pouch == Pouch { clips: 1, bulbs: 1 }
 }
 
-test "she takes her charge and her pouch down, and rests a little" {
+test "she takes her charge and her pouch down, and rests only below a joined level" {
   eel = Eel { cell: 0, health: 5, is_glowing: true, pouch: Pouch { clips: 4, bulbs: 0 } }
-  next = Expedition.new(7).descend(33, eel, report) else panic("there's a second level")
+  (left, health) = each((report, 5), (Report { ..report, is_joined: true }, 12))
+  next = Expedition.new(7).descend(33, eel, left) else panic("there's a second level")
   entered = next.enter()
-  expect next.level() == :pump_rooms and next.finished == [report]
-  expect entered.power.store == 33 and entered.eel.health == 7 and entered.eel.pouch == eel.pouch
+  expect next.level() == :pump_rooms and next.finished == [left]
+  expect entered.power.store == 33
+    and entered.eel.health == health
+    and entered.eel.pouch == eel.pouch
 }
 
 test "the seventh level is the bottom gallery, and nothing is below it" {

@@ -1,6 +1,7 @@
 // The screens before, between and after the levels.
 import io
 import extra/term_ui as ui
+import ./chart
 import ./expedition { Expedition }
 import ./game { Ending, Game }
 import ./levels { Level }
@@ -84,7 +85,13 @@ pub fn ending(edit state: Game, ended: Ending) {
 
     log_book(ended.reports)
     lit = ended.reports.sum(report => Int(report.bulbs_lit)).with_noun("bulb", "bulbs")
+    joined = expedition.joined_count(ended.reports)
     ui.label("You lit {lit} in mine {ended.seed}.", style: plain, align: :center)
+    ui.label("You joined {joined} of {levels.count} levels.", style: plain, align: :center)
+    if ended.fate is :got_through and joined == levels.count {
+      ui.label("The whole mine shines behind you.", style: accent, align: :center)
+    }
+
     key_line([("enter", "back to the surface"), ("q", "quit")])
   })
 
@@ -114,7 +121,8 @@ fn log_book(reports: [Report]) {
       name = "{level.depth()} {level.title}"
       if reports.get(index) is some(report) {
         lit = "{report.bulbs_lit} of {report.bulb_count}"
-        row = log_row(name, "{report.turns}", "{report.fish_eaten}", lit)
+        mark = if report.is_joined { "{chart.burning_end.glyph} joined" } else { "" }
+        row = log_row(name, "{report.turns}", "{report.fish_eaten}", lit, mark)
         ui.label(row, style: plain, align: :center)
       } else {
         ui.label(log_row(name, "·", "·", "·"), style: faded, align: :center)
@@ -123,6 +131,10 @@ fn log_book(reports: [Report]) {
   })
 }
 
-fn log_row(name: Str, turns: Str, fish: Str, bulbs: Str) -> Text {
-  name.pad_end(22) + turns.pad_start(6) + fish.pad_start(6) + bulbs.pad_start(12)
+fn log_row(name: Str, turns: Str, fish: Str, bulbs: Str, mark: Str = "") -> Text {
+  name.pad_end(22)
+    + turns.pad_start(6)
+    + fish.pad_start(6)
+    + bulbs.pad_start(12)
+    + mark.pad_start(10)
 }

@@ -2,13 +2,15 @@
 import json
 import system { FakeDisk }
 import ./creatures { Creature }
+import ./game { Ending }
 import ./power { Charge }
 import ./sketch { at, world_of }
-import ./world { Report }
+import ./world { Fate, Report }
+
+const report = Report { turns: 90, fish_eaten: 3, bulbs_lit: 5, bulb_count: 12 }
 
 // A game in which the level at this depth is the drawing.
 fn playing(drawing: Str, depth: Size = 1) -> Game {
-  report = Report { turns: 90, fish_eaten: 3, bulbs_lit: 5, bulb_count: 12 }
   expedition = Expedition { ..Expedition.new(7), finished: List.filled(depth - 1, report) }
   Game { scene: :diving(expedition, Dive.new(world_of(drawing))) }
 }
@@ -151,6 +153,32 @@ test "reaching home wins" {
   expect press(edit state, "\r").contains("new expedition")
 }
 
+fn log_rows_marked(screen: Str) -> List<Level> {
+  Level.all.filter(
+    level => screen.lines().any(line => line.contains(level.title) and line.contains("◆ joined"))
+  )
+}
+
+test "the log book marks a joined level, and the ending counts it, even if she died there" {
+  (drawing, joined) = each(("@*AZ\n#C##", 1), ("@*AxZ\n#C###", 0))
+  var state = playing(drawing, depth: 6)
+  screen = press(edit state, "d..........\r")
+  expect screen.contains("A catfish put out")
+    and screen.contains("You joined {joined} of 7 levels.")
+  expect log_rows_marked(screen) == List.filled(joined, Level.sump)
+}
+
+test "the whole mine shines only if she comes home with all seven levels joined" {
+  (fate, missed) = (each(Fate.got_through, :killed_by(:pike)), each(none, some(0), some(6)))
+  reports = List.filled_by(7, index => Report { ..report, is_joined: missed != index })
+  var state = Game { scene: :ended(Ending { seed: 7, reports, fate }) }
+  screen = press(edit state, "")
+  expect screen.contains("You joined {if missed is none { 7 } else { 6 }} of 7 levels.")
+  expect screen.contains("The whole mine shines behind you.")
+    == (fate is :got_through and missed is none)
+  expect screen.contains("q quit") and not screen.contains("…")
+}
+
 test "after a death the level stays on the screen until Enter" {
   var state = playing("@C")
   expect press(edit state, "..........aaa").contains("Your light goes out.")
@@ -251,7 +279,6 @@ test "a bite stands out on the turn that it happens" {
 }
 
 fn above(depth: Level, mine: u32, charge: Charge = 120) -> Expedition {
-  report = Report { turns: 90, fish_eaten: 3, bulbs_lit: 5, bulb_count: 12 }
   Expedition { ..Expedition.new(mine), charge, finished: List.filled(Int(depth), report) }
 }
 

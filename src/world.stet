@@ -62,7 +62,13 @@ pub type Refusal =
 // How a level ended.
 pub type Fate = got_through | killed_by(Species)
 
-pub data Report { turns: Size, fish_eaten: Size, bulbs_lit: Size, bulb_count: Size }
+pub data Report {
+  turns: Size,
+  fish_eaten: Size,
+  bulbs_lit: Size,
+  bulb_count: Size,
+  is_joined: Bool = false,
+}
 
 pub data Eel {
   cell: Cell,
@@ -139,7 +145,13 @@ fn bulb_strength(units: Size) -> Brightness { glow_strength + 2 * min(units, 5) 
 
 pub fn World.report(self) -> Report {
   bulb_count = @wiring.fittings.count(fitting => fitting is some(:bulb | :blown_bulb))
-  Report { turns: @turns, fish_eaten: @fish_eaten, bulbs_lit: @ever_lit.size, bulb_count }
+  Report {
+    turns: @turns,
+    fish_eaten: @fish_eaten,
+    bulbs_lit: @ever_lit.size,
+    bulb_count,
+    is_joined: @is_joined,
+  }
 }
 
 spec fn World.is_a_meal(self, action: Action) -> Bool {

@@ -12,7 +12,7 @@ import termios
 signal.alarm(50)
 os.umask(0o022)
 
-REPORT = {"turns": 90, "fish_eaten": 3, "bulbs_lit": 5, "bulb_count": 12}
+REPORT = {"turns": 90, "fish_eaten": 3, "bulbs_lit": 5, "bulb_count": 12, "is_joined": False}
 EXPEDITION = {
     "seed": 4294967295,
     "charge": 200,
