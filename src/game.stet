@@ -2,6 +2,7 @@
 import io
 import ./dive { Dive }
 import ./expedition { Expedition }
+import ./gifts { Gifts }
 import ./narration
 import ./saves { NeedsConsent, NotASave }
 import ./world { Action, Fate, Report }
@@ -127,6 +128,14 @@ pub fn Game.is_saved(self, expedition: Expedition, in_file: Expedition?) -> Bool
   claim if result { in_file == expedition }
 
   in_file == expedition and @failed_save != expedition
+}
+
+// Outside an expedition she has none.
+pub fn Game.gifts(self) -> Gifts {
+  match @scene {
+    :title | :landing(_) | :ended(_) => Gifts {}
+    :diving(_, current) => current.eel().gifts
+  }
 }
 
 // Whether quitting now would lose something.

@@ -2,6 +2,7 @@
 import extra/term_ui as ui
 import extra/tui { Run }
 import ./chart { Mark, creature_mark, fitting_mark, spare_mark, tile_mark }
+import ./gifts { Gifts }
 import ./power
 import ./widgets { accent, faded, plain }
 import ./world
@@ -13,12 +14,15 @@ const advice = """
   Gray places show what you last saw there. They may have changed.
   """
 
-pub fn show() {
+pub fn show(hers: Gifts) {
   ui.column(gap: 1, padding: (1, 0), () => {
     ui.column(() => {
       key("arrows", "swim (or w a s d, or h j k l)")
       key("g", "glow, or go dark: {world.glow_cost} charge a turn")
-      key("space", "stun all within three cells: {world.shock_cost} charge")
+      key(
+        "space",
+        "stun all within three cells for {hers.stun_turns()} turns: {hers.shock_cost()} charge",
+      )
       key("e", "use what you're on: mend it, pulse it or swim down it")
       key(".", "wait a turn")
     })
@@ -26,7 +30,7 @@ pub fn show() {
     ui.column(() => {
       legend(
         (chart.eel_mark, "you"),
-        (creature_mark(:minnow), "fish: eat for {world.fish_charge} charge"),
+        (creature_mark(:minnow), "fish: eat for {hers.fish_charge()} charge"),
       )
       legend((tile_mark(:shaft), "shaft to the next level"), (creature_mark(:pike), "pike: quick"))
       legend(

@@ -53,7 +53,7 @@ pub fn explain(refusal: Refusal) -> Text {
   match refusal {
     :blocked => "The way is blocked."
     :too_weak_to_glow => "You have no charge to glow with."
-    :too_weak_to_shock => "A shock takes {world.shock_cost} charge."
+    :too_weak_to_shock(cost) => "A shock takes {cost} charge."
     :too_weak_to_pulse(bulbs) => tell(:too_weak_to_pulse(bulbs))
     :nothing_to_use => "There's nothing here to use."
     :has_no(spare) => "You have no {name_of(spare)}."

@@ -35,7 +35,7 @@ fn spend(current: Dive) -> Action? {
   is_threatened = Direction.all.any(
     direction => grid.step(eel.cell, direction) is some(cell) and is_danger(current, cell)
   )
-  if is_threatened and current.charge() >= world.shock_cost { return :shock }
+  if is_threatened and current.charge() >= eel.gifts.shock_cost() { return :shock }
   if current.here().fitting is some(fitting) and pouch.spare_for(fitting) is some(spare) {
     if eel.pouch.count(spare) > 0 { return :use }
   }

@@ -65,7 +65,7 @@ pub fn show(
   })
 
   ui.column(height: :fill, style: plain, () => match state.scene {
-    _ if state.interruption is some(:help) => help.show()
+    _ if state.interruption is some(:help) => help.show(state.gifts())
     _ if state.interruption is some(:confirming_quit) => pages.quit_question()
     _ if state.interruption is some(:confirming_save(held)) => pages.save_question(held)
     :title => pages.title(edit state, load())

@@ -3,6 +3,7 @@ import json
 import system { FakeDisk }
 import ./creatures { Creature }
 import ./game { Ending }
+import ./gifts { Gifts }
 import ./power { Charge }
 import ./sketch { at, world_of }
 import ./world { Fate, Report }
@@ -129,6 +130,16 @@ test "a break says how to mend it, and the pouch is counted" {
 
 test "Space shocks" {
   expect screen_after("@fp", " ").contains("Your shock stuns 2 creatures.")
+}
+
+test "the messages and the help give her own numbers" {
+  var level = world_of("@f", charge: 21)
+  level.eel.gifts = Gifts { thrift: 1, appetite: 2, sting: 1 }
+  var state = Game { scene: :diving(Expedition.new(7), Dive.new(level)) }
+  expect press(edit state, " ").contains("A shock takes 22 charge.")
+  expect press(edit state, "d").contains("You swallow a fish, and gain 30 charge.")
+  screen = press(edit state, "?")
+  expect screen.contains("for 18 turns: 22 charge") and screen.contains("eat for 30 charge")
 }
 
 test "n starts an expedition in the mine that was asked for" {

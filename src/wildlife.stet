@@ -6,8 +6,6 @@ import ./grid { Cell }
 import ./light { Light }
 import ./senses { Bodies, Way }
 
-pub const stun_turns = 12
-
 const pause_after_bite = 2
 const pause_after_meal = 8
 
@@ -35,11 +33,11 @@ pub spec fn Wildlife.hunter_count(self) -> Int {
 }
 
 // Stuns every creature in a cell that the shock reaches, and returns how many there were.
-pub fn Wildlife.stun(edit self, reaches: fn(Cell) -> Bool) -> Size {
+pub fn Wildlife.stun(edit self, turns: Size, reaches: fn(Cell) -> Bool) -> Size {
   var count: Size = 0
   for edit creature in @creatures {
     if reaches(creature.cell) {
-      (creature.stunned_turns, creature.pause) = (stun_turns, 0)
+      (creature.stunned_turns, creature.pause) = (turns, 0)
       count += 1
     }
   }

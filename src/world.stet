@@ -2,6 +2,7 @@
 import random
 import ./cave { Cave }
 import ./creatures { Species }
+import ./gifts { Gifts }
 import ./grid { Cell, Direction, cell_count }
 import ./light { Brightness, Light, Source }
 import ./pouch { Pouch, Spare }
@@ -10,8 +11,6 @@ import ./wildlife { Wildlife }
 import ./wiring { Ends, Fitting, Wiring }
 
 pub const glow_cost = 1  // for each turn
-pub const shock_cost = 25
-pub const fish_charge = 20
 pub const max_health = 12
 
 pub type Health = Int where 0 <= it <= max_health
@@ -54,7 +53,7 @@ pub type Event =
 pub type Refusal =
   | blocked
   | too_weak_to_glow
-  | too_weak_to_shock
+  | too_weak_to_shock(cost: Size)
   | too_weak_to_pulse(bulbs: Size)
   | nothing_to_use
   | has_no(Spare)
@@ -77,6 +76,7 @@ pub data Eel {
   // A shock is as bright as her glow, for the turn that it lasts.
   is_shocking: Bool = false,
   pouch: Pouch = Pouch { clips: 2, bulbs: 2 },
+  gifts: Gifts = Gifts {},
 }
 
 pub data World {
@@ -191,7 +191,7 @@ pub fn World.act(edit self, action: Action) -> List<Event> {
   require @fate is none
 
   // Only a fish adds to the charge in the level, and none comes back to her from the bulbs.
-  spec food = if old @is_a_meal(action) { fish_charge } else { 0 }
+  spec food = if old @is_a_meal(action) { 20 + 5 * old @eel.gifts.appetite } else { 0 }
   claim @power.total() <= old @power.total() + food
   claim @power.store <= old @power.store + food
 
@@ -217,8 +217,8 @@ pub fn World.act(edit self, action: Action) -> List<Event> {
   claim if succeeds and @fate != :got_through { @eel.is_shocking == (action is :shock) }
   claim if @eel.is_glowing and not old @eel.is_glowing { action is :switch_glow }
 
-  // With no meal and no wire, she pays 25 for a shock and 1 for a glow, and for nothing else.
-  spec for_shock = if action is :shock { 25 } else { 0 }
+  // With no meal and no wire, she pays for a shock and a glow, and for nothing else.
+  spec for_shock = if action is :shock { 25 - 3 * old @eel.gifts.thrift } else { 0 }
   claim if succeeds and @fate != :got_through and food == 0 and touched.is_empty() {
     @power.store == old @power.store - for_shock - if @eel.is_glowing { 1 } else { 0 }
   }
@@ -356,7 +356,7 @@ fn World.meet(edit self, index: Size) -> Event {
 
   _ = @wildlife.creatures.remove(index)
   @fish_eaten += 1
-  :ate(@power.feed(fish_charge))
+  :ate(@power.feed(@eel.gifts.fish_charge()))
 }
 
 fn World.pick_up(edit self, spare: Spare) -> Event {
@@ -406,9 +406,10 @@ fn World.shock(edit self) -> Event {
     @is_well_placed() and @wildlife.hunter_count() == old @wildlife.hunter_count()
   }
 
-  if not @power.spend(shock_cost) { fail Refusal.too_weak_to_shock }
+  cost = @eel.gifts.shock_cost()
+  if not @power.spend(cost) { fail Refusal.too_weak_to_shock(cost) }
   field = light.scatter(@cave, [Source { cell: @eel.cell, strength: shock_strength }])
-  :shocked(@wildlife.stun(cell => field[cell] > 0))
+  :shocked(@wildlife.stun(@eel.gifts.stun_turns(), cell => field[cell] > 0))
 }
 
 fn World.switch_glow(edit self) {

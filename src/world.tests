@@ -218,7 +218,7 @@ test "seeing, stunning and lighting all draw on the one store" {
   var level = world_of("@*o", charge: 66)
   _ = level.play([:swim(:east), :shock, :switch_glow])
   expect level.power.store == 0
-  expect level.act(:shock) fails :too_weak_to_shock
+  expect level.act(:shock) fails :too_weak_to_shock(25)
 }
 
 test "she takes the shaft only when she chooses, and nothing bites her as she goes" {
@@ -284,4 +284,30 @@ test "a level stays joined after its bulbs burn out, and is joined only once" {
   _ = level.power.feed(80)
   expect level.act(:use) == [:pulsed(40, 2, :was_joined)]
   expect level.play([:swim(:east); 4]) == [:pulsed(40, 1, :was_joined)] and level.is_joined
+}
+
+test "Thrift makes a shock cheaper, and with any less charge it's refused" {
+  (thrift, cost) = each((0, 25), (1, 22), (2, 19), (3, 16))
+  var level = world_of("@", charge: cost), weak = world_of("@", charge: cost - 1)
+  (level.eel.gifts, weak.eel.gifts) = (Gifts { thrift }, Gifts { thrift })
+  expect level.act(:shock) == [:shocked(0)] and level.power.store == 0
+  expect weak.act(:shock) fails :too_weak_to_shock(needed) and needed == cost
+  expect weak.turns == 0 and weak.power.store == cost - 1
+}
+
+test "Appetite makes a fish worth more, up to what she can hold" {
+  (appetite, gain) = each((0, 20), (1, 25), (2, 30), (3, 35))
+  var hungry = world_of("@f"), full = world_of("@f", charge: 185)
+  (hungry.eel.gifts, full.eel.gifts) = (Gifts { appetite }, Gifts { appetite })
+  expect hungry.act(:swim(:east)) == [:ate(gain)] and hungry.power.store == 100 + gain
+  expect full.act(:swim(:east)) == [:ate(15)] and full.power.store == 200
+}
+
+test "Sting makes a stunned pike miss more turns" {
+  (sting, missed) = each((0, 12), (1, 18), (2, 24), (3, 30))
+  var level = world_of("@p")
+  level.eel.gifts = Gifts { sting }
+  expect level.act(:shock) == [:shocked(1)]
+  for _ in 1..missed { expect level.act(:wait).is_empty() }
+  expect level.act(:wait) == [:bitten(:pike)]
 }
