@@ -1,5 +1,6 @@
 // What she takes from one level to the next.
 import json { Json }
+import ./gifts { Gift, Gifts }
 import ./levels { Level }
 import ./pouch { Pouch }
 import ./power { Charge }
@@ -14,9 +15,16 @@ pub data Expedition {
   health: Health,
   pouch: Pouch,
   finished: List<Report>,
-} where health > 0 and finished.size < levels.count
+  gifts: Gifts = Gifts {},
+} where health > 0 and finished.size < levels.count and gifts.total() == joined_count(finished)
 
 pub Expedition is Json { is_saved = true }
+
+// She has left a joined level, and is owed a gift. This isn't an Expedition, so it can't be saved.
+pub data Offer { above: Expedition, charge: Charge, pouch: Pouch, report: Report }
+  where report.is_joined and above.finished.size < levels.count - 1
+
+pub type Below = gifts(Offer) | landing(Expedition) | home
 
 pub fn joined_count(reports: [Report]) -> Size { reports.count(report => report.is_joined) }
 
@@ -40,21 +48,38 @@ pub fn Expedition.supersedes(self, other: Expedition) -> Bool {
 pub fn Expedition.enter(self) -> World {
   // She enters dark, with just what she had on the landing, and no bulb has any charge.
   claim result.power.store == @charge and result.power.total() == @charge
-  claim result.eel.health == @health and result.eel.pouch == @pouch
+  claim result.eel.health == @health and result.eel.pouch == @pouch and result.eel.gifts == @gifts
   claim not result.eel.is_glowing and not result.eel.is_shocking and result.fate is none
 
   var entered = levels.generate(@seed, @level(), @charge)
-  (entered.eel.health, entered.eel.pouch) = (@health, @pouch)
+  (entered.eel.health, entered.eel.pouch, entered.eel.gifts) = (@health, @pouch, @gifts)
   entered
 }
 
-// The expedition below this level, which she has left in this state. It's none after the last.
-pub fn Expedition.descend(self, charge: Charge, eel: world.Eel, report: Report) -> Expedition? {
-  claim (result is none) == (@finished.size == levels.count - 1)
-  claim if result is some(next) { next.charge == charge and next.pouch == eel.pouch }
+// Where she goes from this level, which she has left in this state.
+pub fn Expedition.descend(self, charge: Charge, eel: world.Eel, report: Report) -> Below {
+  claim (result is :home) == (@finished.size == levels.count - 1)
+  claim if result is :landing(next) { next.charge == charge and next.pouch == eel.pouch }
+
+  if @finished.size == levels.count - 1 { return :home }
+  if report.is_joined {
+    return :gifts(Offer { above: self, charge, pouch: eel.pouch, report })
+  }
 
   finished = @finished + [report]
-  if finished.size == levels.count { return none }
-  health = if report.is_joined { world.max_health } else { eel.health }
-  Expedition { seed: @seed, charge, health, pouch: eel.pouch, finished }
+  :landing(Expedition { ..self, charge, health: eel.health, pouch: eel.pouch, finished })
+}
+
+// The expedition on the landing, rested and with this gift. It's none if she can't have another.
+pub fn Offer.accept(self, gift: Gift) -> Expedition? {
+  claim if result is some(next) { next.charge == @charge and next.pouch == @pouch }
+
+  Expedition {
+    seed: @above.seed,
+    charge: @charge,
+    health: world.max_health,
+    pouch: @pouch,
+    finished: @above.finished + [@report],
+    gifts: try @above.gifts.plus(gift),
+  }
 }

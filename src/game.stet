@@ -1,8 +1,8 @@
 // The state of the interface, and what the player can do to it.
 import io
 import ./dive { Dive }
-import ./expedition { Expedition }
-import ./gifts { Gifts }
+import ./expedition { Expedition, Offer }
+import ./gifts { Gift, Gifts }
 import ./narration
 import ./saves { NeedsConsent, NotASave }
 import ./world { Action, Fate, Report }
@@ -11,7 +11,12 @@ import ./world { Action, Fate, Report }
 pub data Ending { seed: u32, reports: List<Report>, fate: Fate }
 
 // A dive keeps the expedition as it was at the top of the level.
-pub type Scene = title | diving(Expedition, Dive) | landing(Expedition) | ended(Ending)
+pub type Scene =
+  | title
+  | diving(Expedition, Dive)
+  | choosing(Offer)
+  | landing(Expedition)
+  | ended(Ending)
 
 // Something that has the keys, in place of the scene. A question on saving keeps the save that it's
 // about, since the file may hold another by the time that she answers.
@@ -57,18 +62,26 @@ pub fn Game.leave_level(edit self) {
   fate = current.fate() else return
   report = current.report()
   below = if fate is :got_through {
-    expedition.descend(current.charge(), current.eel(), report)
+    some(expedition.descend(current.charge(), current.eel(), report))
   } else {
     none
   }
 
-  @scene = if below is some(next) {
-    :landing(next)
-  } else {
-    :ended(Ending { seed: expedition.seed, reports: expedition.finished + [report], fate })
+  @scene = match below {
+    some(:gifts(offer)) => :choosing(offer)
+    some(:landing(next)) => :landing(next)
+    some(:home) | none => {
+      :ended(Ending { seed: expedition.seed, reports: expedition.finished + [report], fate })
+    }
   }
 
   @report("")
+}
+
+pub fn Game.choose(edit self, gift: Gift) {
+  :choosing(offer) = @scene else return
+  next = offer.accept(gift) else return @report(narration.no_more_of(gift))
+  @resume(next)
 }
 
 pub fn Game.resume(edit self, take expedition: Expedition) {
@@ -133,8 +146,10 @@ pub fn Game.is_saved(self, expedition: Expedition, in_file: Expedition?) -> Bool
 // Outside an expedition she has none.
 pub fn Game.gifts(self) -> Gifts {
   match @scene {
-    :title | :landing(_) | :ended(_) => Gifts {}
+    :title | :ended(_) => Gifts {}
     :diving(_, current) => current.eel().gifts
+    :choosing(offer) => offer.above.gifts
+    :landing(next) => next.gifts
   }
 }
 
@@ -143,6 +158,7 @@ pub fn Game.has_unsaved_progress(self, in_file: Expedition?) -> Bool {
   match @scene {
     :title | :ended(_) => false
     :diving(_, current) => current.fate() is none
+    :choosing(_) => true
     :landing(next) => not @is_saved(next, in_file)
   }
 }

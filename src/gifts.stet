@@ -20,6 +20,18 @@ pub fn Gifts.count(self, gift: Gift) -> Count {
   }
 }
 
+pub fn Gifts.total(self) -> Size { @thrift + @appetite + @sting }
+
+// Returns none if she already has as many of this kind as she may.
+pub fn Gifts.plus(self, gift: Gift) -> Gifts? {
+  count = try Count.of(@count(gift) + 1)
+  match gift {
+    :thrift => Gifts { ..self, thrift: count }
+    :appetite => Gifts { ..self, appetite: count }
+    :sting => Gifts { ..self, sting: count }
+  }
+}
+
 // The number that this kind of gift changes, as it stands for her.
 pub fn Gifts.value(self, gift: Gift) -> Size { gift.at_first + gift.change * @count(gift) }
 

@@ -119,7 +119,11 @@ fn rehearse(start: Expedition) -> (Text, Expedition) {
     keys.add(key_for(action))
   }
 
-  (keys, start.descend(current.charge(), current.eel(), current.report()) else panic("no landing"))
+  match start.descend(current.charge(), current.eel(), current.report()) {
+    :gifts(offer) => (keys + "1", offer.accept(:thrift) else panic("too much Thrift"))
+    :landing(next) => (keys, next)
+    :home => panic("no landing")
+  }
 }
 
 test "an expedition that's saved and continued goes just as if she had never stopped" {

@@ -1,5 +1,6 @@
 // The words for what happens.
 import ./dive { Glimpse }
+import ./gifts { Gift }
 import ./levels { Level }
 import ./pouch { Spare }
 import ./power
@@ -58,6 +59,10 @@ pub fn explain(refusal: Refusal) -> Text {
     :nothing_to_use => "There's nothing here to use."
     :has_no(spare) => "You have no {name_of(spare)}."
   }
+}
+
+pub fn no_more_of(gift: Gift) -> Text {
+  "You have {gifts.max_of_a_kind} of {gift.title}, which is the most of one kind. Choose another."
 }
 
 // What she can do in the cell that she's in.

@@ -1,9 +1,11 @@
 // The screens before, between and after the levels.
 import io
 import extra/term_ui as ui
+import extra/tui { Run, Style }
 import ./chart
 import ./expedition { Expedition }
 import ./game { Ending, Game }
+import ./gifts { Gift, Gifts }
 import ./levels { Level }
 import ./saves { NeedsConsent, NotASave }
 import ./widgets { accent, alarm, electric, faded, key_line, page, plain }
@@ -37,6 +39,43 @@ pub fn title(edit state: Game, in_file: Expedition?) {
   }
 }
 
+table key_for(gift: Gift) -> Char {
+  :thrift   => '1'
+  :appetite => '2'
+  :sting    => '3'
+}
+
+// `above` is the expedition as it was at the top of the level that she has joined.
+pub fn gift_choice(edit state: Game, above: Expedition) {
+  page(() => {
+    ui.label("You joined {above.level().title}. Choose a gift.", style: accent, align: :center)
+    ui.column(() => {
+      gift_row(' ', "", "Now", "Next", faded)
+      for gift in Gift.all {
+        name = "{gift.title}: {gift.number}"
+        now = "{above.gifts.value(gift)}"
+        if above.gifts.plus(gift) is some(more) {
+          gift_row(key_for(gift), name, now, "{more.value(gift)}", plain)
+        } else {
+          gift_row(key_for(gift), name, now, "no more", faded)
+        }
+      }
+    })
+
+    ui.label(state.news, style: alarm, align: :center)
+    key_line([("1 2 3", "choose"), ("?", "help"), ("q", "quit")])
+  })
+
+  for gift in Gift.all {
+    if ui.is_pressed(:char(key_for(gift))) { state.choose(gift) }
+  }
+}
+
+fn gift_row(key: Char, name: Str, now: Str, next: Str, style: Style) {
+  row = name.pad_end(26) + now.pad_start(5) + next.pad_start(9)
+  ui.styled_text([Run { text: "{key}  ", style: accent }, Run { text: row, style }], align: :center)
+}
+
 pub fn landing(
   edit state: Game,
   next: Expedition,
@@ -47,6 +86,7 @@ pub fn landing(
     ui.label("You rest on a landing above {next.level().title}.", style: accent, align: :center)
     log_book(next.finished)
     ui.styled_text(widgets.condition(next.charge, next.health, next.pouch), align: :center)
+    ui.label(gift_list(next.gifts), style: plain, align: :center)
     if state.news.is_empty() {
       ui.label(save_status(state, next, in_file), style: faded, align: :center)
     } else {
@@ -58,6 +98,12 @@ pub fn landing(
 
   if ui.is_pressed(:char('s')) { state.save(next, save) }
   if ui.is_pressed(:enter) { state.enter(next) }
+}
+
+fn gift_list(hers: Gifts) -> Text {
+  if hers.total() == 0 { return "No gifts yet." }
+  kinds = Gift.all.filter(gift => hers.count(gift) > 0)
+  "Gifts: " + kinds.map(gift => "{hers.count(gift)} {gift.title}").join(", ")
 }
 
 fn save_status(state: Game, current: Expedition, in_file: Expedition?) -> Text {

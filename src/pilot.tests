@@ -1,5 +1,6 @@
 // A player for the tests. It knows only what a Dive shows, as a person would.
 import ./dive { Dive, Glimpse }
+import ./gifts { Gift, Gifts }
 import ./grid { Cell, Direction, cell_count }
 import ./light
 import ./pouch
@@ -25,6 +26,9 @@ pub fn next_action(current: Dive, manner: Manner) -> Action {
     else panic("there's nowhere left to look for the way down")
   :swim(direction)
 }
+
+// She takes each kind in turn.
+pub fn next_gift(hers: Gifts) -> Gift { Gift.all[hers.total() % Gift.all.size] }
 
 fn knows_exit(current: Dive) -> Bool {
   current.memory.any(seen => seen is some(it) and it.tile.is_exit())

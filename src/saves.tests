@@ -1,6 +1,7 @@
 import sim
 import system { FakeDisk }
 import tasks
+import ./gifts { Gifts }
 import ./pouch { Pouch }
 import ./world { Report }
 
@@ -44,7 +45,34 @@ test "the longest save that the game can write is within the limit" {
   expect load("save") == longest
 }
 
-test "the format stays readable" { expect from_bytes(sample_text) == sample }
+test "a save from before there were gifts opens as it was, with no marks and no gifts" {
+  opened = from_bytes(sample_text)
+  expect opened == sample and not opened.finished[0].is_joined and opened.gifts.total() == 0
+}
+
+const gifted_text = `{"seed":7,"charge":33,"health":5,"pouch":{"clips":2,"bulbs":0},"finished":[`
+  + [`{"turns":90,"fish_eaten":3,"bulbs_lit":5,"bulb_count":12,"is_joined":true}`; 4].join(",")
+  + `],"gifts":{"thrift":3,"appetite":1,"sting":0}}`
+
+test "the format stays readable" {
+  finished = List.filled(4, Report { ..report, is_joined: true })
+  expect from_bytes(gifted_text)
+    == Expedition { ..sample, finished, gifts: Gifts { thrift: 3, appetite: 1 } }
+}
+
+test "a file whose gifts she couldn't have earned isn't a save" {
+  (good, bad) = each(
+    (`"sting":0`, `"sting":1`),
+    (`"appetite":1`, `"appetite":0`),
+    (`"thrift":3,"appetite":1`, `"thrift":4,"appetite":0`),
+    (`"appetite":1,"sting":0`, `"appetite":2,"sting":-1`),
+    (`"appetite":1`, `"greed":1`),
+    (`true}]`, `false}]`),
+    (`,"gifts":{"thrift":3,"appetite":1,"sting":0}`, ""),
+  )
+  io.save("save", gifted_text.replace(good, bad))
+  expect load("save") fails NotASave { .. }
+}
 
 test "a file that holds an impossible expedition is refused" {
   (good, bad) = each(

@@ -105,7 +105,7 @@ test "what a pulse missed doesn't push a bite off the screen" {
   state.scene = :diving(Expedition.new(7), Dive.new(level))
   screen = press(edit state, "d")
   expect state.news.size > 160 and state.news.ends_with("The catfish bites you!")
-  expect screen.words().list().join(" ").contains(state.news) and screen.contains("q quit")
+  expect words_of(screen).contains(state.news) and screen.contains("q quit")
 }
 
 test "the map keeps its place whether the news has no line, one or two" {
@@ -155,6 +155,79 @@ test "the shaft leads to a landing, and Enter leads on to the next level" {
   landing = press(edit state, "e")
   expect landing.contains("above The Pump Rooms") and landing.contains(" 120 ")
   expect press(edit state, "\r").contains("2 The Pump Rooms") and state.scene is :diving(_, _)
+}
+
+// She has joined a level for each of these gifts, and is at the top of the next.
+fn having(hers: Gifts) -> Expedition {
+  finished = List.filled(hers.total(), Report { ..report, is_joined: true })
+  Expedition { ..Expedition.new(7), finished, gifts: hers }
+}
+
+// She has just left one more joined level.
+fn choosing_with(hers: Gifts) -> Game {
+  var state = Game { scene: :diving(having(hers), Dive.new(world_of("@*AZ>"))) }
+  _ = press(edit state, "dddde")
+  state
+}
+
+// The words on the screen, with one space between each and the next.
+fn words_of(screen: Str) -> Text { screen.words().list().join(" ") }
+
+test "the gifts page shows each gift's present and next value" {
+  var state = choosing_with(Gifts { thrift: 3, sting: 2 })
+  expect words_of(press(edit state, "")).contains(
+    "1 Thrift: a shock's cost 16 no more 2 Appetite: a fish's charge 20 25 3 Sting: a stun's turns 24 30"
+  )
+}
+
+test "each key takes its own gift, and the landing lists it" {
+  (key, listed) = each(("1", "1 Thrift"), ("2", "1 Appetite"), ("3", "1 Sting"))
+  var state = choosing_with(Gifts {})
+  expect words_of(press(edit state, key)).contains("Gifts: {listed} Not saved yet.")
+}
+
+test "no other key gets past the gifts, or saves, and help and q come back to them" {
+  var state = choosing_with(Gifts {})
+  gifts_page = press(edit state, "")
+  expect press(edit state, each("s", "\r", "4", "0", "e", " ", "\x1b[B", "?1", "q1", "qs"))
+    == gifts_page
+  expect state.scene is :choosing(_) and Fs.files.is_empty()
+  expect not quits_after(edit state, "q") and quits_after(edit state, "y")
+}
+
+test "a fourth of one kind is refused, and her gifts and marks come back from a save" {
+  var state = choosing_with(Gifts { thrift: 3 }), later = Game {}
+  expect press(edit state, "1").contains("You have 3 of Thrift, which is the most of one kind.")
+  expect press(edit state, "2").contains("Gifts: 3 Thrift, 1 Appetite")
+  expect quits_after(edit state, "sq")
+
+  screen = press(edit later, "c")
+  expect screen.contains("Gifts: 3 Thrift, 1 Appetite")
+    and log_rows_marked(screen) == Level.all[..4]
+}
+
+test "s asks about a save that differs only in its gifts, or in which level was joined" {
+  joined = Report { ..report, is_joined: true }
+  hers = Expedition { ..Expedition.new(7), finished: [joined, report], gifts: Gifts { sting: 1 } }
+  held = each(
+    Expedition { ..hers, gifts: Gifts { thrift: 1 } },
+    Expedition { ..hers, finished: [report, joined] },
+  )
+  put_in_file(held)
+  var state = Game { scene: :landing(hers) }
+  expect press(edit state, "s").contains("Replace your save") and in_file() == held
+}
+
+test "her gifts are in the help until the expedition ends, and a new one has none" {
+  var state = choosing_with(Gifts { thrift: 1, appetite: 2 })
+  expect press(edit state, "?").contains("for 12 turns: 22 charge")
+  expect press(edit state, ".3?").contains("for 18 turns: 22 charge")
+  expect press(edit state, ".\r?").contains("for 18 turns: 22 charge")
+
+  :diving(expedition, _) = state.scene else panic("she swam on")
+  state.scene = :diving(expedition, Dive.new(world_of("@C")))
+  screen = press(edit state, "...........\r{each("", "\r", "\rn")}?")
+  expect screen.contains("for 12 turns: 25 charge") and screen.contains("eat for 20 charge")
 }
 
 test "reaching home wins" {

@@ -12,13 +12,14 @@ import termios
 signal.alarm(50)
 os.umask(0o022)
 
-REPORT = {"turns": 90, "fish_eaten": 3, "bulbs_lit": 5, "bulb_count": 12, "is_joined": False}
+REPORT = {"turns": 90, "fish_eaten": 3, "bulbs_lit": 5, "bulb_count": 12, "is_joined": True}
 EXPEDITION = {
     "seed": 4294967295,
     "charge": 200,
     "health": 12,
     "pouch": {"clips": 9, "bulbs": 9},
     "finished": [REPORT] * 6,
+    "gifts": {"thrift": 3, "appetite": 2, "sting": 1},
 }
 
 
