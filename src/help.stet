@@ -9,6 +9,9 @@ import ./world
 
 const advice = """
   Swim into a bare wire to share up to {power.full_pulse} charge among its connected bulbs.
+  Mend the string until one pulse lights both end bulbs. That joins the level.
+  Leave a joined level to get all your health back, and to choose a gift.
+  You can leave any other too, but you get no rest and no gift.
   Bulbs show far chambers, and draw fish that are too dazzled to flee from you.
   Hunters follow, but they see only through lit water. Your glow gives you away.
   Gray places show what you last saw there. They may have changed.

@@ -7,7 +7,7 @@ import ./power
 import ./world { Event, Joining, Refusal }
 
 pub table arrival(level: Level) -> Str {
-  :adit           => "Press g to glow. Then swim into the bare wire * to light the bulbs, and look for the shaft ▼. Fish f are your food."
+  :adit           => "Press g to glow. Eat fish f. Swim into a bare wire * to light bulbs. To join the level, mend wires so one pulse lights both end bulbs ◇. Leave by the shaft ▼."
   :pump_rooms     => "Pike P follow fish to the light, and chase what they see. Go dark to lose one, or stun it with a shock."
   :ore_chutes     => "A catfish W lives here. It's slow, but its bite is the worst in the mine."
   :pony_stables   => "Congers S are drawn to your glow, but they can't bear the glare near a bulb."
@@ -66,13 +66,20 @@ pub fn no_more_of(gift: Gift) -> Text {
 }
 
 // What she can do in the cell that she's in.
-pub fn hint(here: Glimpse) -> Text {
-  if here.tile is :shaft { return "The shaft. Press e to swim down." }
-  if here.tile is :home { return "Home at last. Press e to go in." }
+pub fn hint(here: Glimpse, is_joined: Bool) -> Text {
+  if here.tile.is_exit() { return exit_hint(here.tile is :home, is_joined) }
   match here.fitting {
     some(:bare_wire) => "A bare wire. Press e to send another pulse of up to {power.full_pulse}."
     some(:cut) => "The wire is cut here. Press e to splice it with a clip."
     some(:blown_bulb) => "A blown bulb breaks the string here. Press e to fit a spare."
     some(:wire | :bulb) | none => ""
   }
+}
+
+// There's no rest or gift below the last level, so there she forgoes only the mark.
+table exit_hint(is_home: Bool, is_joined: Bool) -> Str {
+  false | true  => "The shaft. Press e to swim down."
+  false | false => "Press e to swim down. This level isn't joined, so you'd get no rest and no gift."
+  true  | true  => "Home at last. Press e to go in."
+  true  | false => "Home at last. Press e to go in, though this level won't count as joined."
 }

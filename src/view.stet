@@ -103,7 +103,7 @@ fn level(edit state: Game, depth: Level, current: Dive) {
     return
   }
 
-  hint_line(narration.hint(current.here()), accent, current)
+  hint_line(narration.hint(current.here(), current.is_joined()), accent, current)
   key_line(level_keys, align: :left)
   ui.intercept_keys(event => {
     :key(key, :plain) = event else return false

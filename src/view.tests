@@ -230,6 +230,36 @@ test "her gifts are in the help until the expedition ends, and a new one has non
   expect screen.contains("for 12 turns: 25 charge") and screen.contains("eat for 20 charge")
 }
 
+test "the way out says what she'd forgo, and e takes it at once all the same" {
+  (string, depth, hint, below) = each<(Str, Size, Str, Str)>(
+    (
+      "AxZ",
+      6,
+      "Press e to swim down. This level isn't joined, so you'd get no rest and no gift.",
+      "You rest on a landing",
+    ),
+    ("A-Z", 6, "The shaft. Press e to swim down. Joined", "Choose a gift."),
+    (
+      "AxZ",
+      7,
+      "Press e to go in, though this level won't count as joined.",
+      "You joined 0 of 7 levels.",
+    ),
+    ("A-Z", 7, "Home at last. Press e to go in. Joined", "You joined 1 of 7 levels."),
+  )
+  var level = world_of("@*{string}>")
+  if depth == 7 { level.cave.tiles[5] = :home }
+  var state = Game { scene: :diving(above(Level.all[depth - 1], mine: 7), Dive.new(level)) }
+  expect words_of(press(edit state, "ddddd")).contains(hint)
+  expect press(edit state, "e").contains(below)
+}
+
+test "the first level's greeting teaches joining, in the two rows that it has" {
+  var state = Game { seed: 7 }
+  rows = press(edit state, "n").lines().map(line => "{line.trim_end()}")
+  expect "{rows[20]} {rows[21]}" == state.news and state.news.contains("To join the level")
+}
+
 test "reaching home wins" {
   var state = playing("@*o>", depth: 7)
   screen = press(edit state, "ddde")
@@ -287,6 +317,7 @@ test "help fits the screen, and the key that closes it does nothing else" {
   var state = playing("@.")
   screen = press(edit state, "?")
   expect screen.contains("conger") and screen.contains("Press any key") and not screen.contains("…")
+  expect screen.contains("◇ dark end bulb") and screen.contains("That joins the level.")
   expect press(edit state, "d").contains("@·")
 }
 
