@@ -3,7 +3,7 @@ import json
 import system { FakeDisk }
 import ./creatures { Creature }
 import ./game { Ending }
-import ./gifts { Gifts }
+import ./gifts { Gift, Gifts }
 import ./power { Charge }
 import ./sketch { at, world_of }
 import ./world { Fate, Report }
@@ -224,8 +224,7 @@ test "her gifts are in the help until the expedition ends, and a new one has non
   expect press(edit state, ".3?").contains("for 18 turns: 22 charge")
   expect press(edit state, ".\r?").contains("for 18 turns: 22 charge")
 
-  :diving(expedition, _) = state.scene else panic("she swam on")
-  state.scene = :diving(expedition, Dive.new(world_of("@C")))
+  redraw(edit state, "@C")
   screen = press(edit state, "...........\r{each("", "\r", "\rn")}?")
   expect screen.contains("for 12 turns: 25 charge") and screen.contains("eat for 20 charge")
 }
@@ -525,5 +524,123 @@ test "whatever the keys and the file, a save that matters goes only by a yes to 
         "You rest on a landing"
       }
     )
+  }
+}
+
+// The keys for a route such as "east 11, south 1".
+fn swim(route: Str) -> Text {
+  var keys = ""
+  for leg in route.split_text(", ") {
+    (direction, count) = leg.cut(' ')
+    key = match direction {
+      "north" => "w"
+      "east" => "d"
+      "south" => "s"
+      "west" => "a"
+      else => panic("{direction} isn't a direction")
+    }
+
+    keys.add(key.repeat(count?.to_int() else panic("{leg} has no count")))
+  }
+
+  keys
+}
+
+test "in mine 7, she mends the string, joins The Adit and takes a gift" {
+  var state = Game { seed: 7 }
+  var screen = press(edit state, "n{swim("east 11, south 1, east 10, north 1, east 7")}e")
+  expect screen.contains("You twist a new bulb") and not screen.contains("Joined")
+
+  screen = press(edit state, swim("west 8"))
+  expect screen.contains("A pulse of 40 lights 15 bulbs. The level is joined!")
+  expect words_of(screen).contains(" 130 Health") and screen.contains("Joined")
+
+  gifts_page = press(edit state, "{swim("east 17, south 10, east 1, south 3")}e")
+  expect gifts_page.contains("You joined The Adit. Choose a gift.")
+  expect press(edit state, "s\r4") == gifts_page and Fs.files.is_empty()
+  expect press(edit state, "q").contains("Quit, and lose") and press(edit state, "n") == gifts_page
+
+  screen = press(edit state, "1")
+  expect words_of(screen).contains(" 130 Health") and screen.contains("Gifts: 1 Thrift\n")
+  expect words_of(screen).contains("1 The Adit 70 ") and log_rows_marked(screen) == [:adit]
+}
+
+test "in mine 7, she lights each end with a pulse of its own, and gets no mark and no gift" {
+  var state = Game { seed: 7 }
+  expect press(edit state, "n{swim("north 2")}").contains("lights 7 bulbs. It missed the way out.")
+  expect press(
+    edit state,
+    swim("east 6, south 2, east 5, south 1, east 10, north 1, east 16, south 14"),
+  ).contains("lights 7 bulbs. It missed where you came in.")
+  expect press(edit state, swim("north 1, east 1")).contains("no rest and no gift")
+
+  screen = press(edit state, "e")
+  expect screen.contains("You rest on a landing") and words_of(screen).contains(" 90 Health")
+  expect screen.contains("14 of 15") and screen.contains("No gifts yet.")
+  expect log_rows_marked(screen).is_empty()
+}
+
+// Puts a drawing in place of the level that she's in.
+fn redraw(edit state: Game, drawing: Str, health: world.Health = 12) {
+  :diving(expedition, _) = state.scene else panic("she isn't in a level")
+  var level = world_of(drawing)
+  level.eel.health = health
+  state.scene = :diving(expedition, Dive.new(level))
+}
+
+test "a save from before there were gifts goes on, and counts only the levels joined since" {
+  rows = [`{"turns":90,"fish_eaten":3,"bulbs_lit":12,"bulb_count":12}`; 5].join(",")
+  io.save(
+    "save",
+    `{"seed":7,"charge":33,"health":5,"pouch":{"clips":2,"bulbs":0},"finished":[` + rows + "]}",
+  )
+  var state = Game {}
+  landing = press(edit state, "c")
+  expect words_of(landing).contains("33 Health 5/12 Clips 2 Bulbs 0 No gifts yet. Saved.")
+  expect words_of(landing).count("90 3 12 of 12") == 5 and log_rows_marked(landing).is_empty()
+
+  expect press(edit state, "\r").contains("6 The Sump")
+  if each(true, false) {
+    redraw(edit state, "@*AZ>")
+    expect press(edit state, "dddde").contains("Choose a gift.")
+    expect press(edit state, "2\r").contains("7 The Bottom Gallery")
+    redraw(edit state, "@*AZ>")
+    expect press(edit state, "dddde").contains("You joined 2 of 7 levels.")
+  } else {
+    redraw(edit state, "@*AZ\n#C##")
+    expect press(edit state, "d..........\r").contains("You joined 1 of 7 levels.")
+  }
+}
+
+// How she plays one level, and the gifts that she then asks for.
+data Stint { joins: Bool, pulses_again: Bool, health: Alive, wishes: [Gift; 2] }
+type Alive = world.Health where it > 0
+
+test "whichever levels she joins, she has a gift for each and three of a kind at most, and gets home" (
+  stints: [Stint; 7],
+) {
+  var state = playing("@"), joined = List<Level>(), taken = List<Gift>()
+  for index, stint in stints {
+    redraw(edit state, if stint.joins { "@*A-Z>" } else { "@*AxZ>" }, stint.health)
+    var screen = press(edit state, "d{if stint.pulses_again { "e" } else { "" }}dddde")
+    if stint.joins { joined.push(Level.all[index]) }
+    if index == 6 {
+      expect screen.contains("You're home.") and log_rows_marked(screen) == joined
+      expect screen.contains("You joined {joined.size} of 7 levels.")
+      return
+    }
+
+    // She goes on pressing keys after one has worked, and she ends by trying them all.
+    for wish in stint.wishes[..] + Gift.all[..] {
+      screen = press(edit state, "{Int(wish) + 1}")
+      if taken.size < joined.size and taken.count(gift => gift == wish) < 3 { taken.push(wish) }
+    }
+
+    :landing(next) = state.scene else panic("she isn't on a landing")
+    expect taken.size == joined.size and log_rows_marked(screen) == joined
+    expect Gift.all.all(kind => next.gifts.count(kind) == taken.count(gift => gift == kind))
+    expect next.health == if stint.joins { 12 } else { stint.health }
+    expect screen.contains("q quit") and not screen.contains("…")
+    _ = press(edit state, "\r")
   }
 }
