@@ -20,6 +20,16 @@ pub data Expedition {
 
 pub Expedition is Json { is_saved = true }
 
+// Every landing has an Expedition. This is the rule on its gifts, without the helpers that check
+// it.
+claim every hers: Expedition {
+  Gifts { thrift, appetite, sting } = hers.gifts
+  thrift + appetite + sting == hers.finished.count(report => report.is_joined)
+    and 0 <= thrift <= 3
+    and 0 <= appetite <= 3
+    and 0 <= sting <= 3
+}
+
 // She has left a joined level, and is owed a gift. This isn't an Expedition, so it can't be saved.
 pub data Offer { above: Expedition, charge: Charge, pouch: Pouch, report: Report }
   where report.is_joined and above.finished.size < levels.count - 1
@@ -50,6 +60,7 @@ pub fn Expedition.enter(self) -> World {
   claim result.power.store == @charge and result.power.total() == @charge
   claim result.eel.health == @health and result.eel.pouch == @pouch and result.eel.gifts == @gifts
   claim not result.eel.is_glowing and not result.eel.is_shocking and result.fate is none
+  claim not result.is_joined
 
   var entered = levels.generate(@seed, @level(), @charge)
   (entered.eel.health, entered.eel.pouch, entered.eel.gifts) = (@health, @pouch, @gifts)
@@ -58,8 +69,28 @@ pub fn Expedition.enter(self) -> World {
 
 // Where she goes from this level, which she has left in this state.
 pub fn Expedition.descend(self, charge: Charge, eel: world.Eel, report: Report) -> Below {
+  require eel.health > 0
+  claim never panics
+
+  // Joined or not, the level lets her go on. Only a joined one, above the last, earns a gift.
   claim (result is :home) == (@finished.size == levels.count - 1)
-  claim if result is :landing(next) { next.charge == charge and next.pouch == eel.pouch }
+  claim (result is :gifts(_)) == (report.is_joined and @finished.size < levels.count - 1)
+  claim if result is :gifts(offer) {
+    offer.above == self
+      and offer.report == report
+      and offer.charge == charge
+      and offer.pouch == eel.pouch
+  }
+
+  // Below any other, she has just what she left it with.
+  claim if result is :landing(next) {
+    next.charge == charge
+      and next.pouch == eel.pouch
+      and next.health == eel.health
+      and next.gifts == @gifts
+      and next.finished == @finished + [report]
+      and next.seed == @seed
+  }
 
   if @finished.size == levels.count - 1 { return :home }
   if report.is_joined {
@@ -72,7 +103,20 @@ pub fn Expedition.descend(self, charge: Charge, eel: world.Eel, report: Report) 
 
 // The expedition on the landing, rested and with this gift. It's none if she can't have another.
 pub fn Offer.accept(self, gift: Gift) -> Expedition? {
-  claim if result is some(next) { next.charge == @charge and next.pouch == @pouch }
+  claim never panics
+
+  // Only a fourth of one kind is refused.
+  claim (result is none) == (@above.gifts.count(gift) == 3)
+  claim if result is some(next) {
+    next.charge == @charge
+      and next.pouch == @pouch
+      and next.health == 12
+      and next.finished == @above.finished + [@report]
+      and next.seed == @above.seed
+      and every kind: Gift {
+        next.gifts.count(kind) == @above.gifts.count(kind) + if kind == gift { 1 } else { 0 }
+      }
+  }
 
   Expedition {
     seed: @above.seed,
@@ -82,4 +126,11 @@ pub fn Offer.accept(self, gift: Gift) -> Expedition? {
     finished: @above.finished + [@report],
     gifts: try @above.gifts.plus(gift),
   }
+}
+
+// She can't skip the choice, so she'd be stuck there if every gift were refused.
+claim every offer: Offer {
+  offer.accept(:thrift) is not none
+    or offer.accept(:appetite) is not none
+    or offer.accept(:sting) is not none
 }

@@ -58,6 +58,18 @@ pub fn Game.act(edit self, action: Action) {
 
 // Does nothing until the level has ended.
 pub fn Game.leave_level(edit self) {
+  // She never has to join a level to get below it, or to win. Only a level that she has joined, and
+  // lived through, brings up the gifts.
+  claim if old @scene is :diving(top, left) and left.fate() is some(end) {
+    if end is not :got_through or top.finished.size == 6 {
+      @scene is :ended(ending) and ending.fate == end
+    } else if left.is_joined() {
+      @scene is :choosing(offer) and offer.above == top
+    } else {
+      @scene is :landing(next) and next.finished.size == top.finished.size + 1
+    }
+  }
+
   :diving(expedition, current) = @scene else return
   fate = current.fate() else return
   report = current.report()

@@ -144,6 +144,8 @@ pub fn World.light(self) -> Light {
 fn bulb_strength(units: Size) -> Brightness { glow_strength + 2 * min(units, 5) }
 
 pub fn World.report(self) -> Report {
+  claim result.is_joined == @is_joined
+
   bulb_count = @wiring.fittings.count(fitting => fitting is some(:bulb | :blown_bulb))
   Report {
     turns: @turns,
@@ -212,6 +214,18 @@ pub fn World.act(edit self, action: Action) -> List<Event> {
   claim if is_a_pulse and food == 0 {
     @power.total() == old @power.total() - if @eel.is_glowing { glow_cost } else { 0 }
   }
+
+  // A pulse that lights both ends joins the level for good. Nothing else does, so the two ends have
+  // always gained their charge in this one turn, from one string.
+  spec has_both_ends = touched.has(old @ends.way_in) and touched.has(old @ends.way_out)
+  claim if old @is_joined or (is_a_pulse and has_both_ends) { @is_joined }
+  claim if @is_joined and not old @is_joined {
+    has_both_ends
+      and @power.bulbs[@ends.way_in] > old @power.bulbs[@ends.way_in]
+      and @power.bulbs[@ends.way_out] > old @power.bulbs[@ends.way_out]
+  }
+
+  claim @ends == old @ends and @eel.gifts == old @eel.gifts
 
   // A shock lights the water only for its own turn, and a glow begins only when she asks.
   claim if succeeds and @fate != :got_through { @eel.is_shocking == (action is :shock) }
@@ -392,6 +406,9 @@ fn World.touch_wire(edit self) -> Event {
   claim @power.total() == old @power.total()
   claim if is_strong_enough and on_string.size > 0 { @power.is_fresh() }
   claim if result is :too_weak_to_pulse(_) { identical(self, old self) }
+  claim @is_joined
+    == (old @is_joined
+      or (is_strong_enough and on_string.has(@ends.way_in) and on_string.has(@ends.way_out)))
 
   connected = @wiring.connected_bulbs(@eel.cell)
   units = @power.pulse(connected) else return :too_weak_to_pulse(connected.size)
