@@ -17,7 +17,7 @@ fn play_through(seed: u32, manner: Manner) -> Ending {
   panic("the pilot is going around in circles")
 }
 
-test "a player who spends charge can get home, and does better than one who hoards it" {
+test "a player who spends charge does better than one who hoards it, and one who joins does best" {
   set_time_limit(120s)
   wins = Manner.all.map(manner => {
     List
@@ -26,4 +26,13 @@ test "a player who spends charge can get home, and does better than one who hoar
   })
 
   expect wins[Int(Manner.lamplighter)] > wins[Int(Manner.miser)]
+  expect wins[Int(Manner.joiner)] > wins[Int(Manner.lamplighter)]
+}
+
+test "she can get home having joined every level of a real mine" {
+  set_time_limit(120s)
+  expect List.filled_by(8, seed => u32(seed)).any(seed => {
+    ending = play_through(seed, :joiner)
+    ending.fate is :got_through and ending.reports.count(report => report.is_joined) == 7
+  })
 }

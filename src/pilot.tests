@@ -1,18 +1,21 @@
 // A player for the tests. It knows only what a Dive shows, as a person would.
+import arrays
 import ./dive { Dive, Glimpse }
 import ./gifts { Gift, Gifts }
 import ./grid { Cell, Direction, cell_count }
 import ./light
 import ./pouch
+import ./wiring { Wiring }
 import ./world { Action }
 
-// A miser never spends any charge.
-pub type Manner = lamplighter | miser
+// A miser never spends any charge. A joiner is a lamplighter who stays to join each level.
+pub type Manner = lamplighter | miser | joiner
 
 pub fn next_action(current: Dive, manner: Manner) -> Action {
   here = current.here()
+  if manner is :joiner and work_on_string(current) is some(action) { return action }
   if here.tile.is_exit() { return :use }
-  if manner is :lamplighter {
+  if manner is not :miser {
     if spend(current) is some(action) { return action }
     if errand(current) is some(direction) { return :swim(direction) }
   }
@@ -34,12 +37,86 @@ fn knows_exit(current: Dive) -> Bool {
   current.memory.any(seen => seen is some(it) and it.tile.is_exit())
 }
 
+fn should_shock(current: Dive) -> Bool {
+  is_threatened = Direction.all.any(
+    direction => grid.step(current.eel().cell, direction) is some(cell) and is_danger(current, cell)
+  )
+  is_threatened and current.charge() >= current.eel().gifts.shock_cost()
+}
+
+// She follows the wire until she knows both ends, mends what's between them, and sends a pulse.
+// Returns none once that's done, or she has given up.
+fn work_on_string(current: Dive) -> Action? {
+  if current.is_joined() or current.charge() < 25 or current.report().turns > 600 { return none }
+  if should_shock(current) and current.charge() >= 50 { return :shock }
+  if current.eel().is_glowing != (current.charge() > 100) { return :switch_glow }
+
+  breaks = breaks_between_ends(current) else return :swim(
+    try toward(
+      current,
+      cell_count,
+      (cell, seen) => seen.fitting is some(:wire | :bulb | :cut | :blown_bulb)
+        and borders_unknown(current, cell),
+    )
+  )
+
+  if is_a_job(current, breaks, current.eel().cell) { return :use }
+  direction = toward(current, cell_count, (cell, seen) => {
+    is_a_job(current, breaks, cell)
+      or (not breaks.is_empty()
+        and seen.spare is some(spare)
+        and current.eel().pouch.count(spare) < pouch.capacity)
+  })
+    else toward(
+      current,
+      cell_count,
+      (cell, seen) => seen.fitting is not some(:bare_wire) and borders_unknown(current, cell),
+    )
+  :swim(try direction)
+}
+
+// A break that she has the spare for, or once there are none, a bare wire that's connected.
+fn is_a_job(current: Dive, breaks: [Cell], cell: Cell) -> Bool {
+  fitting = current.memory[cell]?.fitting else return false
+  if pouch.spare_for(fitting) is some(spare) {
+    return breaks.has(cell) and current.eel().pouch.count(spare) > 0
+  }
+
+  breaks.is_empty()
+    and fitting is :bare_wire
+    and reaches_both_ends(current, known_wiring(current), cell)
+}
+
+fn known_wiring(current: Dive) -> Wiring {
+  Wiring { fittings: arrays.map(current.memory, seen => seen?.fitting) }
+}
+
+fn reaches_both_ends(current: Dive, strings: Wiring, from: Cell) -> Bool {
+  strings.connected_bulbs(from).count(cell => current.memory[cell]?.is_end == true) == 2
+}
+
+// Returns none until she has seen the whole way from one end to the other.
+fn breaks_between_ends(current: Dive) -> List<Cell>? {
+  var whole = known_wiring(current), breaks = List<Cell>()
+  for cell in 0..cell_count {
+    if whole.fittings[cell] is some(:cut | :blown_bulb) {
+      whole.fittings[cell] = :wire
+      breaks.push(cell)
+    }
+  }
+
+  end = Cell(try current.memory.find_where(seen => seen?.is_end == true))
+  if not reaches_both_ends(current, whole, end) { return none }
+  breaks.filter(cell => {
+    var broken = copy whole
+    broken.fittings[cell] = :cut
+    not reaches_both_ends(current, broken, end)
+  })
+}
+
 fn spend(current: Dive) -> Action? {
   eel = current.eel()
-  is_threatened = Direction.all.any(
-    direction => grid.step(eel.cell, direction) is some(cell) and is_danger(current, cell)
-  )
-  if is_threatened and current.charge() >= eel.gifts.shock_cost() { return :shock }
+  if should_shock(current) { return :shock }
   if current.here().fitting is some(fitting) and pouch.spare_for(fitting) is some(spare) {
     if eel.pouch.count(spare) > 0 { return :use }
   }
