@@ -1,5 +1,4 @@
 // A player for the tests. It knows only what a Dive shows, as a person would.
-import arrays
 import ./dive { Dive, Glimpse }
 import ./gifts { Gift, Gifts }
 import ./grid { Cell, Direction, cell_count }
@@ -88,7 +87,9 @@ fn is_a_job(current: Dive, breaks: [Cell], cell: Cell) -> Bool {
 }
 
 fn known_wiring(current: Dive) -> Wiring {
-  Wiring { fittings: arrays.map(current.memory, seen => seen?.fitting) }
+  var known = Wiring.empty()
+  for cell in 0..cell_count { known.fittings[cell] = current.memory[cell]?.fitting }
+  known
 }
 
 fn reaches_both_ends(current: Dive, strings: Wiring, from: Cell) -> Bool {
