@@ -1,7 +1,7 @@
 # Notes
 
 ## Open questions
-None.
+- What should a gift do when the file holds a save that rule 7 protects? The ticket has every gift save, and doesn't name that rule. The rule wins: she gets her gift, and then the question that `s` asks, at each such gift. The game could instead go to the landing unsaved, without asking, but she might then swim on believing that it had saved.
 
 ## Rules that must always hold
 1. A pulse is shared out in whole units. The bulbs get exactly what I lose, and only eating gives me charge.
@@ -15,6 +15,9 @@ None.
 9. On every landing I have exactly one gift for each level that I joined, and no more than three of a kind. Only one pulse that lights both end bulbs joins a level.
 10. Every level holds enough spares to be joined, even if I arrive with none.
 11. I never have to join a level to leave it, or to win.
+12. The game saves by itself only when I've just taken a gift.
+13. What it saves is just what that landing shows, the new gift included.
+14. A save that fails never costs me my gift, or ends my expedition.
 
 ## Other rules
 - She and the creatures move in four directions. An action that can't be done takes no turn, and that includes `e` on a wire that she's too weak to light. Swimming into that wire takes one.
@@ -41,12 +44,13 @@ None.
 - The help gives her own numbers until the expedition ends. On the title and at an ending, it gives those of a new expedition.
 - The log book marks a joined level even if she then died in it, and every ending counts those out of seven. The whole mine shines only if she comes home with all seven.
 - There's no going back up. A level is the same each time it's entered with the same seed.
+- Taking a gift saves as `s` would on that landing. If that fails, or she doesn't say yes, she's unsaved, and the game doesn't try again until her next gift.
 - A death keeps the save.
 - A save keeps her joined levels and her gifts, though not the order that she chose them in. One from before there were gifts opens with neither. A file whose gifts break rule 9 isn't a save.
 - The game starts even if the save's folder is missing. Saving fails until the folder is made.
-- There's one save in a file, and it's written only when the player asks. Games that share a file take turns to save, so the later one finds the save of the earlier. Another program doesn't, and what it writes in the instant before a save can be lost. The title, the landing and `q` go by what the file holds at the latest key.
+- There's one save in a file, and it's written only when the player asks or takes a gift. Games that share a file take turns to save, so the later one finds the save of the earlier. Another program doesn't, and what it writes in the instant before a save can be lost. The title, the landing and `q` go by what the file holds at the latest key.
 - A save file that's there but can't be read is never overwritten. The game won't start, or if it's running, won't save until the file is moved.
-- `s` asks only where rule 7 calls for it, and names the save's landing and mine. `y` saves, and any other key only goes back to the landing. As with `q`'s question, a key with Ctrl isn't an answer.
+- `s` and a gift ask only where rule 7 calls for it, and name the save's landing and mine. `y` saves, and any other key only goes to the landing, with any gift that she took. As with `q`'s question, a key with Ctrl isn't an answer.
 - If the file has changed since the question, `y` is as a fresh `s`. Two saves can differ and have the same landing and mine, so the second question may read just as the first did.
 - A file that's over the size limit in README.md is like any other that isn't a save, and isn't read to its end.
 - A save that's reported as failed leaves her unsaved, though the file may hold it if the disk failed at the very last step.
