@@ -90,10 +90,17 @@ pub fn Game.leave_level(edit self) {
   @report("")
 }
 
-pub fn Game.choose(edit self, gift: Gift) {
+// A gift is a checkpoint. She's on the landing before the save is tried, so she keeps the gift
+// whether it's written, fails or has to ask first.
+pub fn Game.choose(
+  edit self,
+  gift: Gift,
+  write: fn(Expedition, Expedition?) fails io.Error | NotASave | NeedsConsent,
+) {
   :choosing(offer) = @scene else return
   next = offer.accept(gift) else return @report(narration.no_more_of(gift))
   @resume(next)
+  @save(next, write)
 }
 
 pub fn Game.resume(edit self, take expedition: Expedition) {

@@ -7,7 +7,7 @@ fn play_through(seed: u32, manner: Manner) -> Ending {
     match state.scene {
       :diving(_, current) if current.fate() is none => state.act(pilot.next_action(current, manner))
       :diving(_, _) => state.leave_level()
-      :choosing(offer) => state.choose(pilot.next_gift(offer.above.gifts))
+      :choosing(offer) => state.choose(pilot.next_gift(offer.above.gifts), (_, _) => {})
       :landing(next) => state.enter(next)
       :ended(ending) => return ending
       :title => panic("the expedition vanished")

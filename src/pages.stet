@@ -46,7 +46,11 @@ table key_for(gift: Gift) -> Char {
 }
 
 // `above` is the expedition as it was at the top of the level that she has joined.
-pub fn gift_choice(edit state: Game, above: Expedition) {
+pub fn gift_choice(
+  edit state: Game,
+  above: Expedition,
+  save: fn(Expedition, Expedition?) fails io.Error | NotASave | NeedsConsent,
+) {
   page(() => {
     ui.label("You joined {above.level().title}. Choose a gift.", style: accent, align: :center)
     ui.column(() => {
@@ -67,7 +71,7 @@ pub fn gift_choice(edit state: Game, above: Expedition) {
   })
 
   for gift in Gift.all {
-    if ui.is_pressed(:char(key_for(gift))) { state.choose(gift) }
+    if ui.is_pressed(:char(key_for(gift))) { state.choose(gift, save) }
   }
 }
 

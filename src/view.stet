@@ -70,7 +70,7 @@ pub fn show(
     _ if state.interruption is some(:confirming_save(held)) => pages.save_question(held)
     :title => pages.title(edit state, load())
     :diving(expedition, current) => level(edit state, expedition.level(), current)
-    :choosing(offer) => pages.gift_choice(edit state, offer.above)
+    :choosing(offer) => pages.gift_choice(edit state, offer.above, save)
     :landing(next) => pages.landing(edit state, next, load(), save)
     :ended(ending) => pages.ending(edit state, ending)
   })

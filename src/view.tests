@@ -180,10 +180,11 @@ test "the gifts page shows each gift's present and next value" {
   )
 }
 
-test "each key takes its own gift, and the landing lists it" {
+test "each key takes its own gift, and the landing lists it, saved" {
   (key, listed) = each(("1", "1 Thrift"), ("2", "1 Appetite"), ("3", "1 Sting"))
   var state = choosing_with(Gifts {})
-  expect words_of(press(edit state, key)).contains("Gifts: {listed} Not saved yet.")
+  expect words_of(press(edit state, key)).contains("Gifts: {listed} Saved.")
+  expect state.scene is :landing(next) and in_file() == next
 }
 
 test "no other key gets past the gifts, or saves, and help and q come back to them" {
@@ -461,6 +462,44 @@ test "y saves if the file has been removed" {
   _ = press(edit state, "s")
   put_in_file(none)
   expect press(edit state, "y").contains("Saved.") and in_file() == above(:pump_rooms, mine: 7)
+}
+
+test "a gift asks before it replaces a save that matters, and she keeps it whatever she answers" {
+  held = each(above(:adit, mine: 3), above(:pump_rooms, mine: 7), above(:sump, mine: 7))
+  put_in_file(held)
+  var state = choosing_with(Gifts {})
+  named = "your save above {held.level().title}, in mine {held.seed}"
+  expect press(edit state, "1").contains("Replace {named}?") and in_file() == held
+
+  answer = each("y", "n", "\r", "1", "s", "q")
+  screen = words_of(press(edit state, answer))
+  if answer == "y" {
+    expect screen.contains("Gifts: 1 Thrift Saved.")
+    expect state.scene is :landing(next) and in_file() == next
+  } else {
+    expect screen.contains("Gifts: 1 Thrift Saving replaces {named}.") and in_file() == held
+    expect press(edit state, "q").contains("Quit, and lose")
+  }
+}
+
+test "a gift that can't be saved is still hers, and she's unsaved until s works" {
+  put_in_file(Expedition.new(7))
+  Fs.free_bytes = 0
+  var state = choosing_with(Gifts {})
+  expect words_of(press(edit state, "1")).contains("Gifts: 1 Thrift Couldn't save")
+  expect press(edit state, "q").contains("Quit, and lose") and in_file() == Expedition.new(7)
+
+  Fs.free_bytes = 1_000_000
+  expect press(edit state, "n").contains("Couldn't save") and in_file() == Expedition.new(7)
+  expect words_of(press(edit state, "s")).contains("Gifts: 1 Thrift Saved.")
+  expect state.scene is :landing(next) and in_file() == next
+}
+
+test "a gift doesn't overwrite a file that's no longer a save" {
+  var state = choosing_with(Gifts {})
+  io.save("save", "hello")
+  expect words_of(press(edit state, "1")).contains("Gifts: 1 Thrift Couldn't save")
+  expect Fs.files["save"] == "hello"
 }
 
 // There are few of these, so that two are often the same, or differ in just one way.
