@@ -7,7 +7,8 @@ import unix { FakeTerminal }
 import extra/tui
 import ./dive { Dive }
 import ./expedition { Expedition }
-import ./pilot
+import ./gifts { Gifts }
+import ./pilot { Manner, joining_the_adit }
 import ./world { Action }
 
 with Env = FakeEnv.new(),
@@ -111,10 +112,10 @@ table key_for(action: Action) -> Str {
 }
 
 // The keys that play this level, and the expedition on the landing below it.
-fn rehearse(start: Expedition) -> (Text, Expedition) {
+fn rehearse(start: Expedition, manner: Manner = :lamplighter) -> (Text, Expedition) {
   var current = Dive.new(start.enter()), keys = ""
   while current.fate() is none {
-    action = pilot.next_action(current, :lamplighter)
+    action = pilot.next_action(current, manner)
     _ = current.act(action)
     keys.add(key_for(action))
   }
@@ -240,6 +241,48 @@ test "the game starts without the save's folder, and can save once it's made" {
   Stdin.after(3s, "sq")
   expect main_with(() => io.make_folders("saves")) == 0 and was_shown("Couldn't save")
   expect saves.load("saves/eel.json") == next
+}
+
+// Joins The Adit in mine 7, takes Thrift and quits. Returns what the usual file then holds.
+fn first_checkpoint() -> Expedition {
+  Env.arguments = ["--seed", "7"]
+  Stdin.after(1s, "n{joining_the_adit}1q")
+  expect main() == 0
+  saves.load("lamplighter.json") else panic("the gift wasn't saved")
+}
+
+test "a gift saves in the usual file, and a fresh run continues from it" {
+  run_as_written()
+  expect first_checkpoint().gifts == Gifts { thrift: 1 }
+
+  Stdout.out.clear()
+  Env.arguments = []
+  Stdin.after(1s, "c")
+  Stdin.after(2s, "q")
+  expect main() == 0 and was_shown("Gifts: 1 Thrift") and was_shown("Saved.")
+}
+
+test "without the save's folder she keeps her gift, and s or her next gift saves once it's made" {
+  run_as_written()
+  set_time_limit(120s)
+  second = first_checkpoint()
+  (keys, third) = rehearse(second, :joiner)
+  expect third.gifts.total() == 2
+  (later_keys, saved) = each(("s", second), ("\r{keys}", third))
+
+  Stdout.out.clear()
+  Env.arguments = ["--seed", "7", "--save", "no/eel.json"]
+  Stdin.after(500ms, "n{joining_the_adit}1")
+  Stdin.after(1s, "q")
+  Stdin.after(1500ms, "n")
+  Stdin.after(3s, "{later_keys}q")
+  code = main_with(() => {
+    expect was_shown(`Couldn't save: "no/eel.json": no such file or folder`)
+    expect was_shown("Gifts: 1 Thrift") and was_shown("Quit, and lose") and not was_shown("Saved.")
+    io.make_folders("no")
+  })
+
+  expect code == 0 and saves.load("no/eel.json") == saved
 }
 
 // A good save, padded with spaces.

@@ -175,3 +175,28 @@ fn toward(current: Dive, max_steps: Int, is_goal: fn(Cell, Glimpse) -> Bool) -> 
 
   none
 }
+
+// The keys for a route such as "east 11, south 1".
+pub fn swim(route: Str) -> Text {
+  var keys = ""
+  for leg in route.split_text(", ") {
+    (direction, count) = leg.cut(' ')
+    key = match direction {
+      "north" => "w"
+      "east" => "d"
+      "south" => "s"
+      "west" => "a"
+      else => panic("{direction} isn't a direction")
+    }
+
+    keys.add(key.repeat(count?.to_int() else panic("{leg} has no count")))
+  }
+
+  keys
+}
+
+// The keys from the top of mine 7 to its first gifts.
+pub const joining_the_adit = swim("east 11, south 1, east 10, north 1, east 7")
+  + "e"
+  + swim("west 8, east 17, south 10, east 1, south 3")
+  + "e"

@@ -4,6 +4,7 @@ import system { FakeDisk }
 import ./creatures { Creature }
 import ./game { Ending }
 import ./gifts { Gift, Gifts }
+import ./pilot { joining_the_adit, swim }
 import ./power { Charge }
 import ./sketch { at, world_of }
 import ./world { Fate, Report }
@@ -566,25 +567,6 @@ test "whatever the keys and the file, a save that matters goes only by a yes to 
   }
 }
 
-// The keys for a route such as "east 11, south 1".
-fn swim(route: Str) -> Text {
-  var keys = ""
-  for leg in route.split_text(", ") {
-    (direction, count) = leg.cut(' ')
-    key = match direction {
-      "north" => "w"
-      "east" => "d"
-      "south" => "s"
-      "west" => "a"
-      else => panic("{direction} isn't a direction")
-    }
-
-    keys.add(key.repeat(count?.to_int() else panic("{leg} has no count")))
-  }
-
-  keys
-}
-
 test "in mine 7, she mends the string, joins The Adit and takes a gift" {
   var state = Game { seed: 7 }
   var screen = press(edit state, "n{swim("east 11, south 1, east 10, north 1, east 7")}e")
@@ -617,6 +599,7 @@ test "in mine 7, she lights each end with a pulse of its own, and gets no mark a
   expect screen.contains("You rest on a landing") and words_of(screen).contains(" 90 Health")
   expect screen.contains("14 of 15") and screen.contains("No gifts yet.")
   expect log_rows_marked(screen).is_empty()
+  expect screen.contains("Not saved yet.") and Fs.files.is_empty()
 }
 
 // Puts a drawing in place of the level that she's in.
@@ -649,6 +632,85 @@ test "a save from before there were gifts goes on, and counts only the levels jo
     redraw(edit state, "@*AZ\n#C##")
     expect press(edit state, "d..........\r").contains("You joined 1 of 7 levels.")
   }
+}
+
+// She has joined The Adit in mine 7, and has just taken Thrift.
+fn at_first_checkpoint() -> Game {
+  var state = Game { seed: 7 }
+  _ = press(edit state, "n{joining_the_adit}1")
+  state
+}
+
+test "in mine 7, her first gift saves, q quits at once, and c brings back the same landing" {
+  var state = Game { seed: 7 }, later = Game {}
+  expect press(edit state, "n{joining_the_adit}").contains("Choose a gift.") and Fs.files.is_empty()
+  landing = press(edit state, "1")
+  expect landing.contains("above The Pump Rooms.") and quits_after(edit state, "q")
+  expect words_of(landing).contains("130 Health 12/12 Clips 2 Bulbs 0 Gifts: 1 Thrift Saved.")
+  expect words_of(landing).contains("1 The Adit 70 ") and log_rows_marked(landing) == [:adit]
+  expect press(edit later, "c") == landing
+}
+
+test "her next gift saves her rested, and a death further down costs none of it" {
+  var state = at_first_checkpoint()
+  _ = press(edit state, "\r")
+  redraw(edit state, "@*AZ>", health: 5)
+  landing = press(edit state, "dddde2")
+  expect landing.contains("above The Ore Chutes.")
+  expect words_of(landing).contains("Gifts: 1 Thrift, 1 Appetite Saved.")
+  expect in_file() is some(saved)
+    and saved.level() is :ore_chutes
+    and saved.health == 12
+    and saved.gifts == Gifts { thrift: 1, appetite: 1 }
+
+  kept = io.read("save")
+  _ = press(edit state, "\r")
+  redraw(edit state, "@C")
+  expect press(edit state, "..........\r").contains("A catfish put out your light.")
+  expect press(edit state, "\rc") == landing and Fs.files["save"] == kept
+}
+
+test "below a level that isn't joined, saving is still up to s" {
+  var state = at_first_checkpoint()
+  kept = io.read("save")
+  _ = press(edit state, "\r")
+  redraw(edit state, "@*AxZ>")
+  landing = press(edit state, "ddddde")
+  expect landing.contains("Saving replaces your save above The Pump Rooms, in mine 7.")
+  expect press(edit state, "q").contains("Quit, and lose") and Fs.files["save"] == kept
+  expect press(edit state, "ns").contains("Saved.") and in_file()?.level() == Level.ore_chutes
+}
+
+// Continues this save, joins its level and leaves it. The game never writes a space after a save,
+// so the file's bytes show even a write of the same expedition.
+fn continue_and_join(saved: Expedition) -> (Game, Text) {
+  kept = json.encode(saved) + " "
+  io.save("save", kept)
+  var state = Game {}
+  expect press(edit state, "c").contains("Saved.") and Fs.files["save"] == kept
+  _ = press(edit state, "\r")
+  redraw(edit state, "@*AZ>")
+  _ = press(edit state, "dddde")
+  (state, kept)
+}
+
+test "a gift that's refused saves nothing, and the one that she then takes does" {
+  (started, kept) = continue_and_join(having(Gifts { thrift: 3 }))
+  var state = started
+  expect press(edit state, "").contains("You joined The Pony Stables.")
+  expect press(edit state, "1").contains("You have 3 of Thrift") and Fs.files["save"] == kept
+  expect press(edit state, "3").contains("Saved.")
+  expect in_file() is some(saved)
+    and saved.level() is :old_stopes
+    and saved.gifts == Gifts { thrift: 3, sting: 1 }
+}
+
+test "neither continuing nor coming home saves" {
+  (started, kept) = continue_and_join(above(:bottom_gallery, mine: 7))
+  var state = started
+  expect words_of(press(edit state, "")).contains("You're home.") and Fs.files["save"] == kept
+  expect press(edit state, "\r").contains("continue above The Bottom Gallery")
+  expect Fs.files["save"] == kept
 }
 
 // How she plays one level, and the gifts that she then asks for.
