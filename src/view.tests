@@ -1,6 +1,7 @@
 // A Session runs the view with no terminal.
 import json
 import system { FakeDisk }
+import tasks
 import ./creatures { Creature }
 import ./game { Ending }
 import ./gifts { Gift, Gifts }
@@ -518,10 +519,24 @@ fn Progress.expedition(self) -> Expedition {
 // What can become of the file before a key.
 type Mishap = untouched | replaced(Progress) | removed | scribbled_on
 
+fn Mishap.befall(self) {
+  match self {
+    :untouched => {}
+    :replaced(other) => put_in_file(other.expedition())
+    :removed => put_in_file(none)
+    :scribbled_on => io.save("save", "hello")
+  }
+}
+
 table Keypress | typed: Str {
   save         | "s"
   yes          | "y"
   no           | "n"
+}
+
+// Rule 7's saves, in its own words.
+fn matters(held: Expedition, hers: Expedition) -> Bool {
+  held != hers and (held.seed != hers.seed or held.level().depth() >= hers.level().depth())
 }
 
 test "whatever the keys and the file, a save that matters goes only by a yes to its own question" (
@@ -531,23 +546,10 @@ test "whatever the keys and the file, a save that matters goes only by a yes to 
   hers = progress.expedition()
   var state = Game { scene: :landing(hers) }, asked_about: Expedition? = none
   for (mishap, key) in steps {
-    match mishap {
-      :untouched => {}
-      :replaced(other) => put_in_file(other.expedition())
-      :removed => put_in_file(none)
-      :scribbled_on => io.save("save", "hello")
-    }
-
+    mishap.befall()
     earlier = copy Fs.files.get("save")
     is_saving = if asked_about is none { key is :save } else { key is :yes }
-    at_stake = if in_file() is some(held)
-        and held != hers
-        and (held.seed != hers.seed or held.level().depth() >= hers.level().depth()) {
-      some(held)
-    } else {
-      none
-    }
-
+    at_stake = if in_file() is some(held) and matters(held, hers) { some(held) } else { none }
     asked_about = if is_saving and at_stake != asked_about { at_stake } else { none }
     screen = press(edit state, key.typed)
     if is_saving and asked_about is none and earlier != "hello" {
@@ -744,4 +746,67 @@ test "whichever levels she joins, she has a gift for each and three of a kind at
     expect screen.contains("q quit") and not screen.contains("…")
     _ = press(edit state, "\r")
   }
+}
+
+// How one level goes, and the state of the file and the disk as she plays it.
+data Leg { mishap: Mishap, is_disk_full: Bool, joins: Bool, health: Alive, wish: Gift }
+
+test "whatever the file and the disk, only a gift saves, it saves its landing, and she keeps it" (
+  legs: [Leg; 6],
+) {
+  var state = playing("@"), taken = List<Gift>()
+  for index, leg in legs {
+    Fs.free_bytes = 1_000_000
+    leg.mishap.befall()
+    if leg.is_disk_full { Fs.free_bytes = 0 }
+    (earlier, held) = (copy Fs.files.get("save"), in_file())
+
+    redraw(edit state, if leg.joins { "@*A-Z>" } else { "@*AxZ>" }, leg.health)
+    _ = press(edit state, "ddddde")
+    expect Fs.files.get("save") == earlier
+
+    var gift = leg.wish
+    while taken.count(other => other == gift) == 3 {
+      _ = press(edit state, "{Int(gift) + 1}")
+      expect Fs.files.get("save") == earlier
+      gift = Gift.all[(Int(gift) + 1) % Gift.all.size]
+    }
+
+    var screen = press(edit state, "{Int(gift) + 1}")
+    if leg.joins { taken.push(gift) }
+    :landing(hers) = copy state.scene else panic("she isn't on a landing")
+    expect hers.finished.size == index + 1
+    expect Gift.all.all(kind => hers.gifts.count(kind) == taken.count(other => other == kind))
+
+    asks = leg.joins and held is some(other) and matters(other, hers)
+    expect screen.contains("Replace your save") == asks
+    if asks { screen = press(edit state, "n") }
+
+    tries = leg.joins and not asks
+    is_failure = tries and (leg.is_disk_full or earlier == "hello")
+    expect screen.contains("Couldn't save") == is_failure
+    if tries and not is_failure {
+      var later = Game {}
+      expect in_file() == hers and screen.contains("Saved.") and press(edit later, "c") == screen
+    } else {
+      expect Fs.files.get("save") == earlier
+    }
+
+    kept = copy Fs.files.get("save")
+    expect press(edit state, "\r").contains(hers.level().title) and Fs.files.get("save") == kept
+  }
+}
+
+test "of two games that take a gift at once, one saves and the other asks, and both keep it" {
+  screens = tasks.map(["1", "2"], key => {
+    var state = choosing_with(Gifts {})
+    screen = press(edit state, key)
+    expect state.scene is :landing(next)
+      and next.gifts.total() == 1
+      and (in_file() == next) == screen.contains("Saved.")
+    screen
+  })
+
+  expect screens.count(screen => screen.contains("Saved.")) == 1
+  expect screens.count(screen => screen.contains("Replace your save")) == 1
 }
