@@ -97,6 +97,20 @@ pub fn Game.choose(
   gift: Gift,
   write: fn(Expedition, Expedition?) fails io.Error | NotASave | NeedsConsent,
 ) {
+  // A gift that she takes brings her to its landing, and tries to save, whatever comes of that.
+  claim if old @scene is :choosing(offer) and offer.accept(gift) is some(next) {
+    @scene is :landing(shown) and shown == next and write_with(expedition: next) called
+  } else {
+    identical(@scene, old @scene) and write_with never called
+  }
+
+  // It saves nothing but that landing, and taking a gift isn't a yes to losing a save.
+  claim before write_with(_, written, agreed) {
+    old @scene is :choosing(offer)
+      and offer.accept(gift) == written
+      and (agreed is none or old @interruption is some(:confirming_save(_)))
+  }
+
   :choosing(offer) = @scene else return
   next = offer.accept(gift) else return @report(narration.no_more_of(gift))
   @resume(next)
