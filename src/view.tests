@@ -810,3 +810,61 @@ test "of two games that take a gift at once, one saves and the other asks, and b
   expect screens.count(screen => screen.contains("Saved.")) == 1
   expect screens.count(screen => screen.contains("Replace your save")) == 1
 }
+
+// Plays her next level as this drawing, from the landing above it or from inside it.
+fn swim_through(edit state: Game, drawing: Str, then: Str = "") -> Text {
+  _ = press(edit state, "\r")
+  redraw(edit state, drawing)
+  press(edit state, "{"d".repeat(drawing.size - 1)}e{then}")
+}
+
+const whole_string = "@*A-Z>"
+const cut_string = "@*AxZ>"
+
+test "a gift asks before it replaces a shallower save that has more gifts" {
+  put_in_file(Expedition { ..having(Gifts { thrift: 3 }), seed: 0 })
+  kept = io.read("save")
+  var state = Game { seed: 0 }
+  _ = press(edit state, "n")
+  for _ in 0..3 { _ = swim_through(edit state, cut_string) }
+
+  question = "Replace your save above The Pony Stables, in mine 0?"
+  expect swim_through(edit state, whole_string, then: "1").contains(question)
+  landing = press(edit state, "n")
+  expect landing.contains("landing above The Old Stopes.") and landing.contains("Gifts: 1 Thrift\n")
+  expect press(edit state, "s").contains(question) and Fs.files["save"] == kept
+  expect press(edit state, "y").contains("Saved.") and in_file()?.gifts == Gifts { thrift: 1 }
+}
+
+test "s asks about a shallower save whose log book differs from hers by one turn" {
+  turns = each<Size>(70, 71)
+  row = Report { turns, fish_eaten: 1, bulbs_lit: 15, bulb_count: 15, is_joined: true }
+  put_in_file(Expedition { ..having(Gifts { thrift: 1 }), finished: [row] })
+  var state = Game { seed: 7 }
+  _ = press(edit state, "n{joining_the_adit}1n")
+  screen = swim_through(edit state, cut_string, then: "s")
+  expect screen.contains(if turns == 70 { "Saved." } else { "Replace your save" })
+}
+
+test "a gift asks about a shallower save with her own log book, if it has a gift that she lacks" {
+  _ = at_first_checkpoint()
+  var state = Game { seed: 7 }
+  _ = press(edit state, "n{joining_the_adit}2n")
+  (key, outcome) = each(("3", "Replace your save above The Pump Rooms"), ("1", "Saved."))
+  expect swim_through(edit state, whole_string, then: key).contains(outcome)
+}
+
+test "a gift doesn't ask about her own save from three landings up, even if she continued it" {
+  var state = at_first_checkpoint()
+  if each(false, true) {
+    state = Game {}
+    _ = press(edit state, "c")
+  }
+
+  for _ in 0..2 {
+    expect swim_through(edit state, cut_string).contains("You rest on a landing")
+  }
+
+  expect swim_through(edit state, whole_string, then: "2").contains("Saved.")
+  expect in_file()?.level() == Level.old_stopes
+}
