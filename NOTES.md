@@ -10,7 +10,7 @@
 4. Creatures go by the light that reaches them. Nothing finds me through the dark.
 5. I can always swim to the way down, even with no charge, clips or bulbs.
 6. A saved expedition comes back just as I left it. If the file held a save, a save that fails always leaves a whole one there, the last or the new.
-7. A save of another mine, or one that's at least as deep as I am and differs from my expedition, is replaced only after I say yes to a question about that save.
+7. A save that's neither my expedition nor an earlier landing of it, as README.md defines that, is replaced only after I say yes to a question about that save. I'm never asked before replacing an earlier landing of my own expedition.
 8. If I don't say yes, the file and my expedition stay just as they were.
 9. On every landing I have exactly one gift for each level that I joined, and no more than three of a kind. Only one pulse that lights both end bulbs joins a level.
 10. Every level holds enough spares to be joined, even if I arrive with none.

@@ -50,6 +50,22 @@ pub fn Expedition.new(seed: u32) -> Expedition {
 
 pub fn Expedition.level(self) -> Level { Level.all[@finished.size] }
 
+// It's shallower in the same mine, its log book is the start of hers, and it has no gift that she
+// lacks.
+pub spec fn is_earlier_landing(other: Expedition, hers: Expedition) -> Bool {
+  other.seed == hers.seed
+    and other.finished.size < hers.finished.size
+    and every row in 0..other.finished.size { other.finished[row] == hers.finished[row] }
+    and every kind: Gift { other.gifts.count(kind) <= hers.gifts.count(kind) }
+}
+
+// The landing that she left, and each one before it, is an earlier landing of the next.
+spec fn follows(next: Expedition, left: Expedition) -> Bool {
+  is_earlier_landing(left, next) and every other: Expedition {
+    if is_earlier_landing(other, left) { is_earlier_landing(other, next) }
+  }
+}
+
 // Whether saving this in place of `other` loses no progress.
 pub fn Expedition.supersedes(self, other: Expedition) -> Bool {
   other == self or (other.seed == @seed and other.level().depth() < @level().depth())
@@ -92,6 +108,8 @@ pub fn Expedition.descend(self, charge: Charge, eel: world.Eel, report: Report) 
       and next.seed == @seed
   }
 
+  claim if result is :landing(next) { follows(next, self) }
+
   if @finished.size == levels.count - 1 { return :home }
   if report.is_joined {
     return :gifts(Offer { above: self, charge, pouch: eel.pouch, report })
@@ -117,6 +135,8 @@ pub fn Offer.accept(self, gift: Gift) -> Expedition? {
         next.gifts.count(kind) == @above.gifts.count(kind) + if kind == gift { 1 } else { 0 }
       }
   }
+
+  claim if result is some(next) { follows(next, @above) }
 
   Expedition {
     seed: @above.seed,

@@ -2,7 +2,7 @@
 import file_changes { Snapshot }
 import io
 import json
-import ./expedition { Expedition }
+import ./expedition { Expedition, is_earlier_landing }
 
 const max_bytes = 65_536
 
@@ -37,8 +37,8 @@ pub fn save(path: Path, expedition: Expedition, agreed: Expedition? = none) {
 
   claim succeeds == (Snapshot.replace_if_unchanged returned _)
 
-  // It writes only where it has just found a save, or no file. A save of another mine, or a
-  // different one that's at least as deep, goes only if she agreed.
+  // It writes only where it has just found a save, or no file. A save that's neither her expedition
+  // nor an earlier landing of it goes only if she agreed.
   claim before Snapshot.replace_if_unchanged(seen, _, _, _) {
     last expedition_in(seen) returned found and not is_at_stake(found, expedition, agreed)
   }
@@ -71,7 +71,7 @@ spec fn is_at_stake(found: Expedition?, hers: Expedition, agreed: Expedition?) -
   found is some(held)
     and held != hers
     and held != agreed
-    and (held.seed != hers.seed or held.finished.size >= hers.finished.size)
+    and not is_earlier_landing(held, hers)
 }
 
 fn look(path: Path) -> Snapshot {

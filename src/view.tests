@@ -424,12 +424,16 @@ test "any key but y goes back to the landing, and does nothing else" {
   expect press(edit state, "q").contains("Quit, and lose")
 }
 
-test "s asks only about another mine, or a different save that's at least as deep" {
+test "s asks about any save but her expedition, or an earlier landing of it" {
   (held, asks) = each<(Expedition?, Bool)>(
     (none, false),
     (some(above(:pump_rooms, mine: 7)), false),
     (some(above(:ore_chutes, mine: 7)), false),
     (some(above(:pump_rooms, mine: 8)), true),
+    (
+      some(Expedition { ..Expedition.new(7), finished: [Report { ..report, fish_eaten: 4 }] }),
+      true,
+    ),
     (some(above(:ore_chutes, mine: 7, charge: 121)), true),
     (some(above(:sump, mine: 7)), true),
   )
@@ -536,7 +540,11 @@ table Keypress | typed: Str {
 
 // Rule 7's saves, in its own words.
 fn matters(held: Expedition, hers: Expedition) -> Bool {
-  held != hers and (held.seed != hers.seed or held.level().depth() >= hers.level().depth())
+  is_earlier = held.seed == hers.seed
+    and held.level().depth() < hers.level().depth()
+    and hers.finished.first_items(held.finished.size) == held.finished
+    and not Gift.all.any(kind => held.gifts.count(kind) > hers.gifts.count(kind))
+  held != hers and not is_earlier
 }
 
 test "whatever the keys and the file, a save that matters goes only by a yes to its own question" (
@@ -867,4 +875,46 @@ test "a gift doesn't ask about her own save from three landings up, even if she 
 
   expect swim_through(edit state, whole_string, then: "2").contains("Saved.")
   expect in_file()?.level() == Level.old_stopes
+}
+
+// There are few ways through a level, so that two expeditions often begin alike.
+table Way      | drawing: Str | gift_key: Str {
+  hurries      | cut_string   | ""
+  dawdles      | "@*AxZ.>"    | ""
+  takes_thrift | whole_string | "1"
+  takes_sting  | whole_string | "3"
+}
+
+// This goes by what she did, and never looks inside a save. The order of her gifts isn't kept.
+fn retraces(hers: [Way], saved: [Way]) -> Bool {
+  hers.first_items(saved.size).map(way => way.drawing) == saved.map(way => way.drawing)
+    and saved.all(way => hers.count(other => other == way) >= saved.count(other => other == way))
+}
+
+test "beginning again in a mine, she's asked just when she hasn't retraced the saved expedition" (
+  first: [Way; 3],
+  last_saved: FewLevels,
+  detour: (FewLevels, Way),
+) {
+  set_time_limit(120s)
+  saved = first[..last_saved + 1]
+  var hers = first
+  hers[detour.0] = detour.1
+
+  var earlier = playing("@"), state = playing("@")
+  for way in saved {
+    expect swim_through(edit earlier, way.drawing, then: "{way.gift_key}s").contains("Saved.")
+  }
+
+  kept = io.read("save")
+  for index, way in hers {
+    saving = if way.gift_key.is_empty() { "s" } else { way.gift_key }
+    screen = swim_through(edit state, way.drawing, then: saving)
+    if retraces(hers[..index + 1], saved) {
+      expect screen.contains("Saved.")
+    } else {
+      expect screen.contains("Replace your save")
+      expect press(edit state, "n").contains("Saving replaces") and Fs.files["save"] == kept
+    }
+  }
 }
