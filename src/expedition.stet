@@ -66,9 +66,13 @@ spec fn follows(next: Expedition, left: Expedition) -> Bool {
   }
 }
 
-// Whether saving this in place of `other` loses no progress.
+// Whether saving this in place of `other` loses nothing: it's the same, or an earlier landing.
 pub fn Expedition.supersedes(self, other: Expedition) -> Bool {
-  other == self or (other.seed == @seed and other.level().depth() < @level().depth())
+  if other == self { return true }
+  other.seed == @seed
+    and other.finished.size < @finished.size
+    and other.finished == @finished[..other.finished.size]
+    and Gift.all.all(kind => other.gifts.count(kind) <= @gifts.count(kind))
 }
 
 pub fn Expedition.enter(self) -> World {

@@ -68,10 +68,7 @@ pub fn save(path: Path, expedition: Expedition, agreed: Expedition? = none) {
 }
 
 spec fn is_at_stake(found: Expedition?, hers: Expedition, agreed: Expedition?) -> Bool {
-  found is some(held)
-    and held != hers
-    and held != agreed
-    and not is_earlier_landing(held, hers)
+  found is some(held) and held != hers and held != agreed and not is_earlier_landing(held, hers)
 }
 
 fn look(path: Path) -> Snapshot {
