@@ -918,3 +918,32 @@ test "beginning again in a mine, she's asked just when she hasn't retraced the s
     }
   }
 }
+
+fn top_row_of(edit state: Game, columns: Int, keys: Str = "") -> Text {
+  var session = ui.Session.new((columns, 24))
+  render(edit session, edit state, keys).cut('\n').0
+}
+
+test "on a narrow screen, the level's number doesn't run into her bulbs" {
+  var state = Game { seed: 7 }
+  columns = each(55, 60)
+  row = top_row_of(edit state, columns, "n").pad_end(columns)
+  expect row.starts_with("Charge ████████░░ 150  Health 12/12  Clips 1  Bulbs 1 ")
+}
+
+test "the longest name doesn't run into her bulbs, or her glow" {
+  var hers = above(:bottom_gallery, mine: 7), state = Game {}
+  hers.pouch.bulbs = 9
+  state.enter(hers)
+  (columns, keys, shown) = each((72, "", "Bulbs 9 "), (79, "g", "glow "))
+  expect top_row_of(edit state, columns, keys).pad_end(columns).contains(shown)
+}
+
+test "at no width does a charge of 150 show as 1 or 15" {
+  var state = Game { seed: 7 }
+  _ = press(edit state, "n")
+  for columns in 0..=80 {
+    row = top_row_of(edit state, columns)
+    if row.words().get(2) is some(charge) { expect charge == "150" }
+  }
+}
