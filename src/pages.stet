@@ -89,7 +89,7 @@ pub fn landing(
   page(() => {
     ui.label("You rest on a landing above {next.level().title}.", style: accent, align: :center)
     log_book(next.finished)
-    ui.styled_text(widgets.condition(next.charge, next.health, next.pouch), align: :center)
+    ui.styled_text(widgets.condition(next.charge, next.health, next.pouch).join([]), align: :center)
     ui.label(gift_list(next.gifts), style: plain, align: :center)
     if state.news.is_empty() {
       ui.label(save_status(state, next, in_file), style: faded, align: :center)

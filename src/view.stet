@@ -86,13 +86,7 @@ pub fn show(
 }
 
 fn level(edit state: Game, depth: Level, current: Dive) {
-  eel = current.eel()
-  ui.row(height: :fixed(1), () => {
-    glow = Run { text: if eel.is_glowing { "  glow" } else { "" }, style: electric }
-    ui.styled_text(widgets.condition(current.charge(), eel.health, eel.pouch) + [glow])
-    ui.label("{depth.depth()} {depth.title}", style: accent, align: :right, width: :fill)
-  })
-
+  top_row(depth, current)
   ui.canvas((edit frame) => chart.draw(edit frame, current, state.tints_water))
   news_lines(state)
 
@@ -110,6 +104,25 @@ fn level(edit state: Game, depth: Level, current: Dive) {
     state.act(action_for(key) else return false)
     true
   })
+}
+
+// A number that's cut short, or touches another, reads as a different one. So what doesn't fit is
+// left out whole, from the right.
+fn top_row(depth: Level, current: Dive) {
+  eel = current.eel()
+  var pieces = widgets.condition(current.charge(), eel.health, eel.pouch)
+  if eel.is_glowing { pieces.push([Run { text: "  glow", style: electric }]) }
+  name = "{depth.depth()} {depth.title}"
+
+  ui.with_size(height: :fixed(1), (columns, _) => ui.row(() => {
+    var room: Int = columns
+    for piece in pieces {
+      room -= tui.row_width(piece)
+      if room >= 0 { ui.styled_text(piece, wraps: false) }
+    }
+
+    if room > tui.display_width(name) { ui.label(name, style: accent, align: :right, width: :fill) }
+  }))
 }
 
 // The news has two rows. When a pulse and bites come in one turn, it may borrow a third from the

@@ -947,3 +947,41 @@ test "at no width does a charge of 150 show as 1 or 15" {
     if row.words().get(2) is some(charge) { expect charge == "150" }
   }
 }
+
+test "at every width, the top row has her true numbers, whole and apart, and then the level's" (
+  charge: Charge,
+  eel: world.Eel,
+  depth: Level,
+) {
+  set_time_limit(120s)
+  var level = world_of("@", charge)
+  level.eel = world.Eel { ..eel, cell: 0 }
+  var state = Game { scene: :diving(above(depth, mine: 7), Dive.new(level)) }
+  var session = ui.Session.new((80, 8))
+
+  filled = charge.ceil_div(20)
+  var hers: List<Text> = [
+    "Charge {"█".repeat(filled)}{"░".repeat(10 - filled)} {"{charge}".pad_end(3)}",
+    "  Health {"{eel.health}".pad_start(2)}/12",
+    "  Clips {eel.pouch.clips}",
+    "  Bulbs {eel.pouch.bulbs}",
+  ]
+  if eel.is_glowing { hers.push("  glow") }
+  name = " {depth.depth()} {depth.title}"
+
+  for columns in 0..=90 {
+    var expected = "", room = columns
+    for piece in hers {
+      room -= piece.char_count()
+      if room >= 0 { expected.add(piece) }
+    }
+
+    if room >= name.size { expected.add(name.pad_start(room)) }
+    session.resize((columns, 8))
+    screen = render(edit session, edit state, "")
+    expect screen.cut('\n').0 == expected.trim_end()
+    if columns >= 80 {
+      expect screen.starts_with(hers.join("")) and screen.contains("{name}\n")
+    }
+  }
+}

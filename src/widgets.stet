@@ -14,22 +14,25 @@ pub const alarm = Style { ..plain, color: :rgb(255, 110, 100), bold: true }
 
 const gauge_width = 10
 
-pub fn condition(charge: Charge, health: Health, pouch: Pouch) -> List<Run> {
+// Each of her numbers, with its label and the gap before it.
+pub fn condition(charge: Charge, health: Health, pouch: Pouch) -> List<List<Run>> {
   filled = (charge * gauge_width).ceil_div(power.max_charge)
   is_hurt = health <= world.max_health / 3
   [
-    Run { text: "Charge ", style: faded },
-    Run { text: "█".repeat(filled) + "░".repeat(gauge_width - filled), style: electric },
-    Run { text: " {charge}".pad_end(4), style: plain },
-    Run { text: "  Health ", style: faded },
-    Run {
-      text: "{health}/{world.max_health}".pad_start(5),
-      style: if is_hurt { alarm } else { plain },
-    },
-    Run { text: "  Clips ", style: faded },
-    Run { text: "{pouch.clips}", style: plain },
-    Run { text: "  Bulbs ", style: faded },
-    Run { text: "{pouch.bulbs}", style: plain },
+    [
+      Run { text: "Charge ", style: faded },
+      Run { text: "█".repeat(filled) + "░".repeat(gauge_width - filled), style: electric },
+      Run { text: " {charge}".pad_end(4), style: plain },
+    ],
+    [
+      Run { text: "  Health ", style: faded },
+      Run {
+        text: "{health}/{world.max_health}".pad_start(5),
+        style: if is_hurt { alarm } else { plain },
+      },
+    ],
+    [Run { text: "  Clips ", style: faded }, Run { text: "{pouch.clips}", style: plain }],
+    [Run { text: "  Bulbs ", style: faded }, Run { text: "{pouch.bulbs}", style: plain }],
   ]
 }
 
