@@ -285,6 +285,23 @@ test "without the save's folder she keeps her gift, and s or her next gift saves
   expect code == 0 and saves.load("no/eel.json") == saved
 }
 
+test "once a later try gets as far as the question, the landing says what saving would replace" {
+  run_as_written()
+  other = Expedition { ..first_checkpoint(), seed: 8 }
+  Stdout.out.clear()
+  Env.arguments = ["--seed", "7", "--save", "no/eel.json"]
+  Stdin.after(1s, "n{joining_the_adit}1")
+  for index, key in ["s", "n", "q", "y"] { Stdin.after(3s + 1s * index, key) }
+  code = main_with(() => {
+    expect was_shown("Couldn't save")
+    io.make_folders("no")
+    saves.save("no/eel.json", other)
+  })
+
+  expect code == 0 and was_shown("Saving replaces your save above The Pump Rooms, in mine 8.")
+  expect was_shown("Quit, and lose") and saves.load("no/eel.json") == other
+}
+
 // A good save, padded with spaces.
 fn save_of_size(size: Size) -> List<u8> {
   json.encode(Expedition.new(7)).pad_end(size).into_bytes()
