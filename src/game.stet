@@ -129,13 +129,17 @@ pub fn Game.save(
   expedition: Expedition,
   write: fn(Expedition, Expedition?) fails io.Error | NotASave | NeedsConsent,
 ) {
-  // A question changes nothing else. Otherwise it counts as saved just when it has been written.
+  // A question clears any earlier failure, and changes nothing else. Otherwise it counts as saved
+  // just when it has been written.
   claim if @interruption is some(:confirming_save(held)) {
     write_with failed NeedsConsent { held: held }
-      and identical(self, Game { ..old self, interruption: @interruption })
+      and identical(self, Game { ..old self, interruption: @interruption, failed_save: none, news: "", tone: :fresh })
   } else {
     @is_saved(expedition, in_file: expedition) == (write_with returned _)
   }
+
+  // A warning is only ever about this try.
+  claim if write_with returned _ { @news.is_empty() }
 
   claim write_with(expedition: expedition) called
   claim identical(@scene, old @scene)

@@ -577,6 +577,35 @@ test "whatever the keys and the file, a save that matters goes only by a yes to 
   }
 }
 
+test "whatever the keys, the file and the disk, the landing warns just when her last try failed" (
+  progress: Progress,
+  steps: List<(Mishap, Bool, Keypress)>,
+) {
+  hers = progress.expedition()
+  var state = Game { scene: :landing(hers) }, is_asking = false, has_failed = false
+  for (mishap, is_disk_full, key) in steps {
+    Fs.free_bytes = 1_000_000
+    mishap.befall()
+    if is_disk_full { Fs.free_bytes = 0 }
+
+    is_saving = if is_asking { key is :yes } else { key is :save }
+    screen = press(edit state, key.typed)
+    is_asking = screen.contains("Replace your save")
+    if is_saving {
+      has_failed = not is_asking and (is_disk_full or Fs.files.get("save") == "hello")
+    }
+
+    expect screen.contains("Couldn't save") == has_failed
+    if is_asking or has_failed { continue }
+
+    expect screen.contains(match in_file() {
+      none => "Not saved yet."
+      some(held) if held == hers => "Saved."
+      some(held) => "Saving replaces your save above {held.level().title}, in mine {held.seed}."
+    })
+  }
+}
+
 test "in mine 7, she mends the string, joins The Adit and takes a gift" {
   var state = Game { seed: 7 }
   var screen = press(edit state, "n{swim("east 11, south 1, east 10, north 1, east 7")}e")
