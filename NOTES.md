@@ -54,4 +54,5 @@
 - If the file has changed since the question, `y` is as a fresh `s`. Two saves can differ and have the same landing and mine, so the second question may read just as the first did.
 - A file that's over the size limit in README.md is like any other that isn't a save, and isn't read to its end.
 - A save that's reported as failed leaves her unsaved, though the file may hold it if the disk failed at the very last step.
+- "Couldn't save" stays on the landing until her next try. If that gets as far as the question, the landing goes back to saying what saving would replace.
 - `q` asks first if progress would be lost. Ctrl-C quits without asking.

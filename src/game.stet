@@ -132,8 +132,13 @@ pub fn Game.save(
   // A question clears any earlier failure, and changes nothing else. Otherwise it counts as saved
   // just when it has been written.
   claim if @interruption is some(:confirming_save(held)) {
-    write_with failed NeedsConsent { held: held }
-      and identical(self, Game { ..old self, interruption: @interruption, failed_save: none, news: "", tone: :fresh })
+    write_with failed NeedsConsent { held: held } and identical(self, Game {
+      ..old self,
+      interruption: @interruption,
+      failed_save: none,
+      news: "",
+      tone: :fresh,
+    })
   } else {
     @is_saved(expedition, in_file: expedition) == (write_with returned _)
   }
@@ -149,6 +154,8 @@ pub fn Game.save(
     if agreed is some(held) { old @interruption == :confirming_save(held) }
   }
 
+  @failed_save = none
+  @report("")
   agreed = if @interruption.take() is some(:confirming_save(held)) { some(held) } else { none }
   write_with(write, expedition, agreed) catch e {
     if e is NeedsConsent(refusal) {
@@ -157,11 +164,8 @@ pub fn Game.save(
     }
 
     @failed_save = expedition
-    return @report("Couldn't save: {e}")
+    @report("Couldn't save: {e}")
   }
-
-  @failed_save = none
-  @report("")
 }
 
 // A claim can't name the calls of a parameter, so it names these.
