@@ -302,6 +302,30 @@ test "once a later try gets as far as the question, the landing says what saving
   expect was_shown("Quit, and lose") and saves.load("no/eel.json") == other
 }
 
+test "while another game is stuck in its turn to save, s gives up, and the keys work again" {
+  run_as_written()
+  saves.save("lamplighter.json", Expedition.new(7))
+  Stdin.after(1s, "c")
+  Stdin.after(3s, "s?.q")
+  Stdin.after(10s, "nsq")
+  code = main_with(() => {
+    _ = tasks.all(
+      () => io.update("lamplighter.json", held => {
+        _ = tasks.sleep(7s)
+        copy held else panic("there's no save")
+      }),
+      () => {
+        _ = tasks.sleep(6s)
+        expect was_shown("Couldn't save: another game is saving to this file, so try again")
+        expect was_shown("Press any key") and was_shown("Quit, and lose")
+      },
+    )
+  })
+
+  // The last q didn't ask, so she was saved.
+  expect code == 0 and saves.load("lamplighter.json") == Expedition.new(7)
+}
+
 // A good save, padded with spaces.
 fn save_of_size(size: Size) -> List<u8> {
   json.encode(Expedition.new(7)).pad_end(size).into_bytes()

@@ -1,14 +1,19 @@
 #!/usr/bin/env python3
 """Continues, saves and refuses files with the built program, $PROGRAM, on a real disk."""
+import atexit
 import fcntl
 import json
 import os
 import pty
+import random
 import signal
 import struct
 import subprocess
 import termios
+import time
 
+# A hang ends in an exception, so that no game outlives the script.
+signal.signal(signal.SIGALRM, signal.default_int_handler)
 signal.alarm(50)
 os.umask(0o022)
 
@@ -33,7 +38,16 @@ def start(arguments):
     keyboard, terminal = pty.openpty()
     fcntl.ioctl(terminal, termios.TIOCSWINSZ, struct.pack("4H", 24, 80, 0, 0))
     program = subprocess.Popen([os.environ["PROGRAM"], *arguments], stdin=terminal, stdout=terminal)
+    atexit.register(program.kill)
     os.close(terminal)
+    return program, keyboard
+
+
+def resume(arguments):
+    program, keyboard = start(arguments)
+    wait_for(keyboard, b"continue")
+    os.write(keyboard, b"c")
+    wait_for(keyboard, b"Saved.")
     return program, keyboard
 
 
@@ -51,10 +65,7 @@ def check_saving(path, arguments):
     with open(path, "w") as file:
         json.dump(EXPEDITION, file)
 
-    program, keyboard = start(arguments)
-    wait_for(keyboard, b"continue")
-    os.write(keyboard, b"c")
-    wait_for(keyboard, b"Saved.")
+    program, keyboard = resume(arguments)
 
     # The game has read the file, so if it's there at the end, the game wrote it.
     os.remove(path)
@@ -84,6 +95,48 @@ def check_gift_saves(path):
     assert saved["gifts"]["thrift"] == 1 and saved["finished"][0]["turns"] == 70, saved
 
 
+def stop_in_its_turn(program, keyboard, folder):
+    """A game has its turn while its draft, a hidden file beside the save, has something in it."""
+    while True:
+        os.write(keyboard, b"s")
+        time.sleep(random.uniform(0, 0.002))
+        program.send_signal(signal.SIGSTOP)
+        os.waitpid(program.pid, os.WUNTRACED)
+        if any(file.name.startswith(".") and file.stat().st_size for file in os.scandir(folder)):
+            return
+
+        program.send_signal(signal.SIGCONT)
+
+
+def check_stopped_game(folder, goes_on):
+    os.mkdir(folder)
+    path = f"{folder}/eel.json"
+    with open(path, "w") as file:
+        json.dump(EXPEDITION, file)
+
+    first, first_keyboard = resume(["--save", path])
+    second, keyboard = resume(["--save", path])
+    stop_in_its_turn(first, first_keyboard, folder)
+    pressed = time.monotonic()
+    os.write(keyboard, b"s")
+    wait_for(keyboard, b"Couldn't save: another game is saving to this file, so try again")
+    assert 2.5 < time.monotonic() - pressed < 5
+    with open(path) as file:
+        assert json.load(file) == EXPEDITION
+
+    # In each game, q quits without asking only if the last save worked.
+    if goes_on:
+        first.send_signal(signal.SIGCONT)
+        os.write(first_keyboard, b"q")
+        wait_for_end(first, first_keyboard)
+    else:
+        first.kill()
+        first.wait()
+
+    os.write(keyboard, b"sq")
+    wait_for_end(second, keyboard)
+
+
 def check_refused(path):
     command = [os.environ["PROGRAM"], "--save", path]
     ended = subprocess.run(command, stdin=subprocess.DEVNULL, capture_output=True, timeout=5)
@@ -94,6 +147,8 @@ check_saving("lamplighter.json", [])
 os.mkdir("elsewhere")
 check_saving("elsewhere/eel.json", ["--save", "elsewhere/eel.json"])
 check_gift_saves("gift.json")
+check_stopped_game("continued", goes_on=True)
+check_stopped_game("killed", goes_on=False)
 
 with open("huge", "wb") as file:
     file.truncate(2 << 30)  # It's sparse, so it takes no room.
