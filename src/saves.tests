@@ -131,3 +131,43 @@ test "however saves overlap or fail, no game's is replaced by another's" (delays
     expect from_bytes(Fs.files["save"]) == saved
   }
 }
+
+// Three seconds is left out, since a turn that ends just then could go either way.
+type Tenths = Int where 1 <= it <= 60 and not 29 <= it <= 31
+
+test "however long another game keeps its turn, a save waits for it up to three seconds" (
+  tenths: Tenths,
+) {
+  earlier = Expedition.new(7)
+  if each(true, false) { save("save", earlier) }
+  turn = 100ms * tenths
+  (_, (outcome, waited)) = tasks.all(
+    () => io.update("save", _ => {
+      _ = tasks.sleep(1s + turn)
+      to_text(earlier).into_bytes()
+    }),
+    () => {
+      _ = tasks.sleep(1s)
+      start = Clock.monotonic()
+      (outcome_of_saving(sample), Clock.monotonic() - start)
+    },
+  )
+
+  expect waited < min(turn, 3s) + 200ms
+  if turn < 3s {
+    expect outcome == "saved" and load("save") == sample
+  } else {
+    expect outcome == "another game is saving to this file, so try again"
+      and load("save") == earlier
+  }
+}
+
+fn outcome_of_saving(expedition: Expedition) -> Text {
+  save("save", expedition) catch e { return "{e}" }
+  "saved"
+}
+
+test "on a slow disk, a save that has its turn may take longer than three seconds" {
+  simulate(only: [:slow], () => save("save", sample))
+  expect load("save") == sample
+}
