@@ -49,6 +49,7 @@
 - A save keeps her joined levels and her gifts, though not the order that she chose them in. One from before there were gifts opens with neither. A file whose gifts break rule 9 isn't a save.
 - The game starts even if the save's folder is missing. Saving fails until the folder is made.
 - There's one save in a file, and it's written only when the player asks or takes a gift. Games that share a file take turns to save, so the later one finds the save of the earlier. Another program doesn't, and what it writes in the instant before a save can be lost. The title, the landing and `q` go by what the file holds at the latest key.
+- A save waits about three seconds for its turn, and then fails as any other does. Keys that are pressed meanwhile, Ctrl-C included, take effect after that. A save that has its turn takes as long as the disk needs, even if its game is stopped and continued.
 - A save file that's there but can't be read is never overwritten. The game won't start, or if it's running, won't save until the file is moved.
 - `s` and a gift ask only where rule 7 calls for it, and name the save's landing and mine. `y` saves, and any other key only goes to the landing, with any gift that she took. As with `q`'s question, a key with Ctrl isn't an answer.
 - If the file has changed since the question, `y` is as a fresh `s`. Two saves can differ and have the same landing and mine, so the second question may read just as the first did.

@@ -4,7 +4,7 @@ import ./dive { Dive }
 import ./expedition { Expedition, Offer }
 import ./gifts { Gift, Gifts }
 import ./narration
-import ./saves { NeedsConsent, NotASave }
+import ./saves { NeedsConsent, NoTurn, NotASave }
 import ./world { Action, Fate, Report }
 
 // `reports` has an entry for each level that she entered, and `fate` is how the last one ended.
@@ -95,7 +95,7 @@ pub fn Game.leave_level(edit self) {
 pub fn Game.choose(
   edit self,
   gift: Gift,
-  write: fn(Expedition, Expedition?) fails io.Error | NotASave | NeedsConsent,
+  write: fn(Expedition, Expedition?) fails io.Error | NotASave | NeedsConsent | NoTurn,
 ) {
   // A gift that she takes brings her to its landing, and tries to save, whatever comes of that.
   claim if old @scene is :choosing(offer) and offer.accept(gift) is some(next) {
@@ -127,7 +127,7 @@ pub fn Game.resume(edit self, take expedition: Expedition) {
 pub fn Game.save(
   edit self,
   expedition: Expedition,
-  write: fn(Expedition, Expedition?) fails io.Error | NotASave | NeedsConsent,
+  write: fn(Expedition, Expedition?) fails io.Error | NotASave | NeedsConsent | NoTurn,
 ) {
   // A question clears any earlier failure, and changes nothing else. Otherwise it counts as saved
   // just when it has been written.
@@ -170,7 +170,7 @@ pub fn Game.save(
 
 // A claim can't name the calls of a parameter, so it names these.
 fn write_with(
-  write: fn(Expedition, Expedition?) fails io.Error | NotASave | NeedsConsent,
+  write: fn(Expedition, Expedition?) fails io.Error | NotASave | NeedsConsent | NoTurn,
   expedition: Expedition,
   agreed: Expedition?,
 ) {

@@ -306,7 +306,9 @@ test "while another game is stuck in its turn to save, s gives up, and the keys 
   run_as_written()
   saves.save("lamplighter.json", Expedition.new(7))
   Stdin.after(1s, "c")
-  Stdin.after(3s, "s?.q")
+  Stdin.after(3s, "s")
+  Stdin.after(7s, "?")
+  Stdin.after(7500ms, ".q")
   Stdin.after(10s, "nsq")
   code = main_with(() => {
     _ = tasks.all(

@@ -7,7 +7,7 @@ import ./expedition { Expedition }
 import ./game { Ending, Game }
 import ./gifts { Gift, Gifts }
 import ./levels { Level }
-import ./saves { NeedsConsent, NotASave }
+import ./saves { NeedsConsent, NoTurn, NotASave }
 import ./widgets { accent, alarm, electric, faded, key_line, page, plain }
 import ./world { Report }
 
@@ -49,7 +49,7 @@ table key_for(gift: Gift) -> Char {
 pub fn gift_choice(
   edit state: Game,
   above: Expedition,
-  save: fn(Expedition, Expedition?) fails io.Error | NotASave | NeedsConsent,
+  save: fn(Expedition, Expedition?) fails io.Error | NotASave | NeedsConsent | NoTurn,
 ) {
   page(() => {
     ui.label("You joined {above.level().title}. Choose a gift.", style: accent, align: :center)
@@ -84,7 +84,7 @@ pub fn landing(
   edit state: Game,
   next: Expedition,
   in_file: Expedition?,
-  save: fn(Expedition, Expedition?) fails io.Error | NotASave | NeedsConsent,
+  save: fn(Expedition, Expedition?) fails io.Error | NotASave | NeedsConsent | NoTurn,
 ) {
   page(() => {
     ui.label("You rest on a landing above {next.level().title}.", style: accent, align: :center)

@@ -6,6 +6,8 @@ import ./expedition { Expedition, is_earlier_landing }
 
 const max_bytes = 65_536
 
+const max_wait_for_turn = 3s
+
 // A new file gets these permissions, less the umask. Without them, it would be private.
 const ordinary_mode = 0o666
 
@@ -19,6 +21,26 @@ pub NotASave is Shown {
 
 // The file holds a save that's only replaced if she agrees.
 pub data NeedsConsent { held: Expedition }
+
+// Another game has kept its turn to save for too long, as one that's stopped does.
+pub data NoTurn {}
+
+pub NoTurn is Shown {
+  fn text(self) -> LogLine { "another game is saving to this file, so try again" }
+}
+
+// A save sleeps only while it waits for its turn, so this ends just that wait. `tasks.limit_waits`
+// would also fail a save that has its turn, on a slow disk or in the game that was stopped.
+type Patience { deadline: MonotonicTime, has_run_out: Bool = false }
+
+Patience is Timer {
+  fn sleep(edit self, time: Duration) -> Timer.sleep {
+    @has_run_out = Clock.monotonic() >= @deadline
+    if @has_run_out { :timed_out } else { Timer.sleep(time) }
+  }
+
+  forward block_core
+}
 
 // Returns none if there's no file. One that can't be read is a failure, and not a fresh start.
 pub fn load(path: Path) -> Expedition? {
@@ -51,6 +73,7 @@ pub fn save(path: Path, expedition: Expedition, agreed: Expedition? = none) {
   }
 
   text = to_text(expedition)
+  var patience = Patience { deadline: Clock.monotonic() + max_wait_for_turn }
   loop {
     seen = look(path)
     if expedition_in(seen) is some(held) and not expedition.supersedes(held) and held != agreed {
@@ -58,8 +81,11 @@ pub fn save(path: Path, expedition: Expedition, agreed: Expedition? = none) {
     }
 
     // If another game has saved since that look, it's the new save that has to be judged.
-    seen.replace_if_unchanged(path, text, mode: ordinary_mode) catch e {
+    with Timer = edit patience {
+      seen.replace_if_unchanged(path, text, mode: ordinary_mode)
+    } catch e {
       if e.reason is :changed { continue }
+      if patience.has_run_out { fail NoTurn {} }
       fail e
     }
 

@@ -10,7 +10,7 @@ import ./help
 import ./levels { Level }
 import ./narration
 import ./pages
-import ./saves { NeedsConsent, NotASave }
+import ./saves { NeedsConsent, NoTurn, NotASave }
 import ./widgets { accent, alarm, electric, faded, key_line, plain }
 import ./world { Action }
 
@@ -47,7 +47,7 @@ table news_style(tone: Tone) -> Style {
 pub fn show(
   edit state: Game,
   load: fn() -> Expedition?,
-  save: fn(Expedition, Expedition?) fails io.Error | NotASave | NeedsConsent,
+  save: fn(Expedition, Expedition?) fails io.Error | NotASave | NeedsConsent | NoTurn,
 ) {
   // This comes first, so that no key reaches the scene behind an interruption.
   ui.intercept_keys(event => {
