@@ -1,4 +1,5 @@
 // These tests run the real main on a fake terminal. Time is simulated, so waiting takes no time.
+import file_details
 import json
 import sockets { FakeSignals }
 import system { FakeDisk, FakeEnv, FakeLog, FakeStdin, FakeStdout }
@@ -326,6 +327,43 @@ test "while another game is stuck in its turn to save, s gives up, and the keys 
 
   // The last q didn't ask, so she was saved.
   expect code == 0 and saves.load("lamplighter.json") == Expedition.new(7)
+}
+
+fn put_pipe_at_save(is_linked: Bool) {
+  io.remove("lamplighter.json")
+  if is_linked {
+    file_details.make_pipe("pipe", 0o644)
+    file_details.make_symlink("pipe", "lamplighter.json")
+  } else {
+    file_details.make_pipe("lamplighter.json", 0o644)
+  }
+}
+
+test "the game won't start on a pipe, or a link to one" {
+  run_as_written()
+  put_pipe_at_save(is_linked: each(false, true))
+  expect main() == 1
+  expect Log.lines.any(line => line.contains("lamplighter.json") and line.contains("ordinary file"))
+}
+
+test "if the file becomes a pipe, she plays on unsaved, and the pipe stays" {
+  run_as_written()
+  saves.save("lamplighter.json", Expedition.new(7))
+  is_linked = each(false, true)
+  Stdin.after(1s, "c")
+  for index, keys in ["s", "?", ".q", "n\r", "qy"] { Stdin.after(3s + 1s * index, keys) }
+  expect main_with(() => put_pipe_at_save(is_linked)) == 0
+  expect was_shown("Couldn't save: the file isn't a saved expedition now")
+  expect was_shown("Press any key") and was_shown("Quit, and lose") and was_shown("space shock")
+  expect io.stat("lamplighter.json")?.kind == :pipe
+}
+
+test "a link to an ordinary file is continued from, and saved through" {
+  run_as_written()
+  saves.save("real.json", Expedition.new(7))
+  file_details.make_symlink("real.json", "lamplighter.json")
+  Stdin.after(1s, "c\r{joining_the_adit}1q")
+  expect main() == 0 and saves.load("real.json")?.gifts == Gifts { thrift: 1 }
 }
 
 // A good save, padded with spaces.

@@ -7,6 +7,8 @@ import os
 import pty
 import random
 import signal
+import socket
+import stat
 import struct
 import subprocess
 import termios
@@ -137,10 +139,27 @@ def check_stopped_game(folder, goes_on):
     wait_for_end(second, keyboard)
 
 
+def check_swapped_for_pipe(path):
+    with open(path, "w") as file:
+        json.dump(EXPEDITION, file)
+
+    program, keyboard = resume(["--save", path])
+    os.remove(path)
+    os.mkfifo(path)
+    for keys, shown in [(b"s", b"Couldn't save"), (b"?", b"conger"), (b".q", b"Quit,"), (b"n\r", b"shock")]:
+        os.write(keyboard, keys)
+        wait_for(keyboard, shown)
+
+    os.write(keyboard, b"qy")
+    wait_for_end(program, keyboard)
+    assert stat.S_ISFIFO(os.stat(path).st_mode)
+
+
 def check_refused(path):
     command = [os.environ["PROGRAM"], "--save", path]
     ended = subprocess.run(command, stdin=subprocess.DEVNULL, capture_output=True, timeout=5)
     assert ended.returncode == 1 and b"isn't a saved expedition" in ended.stderr, ended
+    assert path.encode() in ended.stderr.split()[1], ended
 
 
 check_saving("lamplighter.json", [])
@@ -155,3 +174,12 @@ with open("huge", "wb") as file:
 
 check_refused("huge")
 check_refused("/dev/zero")
+check_refused("/dev/tty")
+
+os.mkfifo("p")
+check_refused("p")
+os.symlink("p", "link")
+check_refused("link")
+socket.socket(socket.AF_UNIX).bind("socket")
+check_refused("socket")
+check_swapped_for_pipe("swapped.json")
