@@ -2,7 +2,6 @@
 //
 // The Lamplighter Eel: a cave crawl through a flooded mine, on one store of electric charge.
 import cli
-import file_changes
 import io
 import screen_io { ScreenIo }
 import terminal
@@ -21,7 +20,7 @@ data Options is cli.Cli {
 claim never uses files except [saves.load, saves.save]
 
 // Whatever --save names, and whenever it's read, no more than a save's worth of it is taken in.
-claim before file_changes.snapshot(_, max_bytes) { max_bytes <= 65_536 }
+claim before io.File.read_all(_, max_bytes) { max_bytes <= 65_536 }
 
 // How long the program has to finish after a signal such as SIGTERM.
 const time_to_stop = 5s

@@ -1,5 +1,6 @@
 // Keeps one expedition in a file.
 import file_changes { Snapshot }
+import file_details
 import io
 import json
 import ./expedition { Expedition, is_earlier_landing }
@@ -97,13 +98,29 @@ spec fn is_at_stake(found: Expedition?, hers: Expedition, agreed: Expedition?) -
   found is some(held) and held != hers and held != agreed and not is_earlier_landing(held, hers)
 }
 
+// It opens only an ordinary file, since a read of a pipe or a device may never end.
 fn look(path: Path) -> Snapshot {
-  claim never uses files except [file_changes.snapshot]
-  claim if succeeds { file_changes.snapshot(path) returned result }
+  claim never uses files except [file_details.open_regular_file, io.File.read_all]
+  claim before io.File.read_all(_, _) { file_details.open_regular_file(path) returned _ }
+  claim if succeeds {
+    if result.bytes is some(bytes) {
+      io.File.read_all returned bytes
+    } else {
+      file_details.open_regular_file(path) failed io.Error { reason: :missing, .. }
+    }
+  }
 
-  file_changes.snapshot(path, max_bytes) catch io.Error { reason: :too_large, .. } {
+  file = file_details.open_regular_file(path) catch e {
+    if e.reason is :missing { return Snapshot { bytes: none } }
+    if e.reason is :not_file { fail NotASave { why: "it isn't an ordinary file" } }
+    fail e
+  }
+
+  contents = file.read_all(max_bytes) catch io.Error { reason: :too_large, .. } {
     fail NotASave { why: "it has more than {max_bytes} bytes" }
   }
+
+  Snapshot { bytes: contents }
 }
 
 fn expedition_in(seen: Snapshot) -> Expedition? {
