@@ -30,6 +30,11 @@ EXPEDITION = {
 }
 
 
+def put_save(path):
+    with open(path, "w") as file:
+        json.dump(EXPEDITION, file)
+
+
 def wait_for(keyboard, text):
     screen = b""
     while text not in screen:
@@ -64,9 +69,7 @@ def wait_for_end(program, keyboard):
 
 
 def check_saving(path, arguments):
-    with open(path, "w") as file:
-        json.dump(EXPEDITION, file)
-
+    put_save(path)
     program, keyboard = resume(arguments)
 
     # The game has read the file, so if it's there at the end, the game wrote it.
@@ -113,9 +116,7 @@ def stop_in_its_turn(program, keyboard, folder):
 def check_stopped_game(folder, goes_on):
     os.mkdir(folder)
     path = f"{folder}/eel.json"
-    with open(path, "w") as file:
-        json.dump(EXPEDITION, file)
-
+    put_save(path)
     first, first_keyboard = resume(["--save", path])
     second, keyboard = resume(["--save", path])
     stop_in_its_turn(first, first_keyboard, folder)
@@ -140,9 +141,7 @@ def check_stopped_game(folder, goes_on):
 
 
 def check_swapped_for_pipe(path):
-    with open(path, "w") as file:
-        json.dump(EXPEDITION, file)
-
+    put_save(path)
     program, keyboard = resume(["--save", path])
     os.remove(path)
     os.mkfifo(path)
@@ -153,6 +152,20 @@ def check_swapped_for_pipe(path):
     os.write(keyboard, b"qy")
     wait_for_end(program, keyboard)
     assert stat.S_ISFIFO(os.stat(path).st_mode)
+
+
+def check_swapped_while_saving(folder):
+    """A save reads the file again just before it replaces it."""
+    os.mkdir(folder)
+    path = f"{folder}/eel.json"
+    put_save(path)
+    program, keyboard = resume(["--save", path])
+    stop_in_its_turn(program, keyboard, folder)
+    os.remove(path)
+    os.mkfifo(path)
+    program.send_signal(signal.SIGCONT)
+    os.write(keyboard, b"\rqy")
+    wait_for_end(program, keyboard)
 
 
 def check_refused(path):
@@ -183,3 +196,4 @@ check_refused("link")
 socket.socket(socket.AF_UNIX).bind("socket")
 check_refused("socket")
 check_swapped_for_pipe("swapped.json")
+check_swapped_while_saving("midway")
