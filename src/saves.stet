@@ -3,6 +3,7 @@ import file_changes { Snapshot }
 import file_details
 import io
 import json
+import tasks
 import ./expedition { Expedition, is_earlier_landing }
 
 const max_bytes = 65_536
@@ -53,7 +54,7 @@ pub fn load(path: Path) -> Expedition? {
 // The file is replaced whole, so it holds the old expedition or the new one whatever goes wrong.
 // `agreed` is the save that she has agreed to lose, if any.
 pub fn save(path: Path, expedition: Expedition, agreed: Expedition? = none) {
-  claim never uses files except [look, Snapshot.replace_if_unchanged]
+  claim never uses files except [look, io.stat, Snapshot.replace_if_unchanged]
   claim before Snapshot.replace_if_unchanged(seen, to, bytes, _) {
     to == path and bytes == to_text(expedition).bytes and last look(to) returned seen
   }
@@ -81,16 +82,28 @@ pub fn save(path: Path, expedition: Expedition, agreed: Expedition? = none) {
       fail NeedsConsent { held }
     }
 
-    // If another game has saved since that look, it's the new save that has to be judged.
-    with Timer = edit patience {
-      seen.replace_if_unchanged(path, text, mode: ordinary_mode)
-    } catch e {
-      if e.reason is :changed { continue }
+    // If another game has saved since that look, or the file is no longer an ordinary one, it's
+    // what's there now that has to be judged.
+    tasks.cancel_when(
+      () => with Timer = edit patience {
+        seen.replace_if_unchanged(path, text, mode: ordinary_mode)
+      },
+      () => wait_until_not_ordinary(path),
+    ) catch e {
+      if e.reason is :changed or (e.reason is :canceled and not tasks.is_canceled()) { continue }
       if patience.has_run_out { fail NoTurn {} }
       fail e
     }
 
     return
+  }
+}
+
+// A write reads the file once more at its end, and would hang if that had become a pipe meanwhile.
+fn wait_until_not_ordinary(path: Path) {
+  while tasks.sleep(500ms) is :woke {
+    found = io.stat(path) catch _ { continue }  // The write reports its own failures.
+    if found is some(stat) and stat.kind is not :file { return }
   }
 }
 
