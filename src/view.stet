@@ -115,12 +115,13 @@ fn top_row(depth: Level, current: Dive) {
   name = "{depth.depth()} {depth.title}"
 
   ui.with_size(height: :fixed(1), (columns, _) => ui.row(() => {
-    var room: Int = columns
+    var shown = List<Run>(), room: Int = columns
     for piece in pieces {
       room -= tui.row_width(piece)
-      if room >= 0 { ui.styled_text(piece, wraps: false) }
+      if room >= 0 { shown.extend(piece) }
     }
 
+    ui.styled_text(shown, wraps: false)
     if room > tui.display_width(name) { ui.label(name, style: accent, align: :right, width: :fill) }
   }))
 }
