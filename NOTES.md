@@ -1,7 +1,7 @@
 # Notes
 
 ## Open questions
-- What should a gift do when the file holds a save that rule 7 protects? The ticket has every gift save, and doesn't name that rule. The rule wins: she gets her gift, and then the question that `s` asks, at each such gift. The game could instead go to the landing unsaved, without asking, but she might then swim on believing that it had saved.
+None.
 
 ## Rules that must always hold
 1. A pulse is shared out in whole units. The bulbs get exactly what I lose, and only eating gives me charge.
@@ -22,7 +22,7 @@
 ## Other rules
 - She and the creatures move in four directions. An action that can't be done takes no turn, and that includes `e` on a wire that she's too weak to light. Swimming into that wire takes one.
 - She starts with 150 charge and holds 200 at most. What a meal would add past that is lost.
-- When she's dark she still lights the eight cells around her, for nothing. She enters each level dark.
+- When she's dark she still lights the eight cells around her, for nothing, except one that's behind two rocks that meet at a corner. She enters each level dark.
 - She sees every lit place, even behind rock.
 - Light fades with distance, turns corners and stops at rock. Where lights overlap, the brightest counts.
 - The units that don't divide evenly go to the bulbs that are nearest along the wire.
@@ -56,4 +56,3 @@
 - A file that's over the size limit in README.md is like any other that isn't a save, and isn't read to its end.
 - A save that's reported as failed leaves her unsaved, though the file may hold it if the disk failed at the very last step.
 - "Couldn't save" stays on the landing until her next try. If that gets as far as the question, the landing goes back to saying what saving would replace.
-- `q` asks first if progress would be lost. Ctrl-C quits without asking.

@@ -54,6 +54,15 @@ test "Ctrl-C quits in the middle of a level without asking" {
   expect main() == 130 and was_shown("Adit") and not was_shown("lose")
 }
 
+test "Ctrl-C quits on the gifts without asking or saving" {
+  run_as_written()
+  Env.arguments = ["--seed", "7"]
+  Stdin.after(1s, "n{joining_the_adit}")
+  Stdin.after(2s, "\x03")
+  expect main() == 130 and was_shown("Choose a gift.")
+  expect not was_shown("Quit, and lose") and Fs.files.is_empty()
+}
+
 test "the terminal is put back after SIGTERM" {
   run_as_written()  // If the signal were lost, the program would rightly keep running.
   Signals.after(1s, :term)
