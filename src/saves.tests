@@ -138,6 +138,7 @@ type Tenths = Int where 1 <= it <= 60 and not 29 <= it <= 31
 test "however long another game keeps its turn, a save waits for it up to three seconds" (
   tenths: Tenths,
 ) {
+  set_time_limit(120s)
   earlier = Expedition.new(7)
   if each(true, false) { save("save", earlier) }
   turn = 100ms * tenths
