@@ -538,7 +538,7 @@ table Keypress | typed: Str {
   no           | "n"
 }
 
-// Rule 7's saves, in its own words.
+// The saves that rule 7 of NOTES.md protects, in its own words.
 fn matters(held: Expedition, hers: Expedition) -> Bool {
   is_earlier = held.seed == hers.seed
     and held.level().depth() < hers.level().depth()
