@@ -1,14 +1,11 @@
+import ./samples { joined_report, report }
 import ./world { Eel }
-
-const report = Report { turns: 90, fish_eaten: 3, bulbs_lit: 5, bulb_count: 12 }
 
 test "she starts with 150 charge, full health, a clip and a spare bulb" {
   entered = Expedition.new(7).enter()
   expect entered.power.store == 150 and entered.eel.health == 12
   expect entered.eel.pouch == Pouch { clips: 1, bulbs: 1 }
 }
-
-const joined = Report { ..report, is_joined: true }
 
 const hurt = Eel { cell: 0, health: 5, is_glowing: true, pouch: Pouch { clips: 4, bulbs: 0 } }
 
@@ -20,10 +17,10 @@ test "she takes her charge and her pouch down from a level that isn't joined, an
 }
 
 test "below a joined level she has all her health, and takes her gift into the next" {
-  :gifts(offer) = Expedition.new(7).descend(33, hurt, joined) else panic("there's a gift")
+  :gifts(offer) = Expedition.new(7).descend(33, hurt, joined_report) else panic("there's a gift")
   next = offer.accept(:sting) else panic("it's her first")
   entered = next.enter()
-  expect next.level() == :pump_rooms and next.finished == [joined]
+  expect next.level() == :pump_rooms and next.finished == [joined_report]
   expect entered.power.store == 33 and entered.eel.health == 12 and entered.eel.pouch == hurt.pouch
   expect entered.eel.gifts == Gifts { sting: 1 } and not entered.is_joined
 }
@@ -36,5 +33,5 @@ test "the seventh level is the bottom gallery, and nothing is below it" {
   }
 
   expect current.level() == :bottom_gallery and current.health == world.max_health
-  expect current.descend(0, Eel { cell: 0 }, each(report, joined)) is :home
+  expect current.descend(0, Eel { cell: 0 }, each(report, joined_report)) is :home
 }

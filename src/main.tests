@@ -10,7 +10,6 @@ import ./dive { Dive }
 import ./expedition { Expedition }
 import ./gifts { Gifts }
 import ./pilot { Manner, joining_the_adit }
-import ./world { Action }
 
 with Env = FakeEnv.new(),
   Fs, Disk, FileInfo, FileControl = FakeDisk.new(),
@@ -110,24 +109,13 @@ test "a save that can't be opened isn't taken for no save" {
   expect main() == 1 and Log.lines.any(line => line.contains("can't read the save"))
 }
 
-table key_for(action: Action) -> Str {
-  :swim(:north) => "w"
-  :swim(:east)  => "d"
-  :swim(:south) => "s"
-  :swim(:west)  => "a"
-  :wait         => "."
-  :switch_glow  => "g"
-  :shock        => " "
-  :use          => "e"
-}
-
 // The keys that play this level, and the expedition on the landing below it.
 fn rehearse(start: Expedition, manner: Manner = :lamplighter) -> (Text, Expedition) {
   var current = Dive.new(start.enter()), keys = ""
   while current.fate() is none {
     action = pilot.next_action(current, manner)
     _ = current.act(action)
-    keys.add(key_for(action))
+    keys.add(pilot.key_for(action))
   }
 
   match start.descend(current.charge(), current.eel(), current.report()) {

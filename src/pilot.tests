@@ -176,20 +176,24 @@ fn toward(current: Dive, max_steps: Int, is_goal: fn(Cell, Glimpse) -> Bool) -> 
   none
 }
 
+pub table key_for(action: Action) -> Str {
+  :swim(:north) => "w"
+  :swim(:east)  => "d"
+  :swim(:south) => "s"
+  :swim(:west)  => "a"
+  :wait         => "."
+  :switch_glow  => "g"
+  :shock        => " "
+  :use          => "e"
+}
+
 // The keys for a route such as "east 11, south 1".
 pub fn swim(route: Str) -> Text {
   var keys = ""
   for leg in route.split_text(", ") {
-    (direction, count) = leg.cut(' ')
-    key = match direction {
-      "north" => "w"
-      "east" => "d"
-      "south" => "s"
-      "west" => "a"
-      else => panic("{direction} isn't a direction")
-    }
-
-    keys.add(key.repeat(count?.to_int() else panic("{leg} has no count")))
+    (name, count) = leg.cut(' ')
+    direction = Direction.from_name(name) else panic("{name} isn't a direction")
+    keys.add(key_for(:swim(direction)).repeat(count?.to_int() else panic("{leg} has no count")))
   }
 
   keys

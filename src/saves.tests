@@ -3,9 +3,8 @@ import system { FakeDisk }
 import tasks
 import ./gifts { Gifts }
 import ./pouch { Pouch }
+import ./samples { joined_report, report }
 import ./world { Report }
-
-const report = Report { turns: 90, fish_eaten: 3, bulbs_lit: 5, bulb_count: 12 }
 
 const sample = Expedition {
   seed: 7,
@@ -55,7 +54,7 @@ const gifted_text = `{"seed":7,"charge":33,"health":5,"pouch":{"clips":2,"bulbs"
   + `],"gifts":{"thrift":3,"appetite":1,"sting":0}}`
 
 test "the format stays readable" {
-  finished = List.filled(4, Report { ..report, is_joined: true })
+  finished = List.filled(4, joined_report)
   expect from_bytes(gifted_text)
     == Expedition { ..sample, finished, gifts: Gifts { thrift: 3, appetite: 1 } }
 }

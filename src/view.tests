@@ -7,10 +7,9 @@ import ./game { Ending }
 import ./gifts { Gift, Gifts }
 import ./pilot { joining_the_adit, swim }
 import ./power { Charge }
+import ./samples { above, having, joined_report, report }
 import ./sketch { at, world_of }
 import ./world { Fate, Report }
-
-const report = Report { turns: 90, fish_eaten: 3, bulbs_lit: 5, bulb_count: 12 }
 
 // A game in which the level at this depth is the drawing.
 fn playing(drawing: Str, depth: Size = 1) -> Game {
@@ -159,12 +158,6 @@ test "the shaft leads to a landing, and Enter leads on to the next level" {
   expect press(edit state, "\r").contains("2 The Pump Rooms") and state.scene is :diving(_, _)
 }
 
-// She has joined a level for each of these gifts, and is at the top of the next.
-fn having(hers: Gifts) -> Expedition {
-  finished = List.filled(hers.total(), Report { ..report, is_joined: true })
-  Expedition { ..Expedition.new(7), finished, gifts: hers }
-}
-
 // She has just left one more joined level.
 fn choosing_with(hers: Gifts) -> Game {
   var state = Game { scene: :diving(having(hers), Dive.new(world_of("@*AZ>"))) }
@@ -210,11 +203,15 @@ test "a fourth of one kind is refused, and her gifts and marks come back from a 
 }
 
 test "s asks about a save that differs only in its gifts, or in which level was joined" {
-  joined = Report { ..report, is_joined: true }
-  hers = Expedition { ..Expedition.new(7), finished: [joined, report], gifts: Gifts { sting: 1 } }
+  hers = Expedition {
+    ..Expedition.new(7),
+    finished: [joined_report, report],
+    gifts: Gifts { sting: 1 },
+  }
+
   held = each(
     Expedition { ..hers, gifts: Gifts { thrift: 1 } },
-    Expedition { ..hers, finished: [report, joined] },
+    Expedition { ..hers, finished: [report, joined_report] },
   )
   put_in_file(held)
   var state = Game { scene: :landing(hers) }
@@ -393,10 +390,6 @@ test "a bite stands out on the turn that it happens" {
   var state = playing("@p")
   expect press(edit state, ".").contains("The pike bites you!") and state.tone is :urgent
   expect press(edit state, ".").contains("The pike bites you!") and state.tone is :stale
-}
-
-fn above(depth: Level, mine: u32, charge: Charge = 120) -> Expedition {
-  Expedition { ..Expedition.new(mine), charge, finished: List.filled(Int(depth), report) }
 }
 
 // She's near the top of one mine, and the file holds a save from the bottom of another.
