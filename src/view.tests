@@ -55,6 +55,72 @@ fn screen_after(drawing: Str, keys: Str) -> Text {
   press(edit state, keys)
 }
 
+fn quits_after(edit state: Game, keys: Str) -> Bool {
+  var session = ui.Session.new((80, 24))
+  _ = render(edit session, edit state, keys)
+  session.has_quit()
+}
+
+// The words on the screen, with one space between each and the next.
+fn words_of(screen: Str) -> Text { screen.words().list().join(" ") }
+
+fn log_rows_marked(screen: Str) -> List<Level> {
+  Level.all.filter(
+    level => screen.lines().any(line => line.contains(level.title) and line.contains("◆ joined"))
+  )
+}
+
+// A pulse from the wire joins the first of these levels, and misses the way out of the second.
+const whole_string = "@*A-Z>"
+const cut_string = "@*AxZ>"
+
+type Alive = world.Health where it > 0
+
+// Puts a drawing in place of her next level, from the landing above it or from inside it.
+fn enter_drawing(edit state: Game, drawing: Str, health: Alive = 12) {
+  _ = press(edit state, "\r")
+  :diving(expedition, _) = state.scene else panic("she isn't in a level")
+  var level = world_of(drawing)
+  level.eel.health = health
+  state.scene = :diving(expedition, Dive.new(level))
+}
+
+// The keys that take her along a drawing of one row, from its first cell to its last.
+fn to_the_end_of(drawing: Str) -> Text { "d".repeat(drawing.size - 1) }
+
+// Plays her next level as this drawing of one row, takes its way out, and `then` presses more keys.
+// If she `pulses_again`, that's after her first step, which has to be onto a bare wire.
+fn swim_through(
+  edit state: Game,
+  drawing: Str,
+  then: Str = "",
+  health: Alive = 12,
+  pulses_again: Bool = false,
+) -> Text {
+  enter_drawing(edit state, drawing, health)
+  var keys = to_the_end_of(drawing)
+  if pulses_again { keys.insert(1, "e") }
+  press(edit state, "{keys}e{then}")
+}
+
+// Plays her next level as this drawing, in which one step east leaves her beside a catfish. She
+// waits there until it has killed her, and `then` presses more keys.
+fn die_in(edit state: Game, drawing: Str = "@C", then: Str = "") -> Text {
+  enter_drawing(edit state, drawing)
+  _ = press(edit state, "d")
+  while state.scene is :diving(_, current) and current.fate() is none { _ = press(edit state, ".") }
+  press(edit state, then)
+}
+
+fn on_landing(hers: Expedition) -> Game { Game { scene: :landing(hers) } }
+
+// She has these gifts, and has just left one more joined level.
+fn choosing_with(hers: Gifts) -> Game {
+  var state = on_landing(having(hers))
+  _ = swim_through(edit state, whole_string)
+  state
+}
+
 test "the arrows, WASD and hjkl all swim" {
   expect screen_after(">@...", each("\x1b[C", "d", "l")).contains("▼·@·")
 }
@@ -95,7 +161,8 @@ test "the pulse that joins a level says so once, and the screen says so from the
 }
 
 test "the screen still says that the level is joined after she has died in it" {
-  screen = screen_after("@*AZ\n#C##", "d..........")
+  var state = playing("@")
+  screen = die_in(edit state, "@*AZ\n#C##")
   expect screen.contains("Your light goes out.") and screen.contains("Joined")
 }
 
@@ -158,16 +225,6 @@ test "the shaft leads to a landing, and Enter leads on to the next level" {
   expect press(edit state, "\r").contains("2 The Pump Rooms") and state.scene is :diving(_, _)
 }
 
-// She has just left one more joined level.
-fn choosing_with(hers: Gifts) -> Game {
-  var state = Game { scene: :diving(having(hers), Dive.new(world_of("@*AZ>"))) }
-  _ = press(edit state, "dddde")
-  state
-}
-
-// The words on the screen, with one space between each and the next.
-fn words_of(screen: Str) -> Text { screen.words().list().join(" ") }
-
 test "the gifts page shows each gift's present and next value" {
   var state = choosing_with(Gifts { thrift: 3, sting: 2 })
   expect words_of(press(edit state, "")).contains(
@@ -214,7 +271,7 @@ test "s asks about a save that differs only in its gifts, or in which level was 
     Expedition { ..hers, finished: [report, joined_report] },
   )
   put_in_file(held)
-  var state = Game { scene: :landing(hers) }
+  var state = on_landing(hers)
   expect press(edit state, "s").contains("Replace your save") and in_file() == held
 }
 
@@ -224,32 +281,31 @@ test "her gifts are in the help until the expedition ends, and a new one has non
   expect press(edit state, ".3?").contains("for 18 turns: 22 charge")
   expect press(edit state, ".\r?").contains("for 18 turns: 22 charge")
 
-  redraw(edit state, "@C")
-  screen = press(edit state, "...........\r{each("", "\r", "\rn")}?")
+  screen = die_in(edit state, then: "\r{each("", "\r", "\rn")}?")
   expect screen.contains("for 12 turns: 25 charge") and screen.contains("eat for 20 charge")
 }
 
 test "the way out says what she'd forgo, and e takes it at once all the same" {
-  (string, depth, hint, below) = each<(Str, Size, Str, Str)>(
+  (drawing, depth, hint, below) = each<(Str, Size, Str, Str)>(
     (
-      "AxZ",
+      cut_string,
       6,
       "Press e to swim down. This level isn't joined, so you'd get no rest and no gift.",
       "You rest on a landing",
     ),
-    ("A-Z", 6, "The shaft. Press e to swim down. Joined", "Choose a gift."),
+    (whole_string, 6, "The shaft. Press e to swim down. Joined", "Choose a gift."),
     (
-      "AxZ",
+      cut_string,
       7,
       "Press e to go in, though this level won't count as joined.",
       "You joined 0 of 7 levels.",
     ),
-    ("A-Z", 7, "Home at last. Press e to go in. Joined", "You joined 1 of 7 levels."),
+    (whole_string, 7, "Home at last. Press e to go in. Joined", "You joined 1 of 7 levels."),
   )
-  var level = world_of("@*{string}>")
+  var level = world_of(drawing)
   if depth == 7 { level.cave.tiles[5] = :home }
   var state = Game { scene: :diving(above(Level.all[depth - 1], mine: 7), Dive.new(level)) }
-  expect words_of(press(edit state, "ddddd")).contains(hint)
+  expect words_of(press(edit state, to_the_end_of(drawing))).contains(hint)
   expect press(edit state, "e").contains(below)
 }
 
@@ -260,22 +316,16 @@ test "the first level's greeting teaches joining, in the two rows that it has" {
 }
 
 test "reaching home wins" {
-  var state = playing("@*o>", depth: 7)
-  screen = press(edit state, "ddde")
+  var state = playing("@", depth: 7)
+  screen = swim_through(edit state, "@*o>")
   expect screen.contains("You're home.") and screen.contains("You lit 31 bulbs in mine 7.")
   expect press(edit state, "\r").contains("new expedition")
 }
 
-fn log_rows_marked(screen: Str) -> List<Level> {
-  Level.all.filter(
-    level => screen.lines().any(line => line.contains(level.title) and line.contains("◆ joined"))
-  )
-}
-
 test "the log book marks a joined level, and the ending counts it, even if she died there" {
   (drawing, joined) = each(("@*AZ\n#C##", 1), ("@*AxZ\n#C###", 0))
-  var state = playing(drawing, depth: 6)
-  screen = press(edit state, "d..........\r")
+  var state = playing("@", depth: 6)
+  screen = die_in(edit state, drawing, then: "\r")
   expect screen.contains("A catfish put out")
     and screen.contains("You joined {joined} of 7 levels.")
   expect log_rows_marked(screen) == List.filled(joined, Level.sump)
@@ -293,15 +343,16 @@ test "the whole mine shines only if she comes home with all seven levels joined"
 }
 
 test "after a death the level stays on the screen until Enter" {
-  var state = playing("@C")
-  expect press(edit state, "..........aaa").contains("Your light goes out.")
+  var state = playing("@")
+  expect die_in(edit state, then: "aaa").contains("Your light goes out.")
   expect press(edit state, "\r").contains("A catfish put out your light.")
 }
 
 test "a landing says what saving would replace" {
   put_in_file(Expedition.new(3))
-  var state = playing("@>")
-  expect press(edit state, "de").contains("Saving replaces your save above The Adit, in mine 3.")
+  var state = playing("@")
+  expect swim_through(edit state, "@>")
+    .contains("Saving replaces your save above The Adit, in mine 3.")
   expect press(edit state, "sy").contains("Saved.") and in_file()?.seed == 7
 }
 
@@ -320,36 +371,40 @@ test "help fits the screen, and the key that closes it does nothing else" {
   expect press(edit state, "d").contains("@·")
 }
 
-fn quits_after(edit state: Game, keys: Str) -> Bool {
-  var session = ui.Session.new((80, 24))
-  _ = render(edit session, edit state, keys)
-  session.has_quit()
-}
-
 test "quitting asks first if something would be lost" {
-  (keys, quits) = each(("q", false), ("qy", true), ("qny", false), ("deq", false), ("desyq", true))
+  (is_on_landing, keys, quits) = each(
+    (false, "q", false),
+    (false, "qy", true),
+    (false, "qny", false),
+    (true, "q", false),
+    (true, "syq", true),
+  )
   put_in_file(each(none, some(Expedition.new(3))))
-  var state = playing("@>")
+  var state = playing("@")
+  if is_on_landing { _ = swim_through(edit state, "@>") }
   expect quits_after(edit state, keys) == quits
 }
 
 test "quitting doesn't ask after a save that needed no question" {
   put_in_file(each(none, some(Expedition.new(7))))
-  var state = playing("@>")
-  expect quits_after(edit state, "desq")
+  var state = playing("@")
+  _ = swim_through(edit state, "@>")
+  expect quits_after(edit state, "sq")
 }
 
 test "quitting doesn't ask on the title, after a death or at an ending" {
-  var state = playing("@C")
-  expect quits_after(edit state, "..........{each("", "\r", "\r\r")}q")
+  var state = playing("@")
+  _ = die_in(edit state)
+  expect quits_after(edit state, "{each("", "\r", "\r\r")}q")
 }
 
 test "after a save that failed, quitting still asks, until one works" {
   (earlier, saving) = each((none, "s"), (some(Expedition.new(3)), "sy"))
   put_in_file(earlier)
   Fs.free_bytes = 0
-  var state = playing("@>")
-  expect not quits_after(edit state, "de{saving}q")
+  var state = playing("@")
+  _ = swim_through(edit state, "@>")
+  expect not quits_after(edit state, "{saving}q")
   expect state.interruption is some(:confirming_quit) and in_file() == earlier
   expect press(edit state, "n").contains("Couldn't save")
 
@@ -369,12 +424,11 @@ test "the title offers what the file holds now" {
 
 test "nothing is saved unasked, and a death leaves the save to continue" {
   put_in_file(Expedition.new(3))
-  var state = playing("@>")
-  _ = press(edit state, "de\r")
+  var state = playing("@")
+  _ = swim_through(edit state, "@>", then: "\r")
   expect state.scene is :diving(_, _) and in_file() == Expedition.new(3)
 
-  state.scene = playing("@C").scene
-  expect press(edit state, "..........\r\r").contains("continue above The Adit")
+  expect die_in(edit state, then: "\r\r").contains("continue above The Adit")
   expect press(edit state, "c").contains("Saved.")
 }
 
@@ -395,7 +449,7 @@ test "a bite stands out on the turn that it happens" {
 // She's near the top of one mine, and the file holds a save from the bottom of another.
 fn with_a_deep_save() -> Game {
   put_in_file(above(:bottom_gallery, mine: 3))
-  Game { scene: :landing(above(:pump_rooms, mine: 7)) }
+  on_landing(above(:pump_rooms, mine: 7))
 }
 
 const deep_question = "Replace your save above The Bottom Gallery, in mine 3?"
@@ -432,7 +486,7 @@ test "s asks about any save but her expedition, or an earlier landing of it" {
   )
   put_in_file(held)
   hers = above(:ore_chutes, mine: 7)
-  var state = Game { scene: :landing(hers) }
+  var state = on_landing(hers)
   expect press(edit state, "s").contains(if asks { "Replace your save" } else { "Saved." })
   expect in_file() == if asks { held } else { some(hers) }
 }
@@ -545,7 +599,7 @@ test "whatever the keys and the file, a save that matters goes only by a yes to 
   steps: List<(Mishap, Keypress)>,
 ) {
   hers = progress.expedition()
-  var state = Game { scene: :landing(hers) }, asked_about: Expedition? = none
+  var state = on_landing(hers), asked_about: Expedition? = none
   for (mishap, key) in steps {
     mishap.befall()
     earlier = copy Fs.files.get("save")
@@ -575,7 +629,7 @@ test "whatever the keys, the file and the disk, the landing warns just when her 
   steps: List<(Mishap, Bool, Keypress)>,
 ) {
   hers = progress.expedition()
-  var state = Game { scene: :landing(hers) }, is_asking = false, has_failed = false
+  var state = on_landing(hers), is_asking = false, has_failed = false
   for (mishap, is_disk_full, key) in steps {
     Fs.free_bytes = 1_000_000
     mishap.befall()
@@ -634,14 +688,6 @@ test "in mine 7, she lights each end with a pulse of its own, and gets no mark a
   expect screen.contains("Not saved yet.") and Fs.files.is_empty()
 }
 
-// Puts a drawing in place of the level that she's in.
-fn redraw(edit state: Game, drawing: Str, health: world.Health = 12) {
-  :diving(expedition, _) = state.scene else panic("she isn't in a level")
-  var level = world_of(drawing)
-  level.eel.health = health
-  state.scene = :diving(expedition, Dive.new(level))
-}
-
 test "a save from before there were gifts goes on, and counts only the levels joined since" {
   rows = [`{"turns":90,"fish_eaten":3,"bulbs_lit":12,"bulb_count":12}`; 5].join(",")
   io.save(
@@ -655,14 +701,11 @@ test "a save from before there were gifts goes on, and counts only the levels jo
 
   expect press(edit state, "\r").contains("6 The Sump")
   if each(true, false) {
-    redraw(edit state, "@*AZ>")
-    expect press(edit state, "dddde").contains("Choose a gift.")
+    expect swim_through(edit state, whole_string).contains("Choose a gift.")
     expect press(edit state, "2\r").contains("7 The Bottom Gallery")
-    redraw(edit state, "@*AZ>")
-    expect press(edit state, "dddde").contains("You joined 2 of 7 levels.")
+    expect swim_through(edit state, whole_string).contains("You joined 2 of 7 levels.")
   } else {
-    redraw(edit state, "@*AZ\n#C##")
-    expect press(edit state, "d..........\r").contains("You joined 1 of 7 levels.")
+    expect die_in(edit state, "@*AZ\n#C##", then: "\r").contains("You joined 1 of 7 levels.")
   }
 }
 
@@ -685,9 +728,7 @@ test "in mine 7, her first gift saves, q quits at once, and c brings back the sa
 
 test "her next gift saves her rested, and a death further down costs none of it" {
   var state = at_first_checkpoint()
-  _ = press(edit state, "\r")
-  redraw(edit state, "@*AZ>", health: 5)
-  landing = press(edit state, "dddde2")
+  landing = swim_through(edit state, whole_string, then: "2", health: 5)
   expect landing.contains("above The Ore Chutes.")
   expect words_of(landing).contains("Gifts: 1 Thrift, 1 Appetite Saved.")
   expect in_file() is some(saved)
@@ -696,40 +737,32 @@ test "her next gift saves her rested, and a death further down costs none of it"
     and saved.gifts == Gifts { thrift: 1, appetite: 1 }
 
   kept = io.read("save")
-  _ = press(edit state, "\r")
-  redraw(edit state, "@C")
-  expect press(edit state, "..........\r").contains("A catfish put out your light.")
+  expect die_in(edit state, then: "\r").contains("A catfish put out your light.")
   expect press(edit state, "\rc") == landing and Fs.files["save"] == kept
 }
 
 test "below a level that isn't joined, saving is still up to s" {
   var state = at_first_checkpoint()
   kept = io.read("save")
-  _ = press(edit state, "\r")
-  redraw(edit state, "@*AxZ>")
-  landing = press(edit state, "ddddde")
+  landing = swim_through(edit state, cut_string)
   expect landing.contains("Saving replaces your save above The Pump Rooms, in mine 7.")
   expect press(edit state, "q").contains("Quit, and lose") and Fs.files["save"] == kept
   expect press(edit state, "ns").contains("Saved.") and in_file()?.level() == Level.ore_chutes
 }
 
-// Continues this save, joins its level and leaves it. The game never writes a space after a save,
-// so the file's bytes show even a write of the same expedition.
-fn continue_and_join(saved: Expedition) -> (Game, Text) {
+// Puts this save in the file, continues it, and returns the file's text. The game never writes a
+// space after a save, so that text shows even a write of the same expedition.
+fn continue_from(edit state: Game, saved: Expedition) -> Text {
   kept = json.encode(saved) + " "
   io.save("save", kept)
-  var state = Game {}
   expect press(edit state, "c").contains("Saved.") and Fs.files["save"] == kept
-  _ = press(edit state, "\r")
-  redraw(edit state, "@*AZ>")
-  _ = press(edit state, "dddde")
-  (state, kept)
+  kept
 }
 
 test "a gift that's refused saves nothing, and the one that she then takes does" {
-  (started, kept) = continue_and_join(having(Gifts { thrift: 3 }))
-  var state = started
-  expect press(edit state, "").contains("You joined The Pony Stables.")
+  var state = Game {}
+  kept = continue_from(edit state, having(Gifts { thrift: 3 }))
+  expect swim_through(edit state, whole_string).contains("You joined The Pony Stables.")
   expect press(edit state, "1").contains("You have 3 of Thrift") and Fs.files["save"] == kept
   expect press(edit state, "3").contains("Saved.")
   expect in_file() is some(saved)
@@ -738,24 +771,24 @@ test "a gift that's refused saves nothing, and the one that she then takes does"
 }
 
 test "neither continuing nor coming home saves" {
-  (started, kept) = continue_and_join(above(:bottom_gallery, mine: 7))
-  var state = started
-  expect words_of(press(edit state, "")).contains("You're home.") and Fs.files["save"] == kept
+  var state = Game {}
+  kept = continue_from(edit state, above(:bottom_gallery, mine: 7))
+  expect words_of(swim_through(edit state, whole_string)).contains("You're home.")
+    and Fs.files["save"] == kept
   expect press(edit state, "\r").contains("continue above The Bottom Gallery")
   expect Fs.files["save"] == kept
 }
 
 // How she plays one level, and the gifts that she then asks for.
 data Stint { joins: Bool, pulses_again: Bool, health: Alive, wishes: [Gift; 2] }
-type Alive = world.Health where it > 0
 
 test "whichever levels she joins, she has a gift for each and three of a kind at most, and gets home" (
   stints: [Stint; 7],
 ) {
   var state = playing("@"), joined = List<Level>(), taken = List<Gift>()
   for index, stint in stints {
-    redraw(edit state, if stint.joins { "@*A-Z>" } else { "@*AxZ>" }, stint.health)
-    var screen = press(edit state, "d{if stint.pulses_again { "e" } else { "" }}dddde")
+    drawing = if stint.joins { whole_string } else { cut_string }
+    var screen = swim_through(edit state, drawing, "", stint.health, stint.pulses_again)
     if stint.joins { joined.push(Level.all[index]) }
     if index == 6 {
       expect screen.contains("You're home.") and log_rows_marked(screen) == joined
@@ -791,8 +824,7 @@ test "whatever the file and the disk, only a gift saves, it saves its landing, a
     if leg.is_disk_full { Fs.free_bytes = 0 }
     (earlier, held) = (copy Fs.files.get("save"), in_file())
 
-    redraw(edit state, if leg.joins { "@*A-Z>" } else { "@*AxZ>" }, leg.health)
-    _ = press(edit state, "ddddde")
+    _ = swim_through(edit state, if leg.joins { whole_string } else { cut_string }, "", leg.health)
     expect Fs.files.get("save") == earlier
 
     var gift = leg.wish
@@ -840,16 +872,6 @@ test "of two games that take a gift at once, one saves and the other asks, and b
   expect screens.count(screen => screen.contains("Saved.")) == 1
   expect screens.count(screen => screen.contains("Replace your save")) == 1
 }
-
-// Plays her next level as this drawing, from the landing above it or from inside it.
-fn swim_through(edit state: Game, drawing: Str, then: Str = "") -> Text {
-  _ = press(edit state, "\r")
-  redraw(edit state, drawing)
-  press(edit state, "{"d".repeat(drawing.size - 1)}e{then}")
-}
-
-const whole_string = "@*A-Z>"
-const cut_string = "@*AxZ>"
 
 test "a gift asks before it replaces a shallower save that has more gifts" {
   put_in_file(Expedition { ..having(Gifts { thrift: 3 }), seed: 0 })
