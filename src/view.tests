@@ -112,6 +112,17 @@ fn die_in(edit state: Game, drawing: Str = "@C", then: Str = "") -> Text {
   press(edit state, then)
 }
 
+// How one level goes, for the tests that generate whole expeditions.
+data Visit { joins: Bool, pulses_again: Bool = false, health: Alive = 12, wish: Gift = :thrift }
+
+// This stops short of the gift.
+fn Visit.play(self, edit state: Game, then: Str = "") -> Text {
+  drawing = if @joins { whole_string } else { cut_string }
+  swim_through(edit state, drawing, then, @health, @pulses_again)
+}
+
+fn key_for_gift(gift: Gift) -> Text { "{Int(gift) + 1}" }
+
 fn on_landing(hers: Expedition) -> Game { Game { scene: :landing(hers) } }
 
 // She has these gifts, and has just left one more joined level.
@@ -779,17 +790,14 @@ test "neither continuing nor coming home saves" {
   expect Fs.files["save"] == kept
 }
 
-// How she plays one level, and the gifts that she then asks for.
-data Stint { joins: Bool, pulses_again: Bool, health: Alive, wishes: [Gift; 2] }
-
 test "whichever levels she joins, she has a gift for each and three of a kind at most, and gets home" (
-  stints: [Stint; 7],
+  visits: [Visit; 7],
+  second_wishes: [Gift; 7],
 ) {
   var state = playing("@"), joined = List<Level>(), taken = List<Gift>()
-  for index, stint in stints {
-    drawing = if stint.joins { whole_string } else { cut_string }
-    var screen = swim_through(edit state, drawing, "", stint.health, stint.pulses_again)
-    if stint.joins { joined.push(Level.all[index]) }
+  for index, visit in visits {
+    var screen = visit.play(edit state)
+    if visit.joins { joined.push(Level.all[index]) }
     if index == 6 {
       expect screen.contains("You're home.") and log_rows_marked(screen) == joined
       expect screen.contains("You joined {joined.size} of 7 levels.")
@@ -797,55 +805,52 @@ test "whichever levels she joins, she has a gift for each and three of a kind at
     }
 
     // She goes on pressing keys after one has worked, and she ends by trying them all.
-    for wish in stint.wishes[..] + Gift.all[..] {
-      screen = press(edit state, "{Int(wish) + 1}")
+    for wish in [visit.wish, second_wishes[index]][..] + Gift.all[..] {
+      screen = press(edit state, key_for_gift(wish))
       if taken.size < joined.size and taken.count(gift => gift == wish) < 3 { taken.push(wish) }
     }
 
     :landing(next) = state.scene else panic("she isn't on a landing")
     expect taken.size == joined.size and log_rows_marked(screen) == joined
     expect Gift.all.all(kind => next.gifts.count(kind) == taken.count(gift => gift == kind))
-    expect next.health == if stint.joins { 12 } else { stint.health }
+    expect next.health == if visit.joins { 12 } else { visit.health }
     expect screen.contains("q quit") and not screen.contains("…")
     _ = press(edit state, "\r")
   }
 }
 
-// How one level goes, and the state of the file and the disk as she plays it.
-data Leg { mishap: Mishap, is_disk_full: Bool, joins: Bool, health: Alive, wish: Gift }
-
 test "whatever the file and the disk, only a gift saves, it saves its landing, and she keeps it" (
-  legs: [Leg; 6],
+  steps: [(Mishap, Bool, Visit); 6],
 ) {
   var state = playing("@"), taken = List<Gift>()
-  for index, leg in legs {
+  for index, (mishap, is_disk_full, visit) in steps {
     Fs.free_bytes = 1_000_000
-    leg.mishap.befall()
-    if leg.is_disk_full { Fs.free_bytes = 0 }
+    mishap.befall()
+    if is_disk_full { Fs.free_bytes = 0 }
     (earlier, held) = (copy Fs.files.get("save"), in_file())
 
-    _ = swim_through(edit state, if leg.joins { whole_string } else { cut_string }, "", leg.health)
+    _ = visit.play(edit state)
     expect Fs.files.get("save") == earlier
 
-    var gift = leg.wish
+    var gift = visit.wish
     while taken.count(other => other == gift) == 3 {
-      _ = press(edit state, "{Int(gift) + 1}")
+      _ = press(edit state, key_for_gift(gift))
       expect Fs.files.get("save") == earlier
       gift = Gift.all[(Int(gift) + 1) % Gift.all.size]
     }
 
-    var screen = press(edit state, "{Int(gift) + 1}")
-    if leg.joins { taken.push(gift) }
+    var screen = press(edit state, key_for_gift(gift))
+    if visit.joins { taken.push(gift) }
     :landing(hers) = copy state.scene else panic("she isn't on a landing")
     expect hers.finished.size == index + 1
     expect Gift.all.all(kind => hers.gifts.count(kind) == taken.count(other => other == kind))
 
-    asks = leg.joins and held is some(other) and matters(other, hers)
+    asks = visit.joins and held is some(other) and matters(other, hers)
     expect screen.contains("Replace your save") == asks
     if asks { screen = press(edit state, "n") }
 
-    tries = leg.joins and not asks
-    is_failure = tries and (leg.is_disk_full or earlier == "hello")
+    tries = visit.joins and not asks
+    is_failure = tries and (is_disk_full or earlier == "hello")
     expect screen.contains("Couldn't save") == is_failure
     if tries and not is_failure {
       var later = Game {}
@@ -921,39 +926,48 @@ test "a gift doesn't ask about her own save from three landings up, even if she 
   expect in_file()?.level() == Level.old_stopes
 }
 
-// There are few ways through a level, so that two expeditions often begin alike.
-table Way      | drawing: Str | gift_key: Str {
-  hurries      | cut_string   | ""
-  dawdles      | "@*AxZ.>"    | ""
-  takes_thrift | whole_string | "1"
-  takes_sting  | whole_string | "3"
-}
+// There are few ways through a level, so that two expeditions often begin alike. A second pulse
+// takes a turn, which shows in the log book.
+const few_visits = [
+  Visit { joins: false },
+  Visit { joins: false, pulses_again: true },
+  Visit { joins: true, wish: :thrift },
+  Visit { joins: true, wish: :sting },
+]
+
+type Pick = Int where 0 <= it < few_visits.size
 
 // This goes by what she did, and never looks inside a save. The order of her gifts isn't kept.
-fn retraces(hers: [Way], saved: [Way]) -> Bool {
-  hers.first_items(saved.size).map(way => way.drawing) == saved.map(way => way.drawing)
-    and saved.all(way => hers.count(other => other == way) >= saved.count(other => other == way))
+fn retraces(hers: [Visit], saved: [Visit]) -> Bool {
+  hers.first_items(saved.size).map(visit => (visit.joins, visit.pulses_again))
+      == saved.map(visit => (visit.joins, visit.pulses_again))
+    and saved.all(
+      visit => hers.count(other => other == visit) >= saved.count(other => other == visit)
+    )
 }
 
 test "beginning again in a mine, she's asked just when she hasn't retraced the saved expedition" (
-  first: [Way; 3],
+  picks: [Pick; 3],
   last_saved: FewLevels,
-  detour: (FewLevels, Way),
+  detour: (FewLevels, Pick),
 ) {
   set_time_limit(120s)
+  first = picks.map(pick => few_visits[pick])
   saved = first[..last_saved + 1]
-  var hers = first
-  hers[detour.0] = detour.1
+  var hers = copy first
+  hers[detour.0] = few_visits[detour.1]
 
   var earlier = playing("@"), state = playing("@")
-  for way in saved {
-    expect swim_through(edit earlier, way.drawing, then: "{way.gift_key}s").contains("Saved.")
+  for visit in saved {
+    _ = visit.play(edit earlier)
+    if visit.joins { _ = press(edit earlier, key_for_gift(visit.wish)) }
+    expect press(edit earlier, "s").contains("Saved.")
   }
 
   kept = io.read("save")
-  for index, way in hers {
-    saving = if way.gift_key.is_empty() { "s" } else { way.gift_key }
-    screen = swim_through(edit state, way.drawing, then: saving)
+  for index, visit in hers {
+    saving = if visit.joins { key_for_gift(visit.wish) } else { "s" }
+    screen = visit.play(edit state, then: saving)
     if retraces(hers[..index + 1], saved) {
       expect screen.contains("Saved.")
     } else {
