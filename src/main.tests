@@ -9,6 +9,7 @@ import extra/tui
 import ./dive { Dive }
 import ./expedition { Expedition }
 import ./gifts { Gifts }
+import ./mishaps { Mishap, scribble }
 import ./pilot { Manner, joining_the_adit }
 
 with Env = FakeEnv.new(),
@@ -96,8 +97,8 @@ test "a full disk is reported, and the game and the old save both survive" {
 
 test "a file that isn't a save is left alone" {
   run_as_written()
-  Fs.files["lamplighter.json"] = copy "shopping list".bytes
-  expect main() == 1 and Fs.files["lamplighter.json"] == "shopping list"
+  Fs.files["lamplighter.json"] = copy scribble.bytes
+  expect main() == 1 and Fs.files["lamplighter.json"] == scribble
   expect Log.lines.any(line => line.contains("isn't a saved expedition"))
 }
 
@@ -189,12 +190,9 @@ test "when another game has saved over her expedition, q asks" {
   expect saves.load("lamplighter.json") == Expedition.new(7)
 }
 
-// What can become of the save file while she rests on a landing.
-type Mishap = replaced(Expedition) | put_back | removed | scribbled_on
-
 test "whatever becomes of the file, q asks just when it doesn't hold her expedition" (
   hers: Expedition,
-  mishaps: List<Mishap>,
+  happenings: List<Mishap>,
 ) {
   run_as_written()
   saves.save("lamplighter.json", hers)
@@ -202,18 +200,11 @@ test "whatever becomes of the file, q asks just when it doesn't hold her expedit
   Stdin.after(1s, each("c", "cs"))
 
   // Each mishap takes some time on the disk, and she quits after the last.
-  quitting = 3s + 100ms * mishaps.size
+  quitting = 3s + 100ms * happenings.size
   Stdin.after(quitting, "q")
   Stdin.after(quitting + 1s, "y")
   code = main_with(() => {
-    for mishap in mishaps {
-      match mishap {
-        :replaced(other) => io.save("lamplighter.json", json.encode(other))
-        :put_back => io.save("lamplighter.json", kept)
-        :removed => io.remove("lamplighter.json")
-        :scribbled_on => io.save("lamplighter.json", "shopping list")
-      }
-    }
+    for mishap in happenings { mishap.befall("lamplighter.json", hers) }
   })
 
   is_kept = Fs.files.get("lamplighter.json") == kept
@@ -226,8 +217,8 @@ test "a file that isn't a save is left alone, even if it turns up during the gam
   Stdin.after(1s, "c")
   Stdin.after(3s, "s")
   Stdin.after(4s, "qy")
-  expect main_with(() => io.save("lamplighter.json", "shopping list")) == 0
-  expect Fs.files["lamplighter.json"] == "shopping list"
+  expect main_with(() => io.save("lamplighter.json", scribble)) == 0
+  expect Fs.files["lamplighter.json"] == scribble
   expect was_shown("Couldn't save") and was_shown("isn't a saved expedition")
 }
 

@@ -5,6 +5,7 @@ import tasks
 import ./creatures { Creature }
 import ./game { Ending }
 import ./gifts { Gift, Gifts }
+import ./mishaps { FewLevels, Mishap, Progress, scribble }
 import ./pilot { joining_the_adit, swim }
 import ./power { Charge }
 import ./samples { above, having, joined_report, report }
@@ -515,10 +516,10 @@ test "y agrees only to the save that was asked about" {
 test "y doesn't overwrite a file that's no longer a save" {
   var state = with_a_deep_save()
   _ = press(edit state, "s")
-  io.save("save", "hello")
+  io.save("save", scribble)
   screen = press(edit state, "y")
   expect screen.contains("You rest on a landing") and screen.contains("Couldn't save")
-  expect Fs.files["save"] == "hello"
+  expect Fs.files["save"] == scribble
 }
 
 test "y saves if the file has been removed" {
@@ -561,33 +562,9 @@ test "a gift that can't be saved is still hers, and she's unsaved until s works"
 
 test "a gift doesn't overwrite a file that's no longer a save" {
   var state = choosing_with(Gifts {})
-  io.save("save", "hello")
+  io.save("save", scribble)
   expect words_of(press(edit state, "1")).contains("Gifts: 1 Thrift Couldn't save")
-  expect Fs.files["save"] == "hello"
-}
-
-// There are few of these, so that two are often the same, or differ in just one way.
-data Progress { is_other_mine: Bool, levels_done: FewLevels, is_stronger: Bool }
-type FewLevels = Int where 0 <= it <= 2
-
-fn Progress.expedition(self) -> Expedition {
-  above(
-    Level.all[@levels_done],
-    if @is_other_mine { 8 } else { 7 },
-    if @is_stronger { 121 } else { 120 },
-  )
-}
-
-// What can become of the file before a key.
-type Mishap = untouched | replaced(Progress) | removed | scribbled_on
-
-fn Mishap.befall(self) {
-  match self {
-    :untouched => {}
-    :replaced(other) => put_in_file(other.expedition())
-    :removed => put_in_file(none)
-    :scribbled_on => io.save("save", "hello")
-  }
+  expect Fs.files["save"] == scribble
 }
 
 table Keypress | typed: Str {
@@ -612,13 +589,13 @@ test "whatever the keys and the file, a save that matters goes only by a yes to 
   hers = progress.expedition()
   var state = on_landing(hers), asked_about: Expedition? = none
   for (mishap, key) in steps {
-    mishap.befall()
+    mishap.befall("save", hers)
     earlier = copy Fs.files.get("save")
     is_saving = if asked_about is none { key is :save } else { key is :yes }
     at_stake = if in_file() is some(held) and matters(held, hers) { some(held) } else { none }
     asked_about = if is_saving and at_stake != asked_about { at_stake } else { none }
     screen = press(edit state, key.typed)
-    if is_saving and asked_about is none and earlier != "hello" {
+    if is_saving and asked_about is none and earlier != scribble {
       expect in_file() == hers and screen.contains("Saved.")
     } else {
       expect Fs.files.get("save") == earlier
@@ -643,14 +620,14 @@ test "whatever the keys, the file and the disk, the landing warns just when her 
   var state = on_landing(hers), is_asking = false, has_failed = false
   for (mishap, is_disk_full, key) in steps {
     Fs.free_bytes = 1_000_000
-    mishap.befall()
+    mishap.befall("save", hers)
     if is_disk_full { Fs.free_bytes = 0 }
 
     is_saving = if is_asking { key is :yes } else { key is :save }
     screen = press(edit state, key.typed)
     is_asking = screen.contains("Replace your save")
     if is_saving {
-      has_failed = not is_asking and (is_disk_full or Fs.files.get("save") == "hello")
+      has_failed = not is_asking and (is_disk_full or Fs.files.get("save") == scribble)
     }
 
     expect screen.contains("Couldn't save") == has_failed
@@ -824,8 +801,9 @@ test "whatever the file and the disk, only a gift saves, it saves its landing, a
 ) {
   var state = playing("@"), taken = List<Gift>()
   for index, (mishap, is_disk_full, visit) in steps {
+    :diving(above_level, _) = state.scene else panic("she isn't in a level")
     Fs.free_bytes = 1_000_000
-    mishap.befall()
+    mishap.befall("save", above_level)
     if is_disk_full { Fs.free_bytes = 0 }
     (earlier, held) = (copy Fs.files.get("save"), in_file())
 
@@ -850,7 +828,7 @@ test "whatever the file and the disk, only a gift saves, it saves its landing, a
     if asks { screen = press(edit state, "n") }
 
     tries = visit.joins and not asks
-    is_failure = tries and (is_disk_full or earlier == "hello")
+    is_failure = tries and (is_disk_full or earlier == scribble)
     expect screen.contains("Couldn't save") == is_failure
     if tries and not is_failure {
       var later = Game {}
