@@ -2,30 +2,28 @@
 import json
 import system { FakeDisk }
 import tasks
-import ./creatures { Creature }
 import ./game { Ending }
 import ./gifts { Gift, Gifts }
 import ./mishaps { FewLevels, Mishap, Progress, scribble }
 import ./pilot { joining_the_adit, swim }
-import ./power { Charge }
 import ./samples { above, having, joined_report, report }
 import ./sketch { at, world_of }
 import ./world { Fate, Report }
 
 // A game in which the level at this depth is the drawing.
-fn playing(drawing: Str, depth: Size = 1) -> Game {
+pub fn playing(drawing: Str, depth: Size = 1) -> Game {
   expedition = Expedition { ..Expedition.new(7), finished: List.filled(depth - 1, report) }
   Game { scene: :diving(expedition, Dive.new(world_of(drawing))) }
 }
 
 with Fs, Disk, FileInfo, FileControl = FakeDisk.new()
 
-fn in_file() -> Expedition? {
+pub fn in_file() -> Expedition? {
   saves.load("save") catch _ { none }
 }
 
 // Changes the file from outside the game.
-fn put_in_file(held: Expedition?) {
+pub fn put_in_file(held: Expedition?) {
   if held is some(expedition) {
     io.save("save", json.encode(expedition))
   } else {
@@ -33,7 +31,7 @@ fn put_in_file(held: Expedition?) {
   }
 }
 
-fn render(edit session: ui.Session, edit state: Game, keys: Str) -> Text {
+pub fn render(edit session: ui.Session, edit state: Game, keys: Str) -> Text {
   session.send_keys(keys)
   session
     .render((edit provider) => with ui.View = edit provider {
@@ -46,36 +44,36 @@ fn render(edit session: ui.Session, edit state: Game, keys: Str) -> Text {
     .text()
 }
 
-fn press(edit state: Game, keys: Str) -> Text {
+pub fn press(edit state: Game, keys: Str) -> Text {
   var session = ui.Session.new((80, 24))
   render(edit session, edit state, keys)
 }
 
-fn screen_after(drawing: Str, keys: Str) -> Text {
+pub fn screen_after(drawing: Str, keys: Str) -> Text {
   var state = playing(drawing)
   press(edit state, keys)
 }
 
-fn quits_after(edit state: Game, keys: Str) -> Bool {
+pub fn quits_after(edit state: Game, keys: Str) -> Bool {
   var session = ui.Session.new((80, 24))
   _ = render(edit session, edit state, keys)
   session.has_quit()
 }
 
 // The words on the screen, with one space between each and the next.
-fn words_of(screen: Str) -> Text { screen.words().list().join(" ") }
+pub fn words_of(screen: Str) -> Text { screen.words().list().join(" ") }
 
-fn log_rows_marked(screen: Str) -> List<Level> {
+pub fn log_rows_marked(screen: Str) -> List<Level> {
   Level.all.filter(
     level => screen.lines().any(line => line.contains(level.title) and line.contains("◆ joined"))
   )
 }
 
 // A pulse from the wire joins the first of these levels, and misses the way out of the second.
-const whole_string = "@*A-Z>"
-const cut_string = "@*AxZ>"
+pub const whole_string = "@*A-Z>"
+pub const cut_string = "@*AxZ>"
 
-type Alive = world.Health where it > 0
+pub type Alive = world.Health where it > 0
 
 // Puts a drawing in place of her next level, from the landing above it or from inside it.
 fn enter_drawing(edit state: Game, drawing: Str, health: Alive = 12) {
@@ -87,11 +85,11 @@ fn enter_drawing(edit state: Game, drawing: Str, health: Alive = 12) {
 }
 
 // The keys that take her along a drawing of one row, from its first cell to its last.
-fn to_the_end_of(drawing: Str) -> Text { "d".repeat(drawing.size - 1) }
+pub fn to_the_end_of(drawing: Str) -> Text { "d".repeat(drawing.size - 1) }
 
 // Plays her next level as this drawing of one row, takes its way out, and `then` presses more keys.
 // If she `pulses_again`, that's after her first step, which has to be onto a bare wire.
-fn swim_through(
+pub fn swim_through(
   edit state: Game,
   drawing: Str,
   then: Str = "",
@@ -106,7 +104,7 @@ fn swim_through(
 
 // Plays her next level as this drawing, in which one step east leaves her beside a catfish. She
 // waits there until it has killed her, and `then` presses more keys.
-fn die_in(edit state: Game, drawing: Str = "@C", then: Str = "") -> Text {
+pub fn die_in(edit state: Game, drawing: Str = "@C", then: Str = "") -> Text {
   enter_drawing(edit state, drawing)
   _ = press(edit state, "d")
   while state.scene is :diving(_, current) and current.fate() is none { _ = press(edit state, ".") }
@@ -114,38 +112,23 @@ fn die_in(edit state: Game, drawing: Str = "@C", then: Str = "") -> Text {
 }
 
 // How one level goes, for the tests that generate whole expeditions.
-data Visit { joins: Bool, pulses_again: Bool = false, health: Alive = 12, wish: Gift = :thrift }
+pub data Visit { joins: Bool, pulses_again: Bool = false, health: Alive = 12, wish: Gift = :thrift }
 
 // This stops short of the gift.
-fn Visit.play(self, edit state: Game, then: Str = "") -> Text {
+pub fn Visit.play(self, edit state: Game, then: Str = "") -> Text {
   drawing = if @joins { whole_string } else { cut_string }
   swim_through(edit state, drawing, then, @health, @pulses_again)
 }
 
-fn key_for_gift(gift: Gift) -> Text { "{Int(gift) + 1}" }
+pub fn key_for_gift(gift: Gift) -> Text { "{Int(gift) + 1}" }
 
-fn on_landing(hers: Expedition) -> Game { Game { scene: :landing(hers) } }
+pub fn on_landing(hers: Expedition) -> Game { Game { scene: :landing(hers) } }
 
 // She has these gifts, and has just left one more joined level.
-fn choosing_with(hers: Gifts) -> Game {
+pub fn choosing_with(hers: Gifts) -> Game {
   var state = on_landing(having(hers))
   _ = swim_through(edit state, whole_string)
   state
-}
-
-test "the arrows, WASD and hjkl all swim" {
-  expect screen_after(">@...", each("\x1b[C", "d", "l")).contains("▼·@·")
-}
-
-test "g makes her glow, which shows more and costs charge" {
-  screen = screen_after("@...>", "g")
-  expect screen.contains("@···▼") and screen.contains("█████░░░░░ 99") and screen.contains("glow  ")
-}
-
-test "a pulse is reported, and the wire says how to send another" {
-  screen = screen_after("@*-o-o", "d")
-  expect screen.contains("@─☼─☼") and screen.contains("A pulse of 40 lights 2 bulbs.")
-  expect screen.contains("Press e")
 }
 
 test "a pulse says which ends it missed" {
@@ -178,40 +161,6 @@ test "the screen still says that the level is joined after she has died in it" {
   expect screen.contains("Your light goes out.") and screen.contains("Joined")
 }
 
-test "what a pulse missed doesn't push a bite off the screen" {
-  var level = world_of("#p#\n@*o\n#C#", charge: 10), state = playing("@")
-  level.eel.is_glowing = true
-  level.wildlife.creatures.push(Creature { species: :minnow, cell: at(1, 1) })
-  state.scene = :diving(Expedition.new(7), Dive.new(level))
-  screen = press(edit state, "d")
-  expect state.news.size > 160 and state.news.ends_with("The catfish bites you!")
-  expect words_of(screen).contains(state.news) and screen.contains("q quit")
-}
-
-test "the map keeps its place whether the news has no line, one or two" {
-  var state = playing("\n".repeat(18) + "@")
-  state.news = "news ".repeat(each(0, 1, 32))
-  expect press(edit state, "").lines()[19].contains("@")
-}
-
-test "a key that does nothing says why" {
-  expect screen_after("@", "e").contains("There's nothing here to use.")
-}
-
-test "a pulse that she's too weak for says what the string needs" {
-  screen = screen_after("@*ooo", "dee{each("e", "ad")}")
-  expect screen.contains("You're too weak. This string needs a charge of 3.")
-}
-
-test "a break says how to mend it, and the pouch is counted" {
-  expect screen_after("@x", "d").contains("splice it with a clip")
-  expect screen_after("@x!", "ded").contains("Clips 1  Bulbs 3")
-}
-
-test "Space shocks" {
-  expect screen_after("@fp", " ").contains("Your shock stuns 2 creatures.")
-}
-
 test "the messages and the help give her own numbers" {
   var level = world_of("@f", charge: 21)
   level.eel.gifts = Gifts { thrift: 1, appetite: 2, sting: 1 }
@@ -220,21 +169,6 @@ test "the messages and the help give her own numbers" {
   expect press(edit state, "d").contains("You swallow a fish, and gain 30 charge.")
   screen = press(edit state, "?")
   expect screen.contains("for 18 turns: 22 charge") and screen.contains("eat for 30 charge")
-}
-
-test "n starts an expedition in the mine that was asked for" {
-  var state = Game { seed: 7 }
-  expect press(edit state, "").contains("L A M P L I G H T E R")
-  expect press(edit state, "n").contains("1 The Adit")
-  expect state.scene is :diving(expedition, _) and expedition.seed == 7
-}
-
-test "the shaft leads to a landing, and Enter leads on to the next level" {
-  var state = playing("@f>")
-  expect press(edit state, "dd").contains("Press e to swim down")
-  landing = press(edit state, "e")
-  expect landing.contains("above The Pump Rooms") and landing.contains(" 120 ")
-  expect press(edit state, "\r").contains("2 The Pump Rooms") and state.scene is :diving(_, _)
 }
 
 test "the gifts page shows each gift's present and next value" {
@@ -321,19 +255,6 @@ test "the way out says what she'd forgo, and e takes it at once all the same" {
   expect press(edit state, "e").contains(below)
 }
 
-test "the first level's greeting teaches joining, in the two rows that it has" {
-  var state = Game { seed: 7 }
-  rows = press(edit state, "n").lines().map(line => "{line.trim_end()}")
-  expect "{rows[20]} {rows[21]}" == state.news and state.news.contains("To join the level")
-}
-
-test "reaching home wins" {
-  var state = playing("@", depth: 7)
-  screen = swim_through(edit state, "@*o>")
-  expect screen.contains("You're home.") and screen.contains("You lit 31 bulbs in mine 7.")
-  expect press(edit state, "\r").contains("new expedition")
-}
-
 test "the log book marks a joined level, and the ending counts it, even if she died there" {
   (drawing, joined) = each(("@*AZ\n#C##", 1), ("@*AxZ\n#C###", 0))
   var state = playing("@", depth: 6)
@@ -354,12 +275,6 @@ test "the whole mine shines only if she comes home with all seven levels joined"
   expect screen.contains("q quit") and not screen.contains("…")
 }
 
-test "after a death the level stays on the screen until Enter" {
-  var state = playing("@")
-  expect die_in(edit state, then: "aaa").contains("Your light goes out.")
-  expect press(edit state, "\r").contains("A catfish put out your light.")
-}
-
 test "a landing says what saving would replace" {
   put_in_file(Expedition.new(3))
   var state = playing("@")
@@ -373,14 +288,6 @@ test "there's no saving in the middle of a level, and nothing to continue withou
   _ = press(edit state, "s")
   expect in_file() is none
   expect not press(edit fresh, "c").contains("continue") and fresh.scene is :title
-}
-
-test "help fits the screen, and the key that closes it does nothing else" {
-  var state = playing("@.")
-  screen = press(edit state, "?")
-  expect screen.contains("conger") and screen.contains("Press any key") and not screen.contains("…")
-  expect screen.contains("◇ dark end bulb") and screen.contains("That joins the level.")
-  expect press(edit state, "d").contains("@·")
 }
 
 test "quitting asks first if something would be lost" {
@@ -442,20 +349,6 @@ test "nothing is saved unasked, and a death leaves the save to continue" {
 
   expect die_in(edit state, then: "\r\r").contains("continue above The Adit")
   expect press(edit state, "c").contains("Saved.")
-}
-
-test "any keys can be pressed, on a screen of any size" (choices: List<u8>, columns: u8, rows: u8) {
-  keys = "wasddddeeg .n\rc?q".char_list()
-  var state = playing("@*o>\n.f.x\n!..p"), session = ui.Session.new((Int(columns), Int(rows)))
-  for choice in choices.first_items(40) {
-    _ = render(edit session, edit state, "{keys[choice % keys.size]}")
-  }
-}
-
-test "a bite stands out on the turn that it happens" {
-  var state = playing("@p")
-  expect press(edit state, ".").contains("The pike bites you!") and state.tone is :urgent
-  expect press(edit state, ".").contains("The pike bites you!") and state.tone is :stale
 }
 
 // She's near the top of one mine, and the file holds a save from the bottom of another.
@@ -951,73 +844,6 @@ test "beginning again in a mine, she's asked just when she hasn't retraced the s
     } else {
       expect screen.contains("Replace your save")
       expect press(edit state, "n").contains("Saving replaces") and Fs.files["save"] == kept
-    }
-  }
-}
-
-fn top_row_of(edit state: Game, columns: Int, keys: Str = "") -> Text {
-  var session = ui.Session.new((columns, 24))
-  render(edit session, edit state, keys).cut('\n').0
-}
-
-test "on a narrow screen, the level's number doesn't run into her bulbs" {
-  var state = Game { seed: 7 }
-  columns = each(55, 60)
-  row = top_row_of(edit state, columns, "n").pad_end(columns)
-  expect row.starts_with("Charge ████████░░ 150  Health 12/12  Clips 1  Bulbs 1 ")
-}
-
-test "the longest name doesn't run into her bulbs, or her glow" {
-  var hers = above(:bottom_gallery, mine: 7), state = Game {}
-  hers.pouch.bulbs = 9
-  state.enter(hers)
-  (columns, keys, shown) = each((72, "", "Bulbs 9 "), (79, "g", "glow "))
-  expect top_row_of(edit state, columns, keys).pad_end(columns).contains(shown)
-}
-
-test "at no width does a charge of 150 show as 1 or 15" {
-  var state = Game { seed: 7 }
-  _ = press(edit state, "n")
-  for columns in 0..=80 {
-    row = top_row_of(edit state, columns)
-    if row.words().get(2) is some(charge) { expect charge == "150" }
-  }
-}
-
-test "at every width, the top row has her true numbers, whole and apart, and then the level's" (
-  charge: Charge,
-  eel: world.Eel,
-  depth: Level,
-) {
-  set_time_limit(120s)
-  var level = world_of("@", charge)
-  level.eel = world.Eel { ..eel, cell: 0 }
-  var state = Game { scene: :diving(above(depth, mine: 7), Dive.new(level)) }
-  var session = ui.Session.new((80, 8))
-
-  filled = charge.ceil_div(20)
-  var hers: List<Text> = [
-    "Charge {"█".repeat(filled)}{"░".repeat(10 - filled)} {"{charge}".pad_end(3)}",
-    "  Health {"{eel.health}".pad_start(2)}/12",
-    "  Clips {eel.pouch.clips}",
-    "  Bulbs {eel.pouch.bulbs}",
-  ]
-  if eel.is_glowing { hers.push("  glow") }
-  name = " {depth.depth()} {depth.title}"
-
-  for columns in 0..=90 {
-    var expected = "", room = columns
-    for piece in hers {
-      room -= piece.char_count()
-      if room >= 0 { expected.add(piece) }
-    }
-
-    if room >= name.size { expected.add(name.pad_start(room)) }
-    session.resize((columns, 8))
-    screen = render(edit session, edit state, "")
-    expect screen.cut('\n').0 == expected.trim_end()
-    if columns >= 80 {
-      expect screen.starts_with(hers.join("")) and screen.contains("{name}\n")
     }
   }
 }
