@@ -10,8 +10,8 @@ import ./mishaps { FewLevels, Mishap, Progress, scribble }
 import ./pilot { joining_the_adit }
 import ./samples { above, having, joined_report, report }
 import ./view {
-  Visit, choosing_with, cut_string, in_file, key_for_gift, on_landing, playing, press, put_in_file,
-  at_first_checkpoint, swim_through, whole_string, words_of,
+  Visit, at_first_checkpoint, choosing_with, cut_string, in_file, key_for_gift, on_landing, playing,
+  press, put_in_file, swim_through, whole_string, words_of,
 }
 import ./world { Report }
 
