@@ -11,6 +11,7 @@ import ./expedition { Expedition }
 import ./gifts { Gifts }
 import ./mishaps { Mishap, scribble }
 import ./pilot { Manner, joining_the_adit }
+import ./samples { quit_question }
 
 with Env = FakeEnv.new(),
   Fs, Disk, FileInfo, FileControl = FakeDisk.new(),
@@ -19,6 +20,30 @@ with Env = FakeEnv.new(),
   Stdin = FakeStdin { input: [], stays_open: true },
   Stdout, Console = FakeStdout.new(),
   Terminal = FakeTerminal.new()
+
+// Where the game saves without --save.
+const usual_file = "lamplighter.json"
+
+// A test that calls main itself is run again with faults and damaged input. These scripts can't
+// bear that: with a key or a signal lost the game would rightly keep running, and with a file or an
+// argument damaged it would rightly end another way.
+fn run_game() -> u8 {
+  run_as_written()
+  main()
+}
+
+// Runs the game while something else happens, two seconds in.
+fn run_game_with<E>(meanwhile: concurrent fn() fails E) -> u8 {
+  (code, _) = tasks.all(
+    () => run_game(),
+    () => {
+      _ = tasks.sleep(2s)
+      meanwhile()
+    },
+  )
+
+  code
+}
 
 // Whether this text was ever on the screen. Only the cells that change are sent, so the output
 // itself may hold just pieces of it.
@@ -34,80 +59,72 @@ fn was_shown(text: Str) -> Bool {
 }
 
 test "q quits, the terminal is put back, and nothing is saved unasked" {
-  run_as_written()  // If the q were lost, the program would rightly keep running.
   Stdin.after(1s, "n")
   Stdin.after(2s, "qy")
-  expect main() == 0 and Terminal.mode is :normal
+  expect run_game() == 0 and Terminal.mode is :normal
   expect was_shown("Adit") and Fs.files.is_empty()
 }
 
 test "Ctrl-C isn't a success" {
-  run_as_written()
   Stdin.after(1s, "\x03")
-  expect main() == 130
+  expect run_game() == 130
 }
 
 test "Ctrl-C quits in the middle of a level without asking" {
-  run_as_written()
   Stdin.after(1s, "n")
   Stdin.after(2s, "\x03")
-  expect main() == 130 and was_shown("Adit") and not was_shown("lose")
+  expect run_game() == 130 and was_shown("Adit") and not was_shown(quit_question)
 }
 
 test "Ctrl-C quits on the gifts without asking or saving" {
-  run_as_written()
   Env.arguments = ["--seed", "7"]
   Stdin.after(1s, "n{joining_the_adit}")
   Stdin.after(2s, "\x03")
-  expect main() == 130 and was_shown("Choose a gift.")
-  expect not was_shown("Quit, and lose") and Fs.files.is_empty()
+  expect run_game() == 130 and was_shown("Choose a gift.")
+  expect not was_shown(quit_question) and Fs.files.is_empty()
 }
 
 test "the terminal is put back after SIGTERM" {
-  run_as_written()  // If the signal were lost, the program would rightly keep running.
   Signals.after(1s, :term)
-  _ = main()
+  _ = run_game()
   expect Terminal.mode is :normal and Signals.exit_signal == :term
 }
 
+// This ends the same way whatever fails, so it calls main itself.
 test "it says so if there's no terminal" {
   Terminal.attached = false
   expect main() == 1 and Log.lines.any(line => line.contains("can't use the terminal"))
 }
 
 test "c continues the expedition in the file that --save names" {
-  run_as_written()
   saves.save("mine.json", Expedition { ..Expedition.new(7), charge: 123 })
   Env.arguments = ["--save", "mine.json"]
   Stdin.after(1s, "c")
   Stdin.after(2s, "q")
-  expect main() == 0 and was_shown("123")
+  expect run_game() == 0 and was_shown("123")
 }
 
 test "a full disk is reported, and the game and the old save both survive" {
-  run_as_written()
-  saves.save("lamplighter.json", Expedition.new(7))
+  saves.save(usual_file, Expedition.new(7))
   Fs.free_bytes = 0
   Stdin.after(1s, "cs")
   Stdin.after(2s, "\r")
   Stdin.after(3s, "qy")
-  expect main() == 0 and was_shown("Couldn't save") and was_shown("shock")
-  expect saves.load("lamplighter.json") == Expedition.new(7)
+  expect run_game() == 0 and was_shown("Couldn't save") and was_shown("shock")
+  expect saves.load(usual_file) == Expedition.new(7)
 }
 
 test "a file that isn't a save is left alone" {
-  run_as_written()
-  Fs.files["lamplighter.json"] = copy scribble.bytes
-  expect main() == 1 and Fs.files["lamplighter.json"] == scribble
+  Fs.files[usual_file] = copy scribble.bytes
+  expect run_game() == 1 and Fs.files[usual_file] == scribble
   expect Log.lines.any(line => line.contains("isn't a saved expedition"))
 }
 
 test "a save that can't be opened isn't taken for no save" {
-  run_as_written()
-  saves.save("lamplighter.json", Expedition.new(7))
-  Fs.denied = ["lamplighter.json"]
+  saves.save(usual_file, Expedition.new(7))
+  Fs.denied = [usual_file]
   Stdin.after(1s, "q")
-  expect main() == 1 and Log.lines.any(line => line.contains("can't read the save"))
+  expect run_game() == 1 and Log.lines.any(line => line.contains("can't read the save"))
 }
 
 // The keys that play this level, and the expedition on the landing below it.
@@ -127,108 +144,87 @@ fn rehearse(start: Expedition, manner: Manner = :lamplighter) -> (Text, Expediti
 }
 
 test "an expedition that's saved and continued goes just as if she had never stopped" {
-  run_as_written()
   set_time_limit(120s)
   (first_keys, second) = rehearse(Expedition.new(7))
   (second_keys, third) = rehearse(second)
 
   Env.arguments = ["--seed", "7"]
   Stdin.after(1s, "n{first_keys}sq")
-  expect main() == 0 and saves.load("lamplighter.json") == second
+  expect run_game() == 0 and saves.load(usual_file) == second
 
   Env.arguments = []
   Stdin.after(1s, "c\r{second_keys}sq")
-  expect main() == 0 and saves.load("lamplighter.json") == third
+  expect run_game() == 0 and saves.load(usual_file) == third
 }
 
 test "when a full disk can't take her progress, q asks, and the old save is still there" {
-  run_as_written()
   (keys, _) = rehearse(Expedition.new(7))
-  saves.save("lamplighter.json", Expedition.new(7))
+  saves.save(usual_file, Expedition.new(7))
   Fs.free_bytes = 0
   Stdin.after(1s, "c\r{keys}sq")
   Stdin.after(2s, "y")
-  expect main() == 0 and was_shown("lose")
-  expect saves.load("lamplighter.json") == Expedition.new(7)
+  expect run_game() == 0 and was_shown(quit_question)
+  expect saves.load(usual_file) == Expedition.new(7)
 }
 
 test "a save that fails at its last step leaves her unsaved, though the file shows it" {
-  run_as_written()
   (keys, next) = rehearse(Expedition.new(7))
-  saves.save("lamplighter.json", Expedition.new(7))
+  saves.save(usual_file, Expedition.new(7))
   Fs.syncs_before_failure = 1
   Stdin.after(1s, "c\r{keys}sq")
   Stdin.after(2s, "y")
-  expect main() == 0 and was_shown("lose") and saves.load("lamplighter.json") == next
-}
-
-// Runs the game while something else happens, two seconds in.
-fn main_with<E>(meanwhile: concurrent fn() fails E) -> u8 {
-  (code, _) = tasks.all(
-    () => main(),
-    () => {
-      _ = tasks.sleep(2s)
-      meanwhile()
-    },
-  )
-
-  code
+  expect run_game() == 0 and was_shown(quit_question) and saves.load(usual_file) == next
 }
 
 test "when another game has saved over her expedition, q asks" {
-  run_as_written()
-  saves.save("lamplighter.json", Expedition.new(7))
+  saves.save(usual_file, Expedition.new(7))
   Stdin.after(1s, "c")
   Stdin.after(3s, "q")
   Stdin.after(4s, "n")
   Stdin.after(5s, "s")
   Stdin.after(6s, "yq")
-  expect main_with(
-    () => saves.save("lamplighter.json", Expedition.new(9), agreed: Expedition.new(7))
-  ) == 0
-  expect was_shown("lose") and was_shown("Replace your save above The Adit, in mine 9?")
-  expect saves.load("lamplighter.json") == Expedition.new(7)
+  expect run_game_with(() => saves.save(usual_file, Expedition.new(9), agreed: Expedition.new(7)))
+    == 0
+  expect was_shown(quit_question) and was_shown("Replace your save above The Adit, in mine 9?")
+  expect saves.load(usual_file) == Expedition.new(7)
 }
 
 test "whatever becomes of the file, q asks just when it doesn't hold her expedition" (
   hers: Expedition,
   happenings: List<Mishap>,
 ) {
-  run_as_written()
-  saves.save("lamplighter.json", hers)
-  kept = io.read("lamplighter.json")
+  saves.save(usual_file, hers)
+  kept = io.read(usual_file)
   Stdin.after(1s, each("c", "cs"))
 
   // Each mishap takes some time on the disk, and she quits after the last.
   quitting = 3s + 100ms * happenings.size
   Stdin.after(quitting, "q")
   Stdin.after(quitting + 1s, "y")
-  code = main_with(() => {
-    for mishap in happenings { mishap.befall("lamplighter.json", hers) }
+  code = run_game_with(() => {
+    for mishap in happenings { mishap.befall(usual_file, hers) }
   })
 
-  is_kept = Fs.files.get("lamplighter.json") == kept
-  expect code == 0 and was_shown("lose") == not is_kept
+  is_kept = Fs.files.get(usual_file) == kept
+  expect code == 0 and was_shown(quit_question) == not is_kept
 }
 
 test "a file that isn't a save is left alone, even if it turns up during the game" {
-  run_as_written()
-  saves.save("lamplighter.json", Expedition.new(7))
+  saves.save(usual_file, Expedition.new(7))
   Stdin.after(1s, "c")
   Stdin.after(3s, "s")
   Stdin.after(4s, "qy")
-  expect main_with(() => io.save("lamplighter.json", scribble)) == 0
-  expect Fs.files["lamplighter.json"] == scribble
+  expect run_game_with(() => io.save(usual_file, scribble)) == 0
+  expect Fs.files[usual_file] == scribble
   expect was_shown("Couldn't save") and was_shown("isn't a saved expedition")
 }
 
 test "the game starts without the save's folder, and can save once it's made" {
-  run_as_written()
   (keys, next) = rehearse(Expedition.new(7))
   Env.arguments = ["--seed", "7", "--save", "saves/eel.json"]
   Stdin.after(1s, "n{keys}s")
   Stdin.after(3s, "sq")
-  expect main_with(() => io.make_folders("saves")) == 0 and was_shown("Couldn't save")
+  expect run_game_with(() => io.make_folders("saves")) == 0 and was_shown("Couldn't save")
   expect saves.load("saves/eel.json") == next
 }
 
@@ -236,23 +232,21 @@ test "the game starts without the save's folder, and can save once it's made" {
 fn first_checkpoint() -> Expedition {
   Env.arguments = ["--seed", "7"]
   Stdin.after(1s, "n{joining_the_adit}1q")
-  expect main() == 0
-  saves.load("lamplighter.json") else panic("the gift wasn't saved")
+  expect run_game() == 0
+  saves.load(usual_file) else panic("the gift wasn't saved")
 }
 
 test "a gift saves in the usual file, and a fresh run continues from it" {
-  run_as_written()
   expect first_checkpoint().gifts == Gifts { thrift: 1 }
 
   Stdout.out.clear()
   Env.arguments = []
   Stdin.after(1s, "c")
   Stdin.after(2s, "q")
-  expect main() == 0 and was_shown("Gifts: 1 Thrift") and was_shown("Saved.")
+  expect run_game() == 0 and was_shown("Gifts: 1 Thrift") and was_shown("Saved.")
 }
 
 test "without the save's folder she keeps her gift, and s or her next gift saves once it's made" {
-  run_as_written()
   set_time_limit(120s)
   second = first_checkpoint()
   (keys, third) = rehearse(second, :joiner)
@@ -265,9 +259,9 @@ test "without the save's folder she keeps her gift, and s or her next gift saves
   Stdin.after(1s, "q")
   Stdin.after(1500ms, "n")
   Stdin.after(3s, "{later_keys}q")
-  code = main_with(() => {
+  code = run_game_with(() => {
     expect was_shown(`Couldn't save: "no/eel.json": no such file or folder`)
-    expect was_shown("Gifts: 1 Thrift") and was_shown("Quit, and lose") and not was_shown("Saved.")
+    expect was_shown("Gifts: 1 Thrift") and was_shown(quit_question) and not was_shown("Saved.")
     io.make_folders("no")
   })
 
@@ -275,83 +269,78 @@ test "without the save's folder she keeps her gift, and s or her next gift saves
 }
 
 test "once a later try gets as far as the question, the landing says what saving would replace" {
-  run_as_written()
   other = Expedition { ..first_checkpoint(), seed: 8 }
   Stdout.out.clear()
   Env.arguments = ["--seed", "7", "--save", "no/eel.json"]
   Stdin.after(1s, "n{joining_the_adit}1")
   for index, key in ["s", "n", "q", "y"] { Stdin.after(3s + 1s * index, key) }
-  code = main_with(() => {
+  code = run_game_with(() => {
     expect was_shown("Couldn't save")
     io.make_folders("no")
     saves.save("no/eel.json", other)
   })
 
   expect code == 0 and was_shown("Saving replaces your save above The Pump Rooms, in mine 8.")
-  expect was_shown("Quit, and lose") and saves.load("no/eel.json") == other
+  expect was_shown(quit_question) and saves.load("no/eel.json") == other
 }
 
 test "while another game is stuck in its turn to save, s gives up, and the keys work again" {
-  run_as_written()
-  saves.save("lamplighter.json", Expedition.new(7))
+  saves.save(usual_file, Expedition.new(7))
   Stdin.after(1s, "c")
   Stdin.after(3s, "s")
   Stdin.after(7s, "?")
   Stdin.after(7500ms, ".q")
   Stdin.after(10s, "nsq")
-  code = main_with(() => {
+  code = run_game_with(() => {
     _ = tasks.all(
-      () => io.update("lamplighter.json", held => {
+      () => io.update(usual_file, held => {
         _ = tasks.sleep(7s)
         copy held else panic("there's no save")
       }),
       () => {
         _ = tasks.sleep(6s)
         expect was_shown("Couldn't save: another game is saving to this file, so try again")
-        expect was_shown("Press any key") and was_shown("Quit, and lose")
+        expect was_shown("Press any key") and was_shown(quit_question)
       },
     )
   })
 
   // The last q didn't ask, so she was saved.
-  expect code == 0 and saves.load("lamplighter.json") == Expedition.new(7)
+  expect code == 0 and saves.load(usual_file) == Expedition.new(7)
 }
 
 fn put_pipe_at_save(is_linked: Bool) {
-  io.remove("lamplighter.json")
+  io.remove(usual_file)
   if is_linked {
     file_details.make_pipe("pipe", 0o644)
-    file_details.make_symlink("pipe", "lamplighter.json")
+    file_details.make_symlink("pipe", usual_file)
   } else {
-    file_details.make_pipe("lamplighter.json", 0o644)
+    file_details.make_pipe(usual_file, 0o644)
   }
 }
 
 test "the game won't start on a pipe, or a link to one" {
-  run_as_written()
   put_pipe_at_save(is_linked: each(false, true))
-  expect main() == 1
-  expect Log.lines.any(line => line.contains("lamplighter.json") and line.contains("ordinary file"))
+  expect run_game() == 1
+  expect Log.lines.any(line => line.contains(usual_file) and line.contains("ordinary file"))
 }
 
 test "if the file becomes a pipe, she plays on unsaved, and the pipe stays" {
-  run_as_written()
-  saves.save("lamplighter.json", Expedition.new(7))
+  saves.save(usual_file, Expedition.new(7))
   is_linked = each(false, true)
   Stdin.after(1s, "c")
   for index, keys in ["s", "?", ".q", "n\r", "qy"] { Stdin.after(3s + 1s * index, keys) }
-  expect main_with(() => put_pipe_at_save(is_linked)) == 0
+  expect run_game_with(() => put_pipe_at_save(is_linked)) == 0
   expect was_shown("Couldn't save: the file isn't a saved expedition now")
-  expect was_shown("Press any key") and was_shown("Quit, and lose") and was_shown("space shock")
-  expect io.stat("lamplighter.json")?.kind == :pipe
+  expect was_shown("Press any key") and was_shown(quit_question) and was_shown("space shock")
+  expect io.stat(usual_file)?.kind == :pipe
 }
 
 test "a link to an ordinary file is continued from, and saved through" {
-  run_as_written()
   saves.save("real.json", Expedition.new(7))
-  file_details.make_symlink("real.json", "lamplighter.json")
+  file_details.make_symlink("real.json", usual_file)
   Stdin.after(1s, "c\r{joining_the_adit}1q")
-  expect main() == 0 and saves.load("real.json")?.gifts == Gifts { thrift: 1 }
+  expect run_game() == 0 and saves.load("real.json")?.gifts == Gifts { thrift: 1 }
 }
 
 // A good save, padded with spaces.
@@ -360,29 +349,26 @@ fn save_of_size(size: Size) -> List<u8> {
 }
 
 test "a save of 65,536 bytes is offered on the title" {
-  run_as_written()
-  Fs.files["lamplighter.json"] = save_of_size(65_536)
+  Fs.files[usual_file] = save_of_size(65_536)
   Stdin.after(1s, "q")
-  expect main() == 0 and was_shown("continue above The Adit")
+  expect run_game() == 0 and was_shown("continue above The Adit")
 }
 
 test "a file of 65,537 bytes isn't a save" {
-  run_as_written()
-  Fs.files["lamplighter.json"] = save_of_size(65_537)
+  Fs.files[usual_file] = save_of_size(65_537)
   Stdin.after(1s, "q")
-  expect main() == 1 and Log.lines.any(line => line.contains("isn't a saved expedition"))
+  expect run_game() == 1 and Log.lines.any(line => line.contains("isn't a saved expedition"))
 }
 
 test "a file that grows to 65,537 bytes during the game is left alone, and q asks" {
-  run_as_written()
-  saves.save("lamplighter.json", Expedition.new(7))
+  saves.save(usual_file, Expedition.new(7))
   Stdin.after(1s, "c")
   tries_saving = each(false, true)
   if tries_saving { Stdin.after(3s, "s") }
   Stdin.after(4s, "q")
   Stdin.after(5s, "y")
-  expect main_with(() => io.save("lamplighter.json", save_of_size(65_537))) == 0
-  expect Fs.files["lamplighter.json"] == save_of_size(65_537) and was_shown("lose")
+  expect run_game_with(() => io.save(usual_file, save_of_size(65_537))) == 0
+  expect Fs.files[usual_file] == save_of_size(65_537) and was_shown(quit_question)
   if tries_saving {
     expect was_shown("Couldn't save: the file isn't a saved expedition")
   }

@@ -1,9 +1,11 @@
-// Log book rows and expeditions for the tests to start from.
+// The log book rows, expeditions and words that several files of tests use.
 import ./expedition { Expedition }
 import ./gifts { Gifts }
 import ./levels { Level }
 import ./power { Charge }
 import ./world { Report }
+
+pub const quit_question = "Quit, and lose what you've done since you last saved?"
 
 pub const report = Report { turns: 90, fish_eaten: 3, bulbs_lit: 5, bulb_count: 12 }
 

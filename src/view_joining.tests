@@ -6,7 +6,7 @@ import ./game { Ending, Game }
 import ./gifts { Gift, Gifts }
 import ./levels { Level }
 import ./pilot { swim }
-import ./samples { above, report }
+import ./samples { above, quit_question, report }
 import ./sketch { world_of }
 import ./view {
   Visit, choosing_with, cut_string, die_in, in_file, key_for_gift, log_rows_marked, playing, press,
@@ -84,7 +84,7 @@ test "in mine 7, she mends the string, joins The Adit and takes a gift" {
   gifts_page = press(edit state, "{swim("east 17, south 10, east 1, south 3")}e")
   expect gifts_page.contains("You joined The Adit. Choose a gift.")
   expect press(edit state, "s\r4") == gifts_page and Fs.files.is_empty()
-  expect press(edit state, "q").contains("Quit, and lose") and press(edit state, "n") == gifts_page
+  expect press(edit state, "q").contains(quit_question) and press(edit state, "n") == gifts_page
 
   screen = press(edit state, "1")
   expect words_of(screen).contains(" 130 Health") and screen.contains("Gifts: 1 Thrift\n")

@@ -8,7 +8,7 @@ import ./gifts { Gift, Gifts }
 import ./levels { Level }
 import ./mishaps { FewLevels, Mishap, Progress, scribble }
 import ./pilot { joining_the_adit }
-import ./samples { above, having, joined_report, report }
+import ./samples { above, having, joined_report, quit_question, report }
 import ./view {
   Visit, at_first_checkpoint, choosing_with, cut_string, in_file, key_for_gift, on_landing, playing,
   press, put_in_file, swim_through, whole_string, words_of,
@@ -50,7 +50,7 @@ test "any key but y goes back to the landing, and does nothing else" {
   screen = press(edit state, each("sssss\r", "ss", "sq", "s?", "sY", "s\x1b[B"))
   expect screen.contains("You rest on a landing above The Pump Rooms.")
   expect in_file() == above(:bottom_gallery, mine: 3)
-  expect press(edit state, "q").contains("Quit, and lose")
+  expect press(edit state, "q").contains(quit_question)
 }
 
 test "y agrees only to the save that was asked about" {
@@ -93,7 +93,7 @@ test "a gift asks before it replaces a save that matters, and she keeps it whate
     expect state.scene is :landing(next) and in_file() == next
   } else {
     expect screen.contains("Gifts: 1 Thrift Saving replaces {named}.") and in_file() == held
-    expect press(edit state, "q").contains("Quit, and lose")
+    expect press(edit state, "q").contains(quit_question)
   }
 }
 

@@ -9,7 +9,7 @@ import ./gifts { Gifts }
 import ./levels { Level }
 import ./mishaps { scribble }
 import ./pilot { joining_the_adit }
-import ./samples { above, having }
+import ./samples { above, having, quit_question }
 import ./view {
   at_first_checkpoint, choosing_with, cut_string, die_in, in_file, log_rows_marked, playing, press,
   put_in_file, quits_after, swim_through, whole_string, words_of,
@@ -48,7 +48,7 @@ test "below a level that isn't joined, saving is still up to s" {
   kept = io.read("save")
   landing = swim_through(edit state, cut_string)
   expect landing.contains("Saving replaces your save above The Pump Rooms, in mine 7.")
-  expect press(edit state, "q").contains("Quit, and lose") and Fs.files["save"] == kept
+  expect press(edit state, "q").contains(quit_question) and Fs.files["save"] == kept
   expect press(edit state, "ns").contains("Saved.") and in_file()?.level() == Level.ore_chutes
 }
 
@@ -114,7 +114,7 @@ test "a gift that can't be saved is still hers, and she's unsaved until s works"
   Fs.free_bytes = 0
   var state = choosing_with(Gifts {})
   expect words_of(press(edit state, "1")).contains("Gifts: 1 Thrift Couldn't save")
-  expect press(edit state, "q").contains("Quit, and lose") and in_file() == Expedition.new(7)
+  expect press(edit state, "q").contains(quit_question) and in_file() == Expedition.new(7)
 
   Fs.free_bytes = 1_000_000
   expect press(edit state, "n").contains("Couldn't save") and in_file() == Expedition.new(7)
