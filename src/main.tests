@@ -9,9 +9,10 @@ import extra/tui
 import ./dive { Dive }
 import ./expedition { Expedition }
 import ./gifts { Gifts }
+import ./grid
 import ./mishaps { Mishap, scribble }
-import ./pilot { Manner, joining_the_adit }
-import ./samples { quit_question }
+import ./pilot { Manner, joining_the_adit, swim }
+import ./samples { above, quit_question }
 
 with Env = FakeEnv.new(),
   Fs, Disk, FileInfo, FileControl = FakeDisk.new(),
@@ -58,6 +59,28 @@ fn was_shown(text: Str) -> Bool {
   false
 }
 
+fn screen_now() -> tui.Frame {
+  var screen = tui.Pane.new(80, 24, 0)
+  _ = screen.push(Stdout.out)
+  screen.frame(0)
+}
+
+// Runs the game, and returns the screen that these keys bring up.
+fn screen_after(keys: Str) -> tui.Frame {
+  Stdout.out.clear()
+  Stdin.after(1s, keys)
+  Stdin.after(3s, "\x03")
+  (_, screen) = tasks.all(
+    () => run_game(),
+    () => {
+      _ = tasks.sleep(2s)
+      screen_now()
+    },
+  )
+
+  screen
+}
+
 test "q quits, the terminal is put back, and nothing is saved unasked" {
   Stdin.after(1s, "n")
   Stdin.after(2s, "qy")
@@ -84,6 +107,26 @@ test "Ctrl-C quits on the gifts without asking or saving" {
   expect not was_shown(quit_question) and Fs.files.is_empty()
 }
 
+test "a key with Ctrl answers neither question, and Ctrl-C then leaves the file as it was" {
+  saves.save(usual_file, above(:pump_rooms, mine: 8))
+  kept = io.read(usual_file)
+  (ctrl_y, ctrl_n) = ("\x19", "\x0e")
+  Env.arguments = ["--seed", "7"]
+  Stdin.after(500ms, "n{joining_the_adit}1")
+  Stdin.after(1s, ctrl_y)
+  Stdin.after(1500ms, ctrl_n)
+  Stdin.after(3s, "nq")
+  Stdin.after(4s, ctrl_y)
+  Stdin.after(6s, "\x03")
+  code = run_game_with(() => {
+    expect screen_now().text().contains("Replace your save above The Pump Rooms, in mine 8?")
+    _ = tasks.sleep(3s)
+    expect screen_now().text().contains(quit_question)
+  })
+
+  expect code == 130 and Fs.files[usual_file] == kept
+}
+
 test "the terminal is put back after SIGTERM" {
   Signals.after(1s, :term)
   _ = run_game()
@@ -94,6 +137,40 @@ test "the terminal is put back after SIGTERM" {
 test "it says so if there's no terminal" {
   Terminal.attached = false
   expect main() == 1 and Log.lines.any(line => line.contains("can't use the terminal"))
+}
+
+test "a seed that's no mine's, or a folder for a save, is refused, and no file is made" {
+  (option, value, code, message) = each<(Str, Str, u8, Str)>(
+    ("--seed", "4294967296", 2, "--seed must be from 0 to 4294967295"),
+    ("--seed", "abc", 2, "--seed has to be an integer"),
+    ("--save", "d", 1, "it's a folder"),
+  )
+  io.make_folders("d")
+  Env.arguments = [option, value]
+  expect run_game() == code and Log.lines.any(line => line.contains(message))
+  expect Fs.files.is_empty()
+}
+
+// The map is below the top row.
+fn map_backgrounds(screen: tui.Frame) -> List<tui.Color> {
+  var backgrounds = List<tui.Color>()
+  for row in screen.runs()[1..=grid.rows] {
+    for run in row { _ = backgrounds.push_unique(run.style.background) }
+  }
+
+  backgrounds
+}
+
+test "with 16 colors the screen has the same text, but the lit water isn't tinted" {
+  keys = "n{swim("north 2")}"
+  Env.arguments = ["--seed", "7"]
+  Env.vars["TERM"] = "xterm"
+  plain = screen_after(keys)
+  Env.vars["COLORTERM"] = "truecolor"
+  tinted = screen_after(keys)
+
+  expect plain.text().contains("lights 7 bulbs") and plain.text() == tinted.text()
+  expect map_backgrounds(plain).size == 1 and map_backgrounds(tinted).size > 1
 }
 
 test "c continues the expedition in the file that --save names" {

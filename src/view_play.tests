@@ -5,8 +5,10 @@ import ./creatures { Creature }
 import ./dive { Dive }
 import ./expedition { Expedition }
 import ./game { Game }
+import ./pilot { swim }
+import ./pouch { Pouch }
 import ./sketch { at, world_of }
-import ./view { die_in, playing, press, render, screen_after, swim_through, words_of }
+import ./view { die_in, playing, press, put_in_file, render, screen_after, swim_through, words_of }
 
 with Fs, Disk, FileInfo, FileControl = FakeDisk.new()
 
@@ -46,7 +48,7 @@ test "after a death the level stays on the screen until Enter" {
   expect press(edit state, "\r").contains("A catfish put out your light.")
 }
 
-// Keys
+// Swimming, glowing and shocking
 
 test "the arrows, WASD and hjkl all swim" {
   expect screen_after(">@...", each("\x1b[C", "d", "l")).contains("▼·@·")
@@ -55,6 +57,31 @@ test "the arrows, WASD and hjkl all swim" {
 test "g makes her glow, which shows more and costs charge" {
   screen = screen_after("@...>", "g")
   expect screen.contains("@···▼") and screen.contains("█████░░░░░ 99") and screen.contains("glow  ")
+}
+
+test "her glow goes out with her charge, and she can't start another" {
+  put_in_file(Expedition { ..Expedition.new(7), charge: 2 })
+  var state = Game {}
+  expect words_of(press(edit state, "c\rg")).contains(" 1 Health 12/12 Clips 1 Bulbs 1 glow 1 The")
+  expect words_of(press(edit state, ".")).contains(" 0 Health 12/12 Clips 1 Bulbs 1 glow 1 The")
+
+  screen = press(edit state, ".")
+  expect words_of(screen).contains(" 0 Health 12/12 Clips 1 Bulbs 1 1 The Adit")
+  expect screen.contains("Your charge is gone, and your glow with it.")
+  expect press(edit state, "g").contains("You have no charge to glow with.")
+}
+
+test "in the dark she doesn't see a cell that's behind two rocks that meet at a corner" {
+  var state = Game { seed: 121 }
+  rows = press(edit state, "n{swim("east 1, south 3")}")
+    .lines()
+    .map(line => line.pad_end(80).char_list())
+  row = rows.find_where(cells => cells.has('@')) else panic("she isn't on the screen")
+  column = rows[row].find('@') else panic("she isn't in her row")
+  around = rows[row - 1..=row + 1].map(
+    cells => cells[column - 1..=column + 1].map(cell => "{cell}").join("")
+  )
+  expect around == ["··f", "·@▒", "·▒ "]
 }
 
 test "Space shocks" {
@@ -89,6 +116,18 @@ test "a pulse that she's too weak for says what the string needs" {
 test "a break says how to mend it, and the pouch is counted" {
   expect screen_after("@x", "d").contains("splice it with a clip")
   expect screen_after("@x!", "ded").contains("Clips 1  Bulbs 3")
+}
+
+test "full of charge she gains none from a fish, and with no spare she can't mend a blown bulb" {
+  put_in_file(Expedition { ..Expedition.new(7), charge: 200, pouch: Pouch { clips: 1, bulbs: 0 } })
+  var state = Game {}
+  var screen = press(edit state, "c\r{swim("east 11, south 1, east 10, north 1, east 7")}")
+  expect screen.contains("You swallow a fish, but you can hold no more charge.")
+  expect words_of(screen).contains(" 200 Health")
+
+  screen = press(edit state, "e")
+  expect screen.contains("You have no spare bulb.")
+  expect screen.contains("A blown bulb breaks the string here.")
 }
 
 // The news and the help
