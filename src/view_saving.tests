@@ -71,6 +71,20 @@ test "neither continuing nor coming home saves" {
   expect Fs.files["save"] == kept
 }
 
+test "the warning of a failed save ends when she swims on, but that landing stays unsaved" {
+  var state = Game {}
+  _ = continue_from(edit state, Expedition.new(7))
+  Fs.free_bytes = 0
+  expect press(edit state, "s").contains("Couldn't save")
+
+  next = swim_through(edit state, cut_string)
+  expect next.contains("Saving replaces") and not next.contains("Couldn't save")
+
+  again = die_in(edit state, then: "\r\rc")
+  expect again.contains("Not saved yet.") and not again.contains("Couldn't save")
+  expect press(edit state, "q").contains(quit_question)
+}
+
 // Saving at a gift
 
 test "in mine 7, her first gift saves, q quits at once, and c brings back the same landing" {
