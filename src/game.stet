@@ -1,10 +1,9 @@
 // The state of the interface, and what the player can do to it.
-import io
 import ./dive { Dive }
 import ./expedition { Expedition, Offer }
 import ./gifts { Gift, Gifts }
 import ./narration
-import ./saves { NeedsConsent, NoTurn, NotASave }
+import ./saves { NeedsConsent, Writer }
 import ./world { Action, Fate, Report }
 
 // `reports` has an entry for each level that she entered, and `fate` is how the last one ended.
@@ -39,17 +38,17 @@ pub data Game {
 }
 
 pub fn Game.enter(edit self, take expedition: Expedition) {
-  @report(narration.arrival(expedition.level()))
+  @announce(narration.arrival(expedition.level()))
   @scene = :diving(expedition, Dive.new(expedition.enter()))
 }
 
 pub fn Game.act(edit self, action: Action) {
   :diving(_, current) = edit @scene else return
   if current.fate() is not none { return }
-  events = current.act(action) catch refusal { return @report(narration.explain(refusal)) }
+  events = current.act(action) catch refusal { return @announce(narration.explain(refusal)) }
   is_through = current.fate() is some(:got_through)
   @tone = :stale
-  if not events.is_empty() { @report(events.map(narration.tell).join(" ")) }
+  if not events.is_empty() { @announce(events.map(narration.tell).join(" ")) }
   if events.any(event => event is :bitten(_)) { @tone = :urgent }
 
   // After a death the level stays on the screen, so that the player can see what happened.
@@ -87,16 +86,12 @@ pub fn Game.leave_level(edit self) {
     }
   }
 
-  @report("")
+  @announce("")
 }
 
 // A gift is a checkpoint. She's on the landing before the save is tried, so she keeps the gift
 // whether it's written, fails or has to ask first.
-pub fn Game.choose(
-  edit self,
-  gift: Gift,
-  write: fn(Expedition, Expedition?) fails io.Error | NotASave | NeedsConsent | NoTurn,
-) {
+pub fn Game.choose(edit self, gift: Gift, write: Writer) {
   // A gift that she takes brings her to its landing, and tries to save, whatever comes of that.
   claim if old @scene is :choosing(offer) and offer.accept(gift) is some(next) {
     @scene is :landing(shown) and shown == next and write_with(expedition: next) called
@@ -112,23 +107,19 @@ pub fn Game.choose(
   }
 
   :choosing(offer) = @scene else return
-  next = offer.accept(gift) else return @report(narration.no_more_of(gift))
+  next = offer.accept(gift) else return @announce(narration.no_more_of(gift))
   @resume(next)
   @save(next, write)
 }
 
 pub fn Game.resume(edit self, take expedition: Expedition) {
   @scene = :landing(expedition)
-  @report("")
+  @announce("")
 }
 
 // Saves, or asks first. If the question is already up, this is her yes to it.
 // The game goes on after a failure, so that the player can make room and try again.
-pub fn Game.save(
-  edit self,
-  expedition: Expedition,
-  write: fn(Expedition, Expedition?) fails io.Error | NotASave | NeedsConsent | NoTurn,
-) {
+pub fn Game.save(edit self, expedition: Expedition, write: Writer) {
   // A question clears any earlier failure, and changes nothing else. Otherwise it counts as saved
   // just when it has been written.
   claim if @interruption is some(:confirming_save(held)) {
@@ -155,7 +146,7 @@ pub fn Game.save(
   }
 
   @failed_save = none
-  @report("")
+  @announce("")
   agreed = if @interruption.take() is some(:confirming_save(held)) { some(held) } else { none }
   write_with(write, expedition, agreed) catch e {
     if e is NeedsConsent(refusal) {
@@ -164,16 +155,12 @@ pub fn Game.save(
     }
 
     @failed_save = expedition
-    @report("Couldn't save: {e}")
+    @announce("Couldn't save: {e}")
   }
 }
 
 // A claim can't name the calls of a parameter, so it names these.
-fn write_with(
-  write: fn(Expedition, Expedition?) fails io.Error | NotASave | NeedsConsent | NoTurn,
-  expedition: Expedition,
-  agreed: Expedition?,
-) {
+fn write_with(write: Writer, expedition: Expedition, agreed: Expedition?) {
   write(expedition, agreed)
 }
 
@@ -204,4 +191,4 @@ pub fn Game.has_unsaved_progress(self, in_file: Expedition?) -> Bool {
   }
 }
 
-fn Game.report(edit self, news: Str) { (@news, @tone) = (news, :fresh) }
+fn Game.announce(edit self, news: Str) { (@news, @tone) = (news, :fresh) }

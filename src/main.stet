@@ -35,7 +35,7 @@ fn play(edit state: Game, save_file: Path) -> ui.Ending {
         edit draft,
         // A file that can no longer be read keeps nothing for her, so she counts as unsaved.
         load: () => saves.load(save_file) catch _ { none },
-        save: (expedition, agreed) => saves.save(save_file, expedition, agreed),
+        write: (expedition, agreed) => saves.save(save_file, expedition, agreed),
       )
     })
   })

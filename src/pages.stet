@@ -1,5 +1,4 @@
 // The screens before, between and after the levels.
-import io
 import extra/term_ui as ui
 import extra/tui { Run, Style }
 import ./chart
@@ -7,7 +6,7 @@ import ./expedition { Expedition }
 import ./game { Ending, Game }
 import ./gifts { Gift, Gifts }
 import ./levels { Level }
-import ./saves { NeedsConsent, NoTurn, NotASave }
+import ./saves { Writer }
 import ./widgets { accent, alarm, electric, faded, key_line, page, plain }
 import ./world { Report }
 
@@ -46,11 +45,7 @@ table key_for(gift: Gift) -> Char {
 }
 
 // `above` is the expedition as it was at the top of the level that she has joined.
-pub fn gift_choice(
-  edit state: Game,
-  above: Expedition,
-  save: fn(Expedition, Expedition?) fails io.Error | NotASave | NeedsConsent | NoTurn,
-) {
+pub fn gift_choice(edit state: Game, above: Expedition, write: Writer) {
   page(() => {
     ui.label("You joined {above.level().title}. Choose a gift.", style: accent, align: :center)
     ui.column(() => {
@@ -71,7 +66,7 @@ pub fn gift_choice(
   })
 
   for gift in Gift.all {
-    if ui.is_pressed(:char(key_for(gift))) { state.choose(gift, save) }
+    if ui.is_pressed(:char(key_for(gift))) { state.choose(gift, write) }
   }
 }
 
@@ -80,12 +75,7 @@ fn gift_row(key: Char, name: Str, now: Str, next: Str, style: Style) {
   ui.styled_text([Run { text: "{key}  ", style: accent }, Run { text: row, style }], align: :center)
 }
 
-pub fn landing(
-  edit state: Game,
-  next: Expedition,
-  in_file: Expedition?,
-  save: fn(Expedition, Expedition?) fails io.Error | NotASave | NeedsConsent | NoTurn,
-) {
+pub fn landing(edit state: Game, next: Expedition, in_file: Expedition?, write: Writer) {
   page(() => {
     ui.label("You rest on a landing above {next.level().title}.", style: accent, align: :center)
     log_book(next.finished)
@@ -100,7 +90,7 @@ pub fn landing(
     key_line([("s", "save"), ("enter", "swim on"), ("q", "quit")])
   })
 
-  if ui.is_pressed(:char('s')) { state.save(next, save) }
+  if ui.is_pressed(:char('s')) { state.save(next, write) }
   if ui.is_pressed(:enter) { state.enter(next) }
 }
 

@@ -31,6 +31,10 @@ pub NoTurn is Shown {
   fn text(self) -> LogLine { "another game is saving to this file, so try again" }
 }
 
+// `save`, with its path filled in. It takes her expedition, and any save that she has agreed to
+// lose.
+pub type Writer = fn(Expedition, Expedition?) fails io.Error | NotASave | NeedsConsent | NoTurn
+
 // A save sleeps only while it waits for its turn, so this ends just that wait. `tasks.limit_waits`
 // would also fail a save that has its turn, on a slow disk or in the game that was stopped.
 type Patience { deadline: MonotonicTime, has_run_out: Bool = false }

@@ -1,5 +1,4 @@
 // What the screen shows, and what each key does.
-import io
 import extra/term_ui as ui
 import extra/tui { Key, Run, Style }
 import ./chart
@@ -10,7 +9,7 @@ import ./help
 import ./levels { Level }
 import ./narration
 import ./pages
-import ./saves { NeedsConsent, NoTurn, NotASave }
+import ./saves { Writer }
 import ./widgets { accent, alarm, electric, faded, key_line, plain }
 import ./world { Action }
 
@@ -42,20 +41,15 @@ table news_style(tone: Tone) -> Style {
   :urgent => alarm
 }
 
-// `load` gives what the save file holds now. `save` takes her expedition, and any save that she
-// has agreed to lose.
-pub fn show(
-  edit state: Game,
-  load: fn() -> Expedition?,
-  save: fn(Expedition, Expedition?) fails io.Error | NotASave | NeedsConsent | NoTurn,
-) {
+// `load` gives what the save file holds now.
+pub fn show(edit state: Game, load: fn() -> Expedition?, write: Writer) {
   // This comes first, so that no key reaches the scene behind an interruption.
   ui.intercept_keys(event => {
     interruption = state.interruption else return false
     if event is :key(_, :ctrl) { return false }
     is_yes = event is :key(:char('y'), :plain)
     if interruption is :confirming_save(_) and is_yes and state.scene is :landing(next) {
-      state.save(next, save)
+      state.save(next, write)
       return true
     }
 
@@ -70,8 +64,8 @@ pub fn show(
     _ if state.interruption is some(:confirming_save(held)) => pages.save_question(held)
     :title => pages.title(edit state, load())
     :diving(expedition, current) => level(edit state, expedition.level(), current)
-    :choosing(offer) => pages.gift_choice(edit state, offer.above, save)
-    :landing(next) => pages.landing(edit state, next, load(), save)
+    :choosing(offer) => pages.gift_choice(edit state, offer.above, write)
+    :landing(next) => pages.landing(edit state, next, load(), write)
     :ended(ending) => pages.ending(edit state, ending)
   })
 

@@ -1,6 +1,7 @@
 // Helpers that play the game through the view, in a Session, which needs no terminal. The tests are
 // beside this file, by subject: view_play, view_top_row, view_joining, view_saving and
 // view_replacing. Each of those provides a fake disk, where the save file is named "save".
+import io
 import json
 import ./gifts { Gift, Gifts }
 import ./pilot { joining_the_adit }
