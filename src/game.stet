@@ -101,9 +101,7 @@ pub fn Game.choose(edit self, gift: Gift, write: Writer) {
 
   // It saves nothing but that landing, and taking a gift isn't a yes to losing a save.
   claim before write_with(_, written, agreed) {
-    old @scene is :choosing(offer)
-      and offer.accept(gift) == written
-      and (agreed is none or old @interruption is some(:confirming_save(_)))
+    old @scene is :choosing(offer) and offer.accept(gift) == written and agreed is none
   }
 
   :choosing(offer) = @scene else return
@@ -117,9 +115,12 @@ pub fn Game.resume(edit self, take expedition: Expedition) {
   @announce("")
 }
 
-// Saves, or asks first. If the question is already up, this is her yes to it.
+// Saves, or asks first. `agreed` is the save that she has just said yes to losing, if any.
 // The game goes on after a failure, so that the player can make room and try again.
-pub fn Game.save(edit self, expedition: Expedition, write: Writer) {
+pub fn Game.save(edit self, expedition: Expedition, write: Writer, agreed: Expedition? = none) {
+  // She can agree to lose only the save that the question is about.
+  proved require if agreed is some(held) { @interruption == :confirming_save(held) }
+
   // A question clears any earlier failure, and changes nothing else. Otherwise it counts as saved
   // just when it has been written.
   claim if @interruption is some(:confirming_save(held)) {
@@ -139,15 +140,11 @@ pub fn Game.save(edit self, expedition: Expedition, write: Writer) {
 
   claim write_with(expedition: expedition) called
   claim identical(@scene, old @scene)
-
-  // She agrees to lose only the save that the question is about.
-  claim before write_with(_, _, agreed) {
-    if agreed is some(held) { old @interruption == :confirming_save(held) }
-  }
+  claim before write_with(_, _, passed_on) { passed_on == agreed }
 
   @failed_save = none
   @announce("")
-  agreed = if @interruption.take() is some(:confirming_save(held)) { some(held) } else { none }
+  @interruption = none
   write_with(write, expedition, agreed) catch e {
     if e is NeedsConsent(refusal) {
       @interruption = :confirming_save(refusal.held)

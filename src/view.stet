@@ -48,8 +48,8 @@ pub fn show(edit state: Game, load: fn() -> Expedition?, write: Writer) {
     interruption = state.interruption else return false
     if event is :key(_, :ctrl) { return false }
     is_yes = event is :key(:char('y'), :plain)
-    if interruption is :confirming_save(_) and is_yes and state.scene is :landing(next) {
-      state.save(next, write)
+    if interruption is :confirming_save(held) and is_yes and state.scene is :landing(next) {
+      state.save(next, write, agreed: held)
       return true
     }
 
