@@ -23,6 +23,15 @@ pub type Interruption = help | confirming_quit | confirming_save(Expedition)
 
 pub type Tone = stale | fresh | urgent
 
+// Her latest try at saving, which failed.
+pub data FailedSave {
+  // The file may show it, and yet not keep it. So it counts as unsaved until her next try, even if
+  // she dies and continues it.
+  expedition: Expedition,
+  // What the landing says of the failure. It's none once she has swum on.
+  warning: Text?,
+}
+
 pub data Game {
   scene: Scene = :title,
   interruption: Interruption? = none,
@@ -30,14 +39,15 @@ pub data Game {
   seed: u32? = none,
   // A terminal with only 16 colors has none dark enough to draw over.
   tints_water: Bool = true,
-  // What the last save tried to write, if it failed. The file may show it, and yet not keep it.
-  failed_save: Expedition? = none,
-  // The last thing that happened. It stays on the screen, faded, until something else does.
+  failed_save: FailedSave? = none,
+  // The last thing that happened in a level, or on the gifts. In a level it stays on the screen,
+  // faded, until something else does.
   news: Text = "",
   tone: Tone = :stale,
 }
 
 pub fn Game.enter(edit self, take expedition: Expedition) {
+  if edit @failed_save is some(failure) { failure.warning = none }
   @announce(narration.arrival(expedition.level()))
   @scene = :diving(expedition, Dive.new(expedition.enter()))
 }
@@ -110,10 +120,7 @@ pub fn Game.choose(edit self, gift: Gift, write: Writer) {
   @save(next, write)
 }
 
-pub fn Game.resume(edit self, take expedition: Expedition) {
-  @scene = :landing(expedition)
-  @announce("")
-}
+pub fn Game.resume(edit self, take expedition: Expedition) { @scene = :landing(expedition) }
 
 // Saves, or asks first. `agreed` is the save that she has just said yes to losing, if any.
 // The game goes on after a failure, so that the player can make room and try again.
@@ -124,35 +131,26 @@ pub fn Game.save(edit self, expedition: Expedition, write: Writer, agreed: Exped
   // A question clears any earlier failure, and changes nothing else. Otherwise it counts as saved
   // just when it has been written.
   claim if @interruption is some(:confirming_save(held)) {
-    write_with failed NeedsConsent { held: held } and identical(self, Game {
-      ..old self,
-      interruption: @interruption,
-      failed_save: none,
-      news: "",
-      tone: :fresh,
-    })
+    write_with failed NeedsConsent { held: held }
+      and identical(self, Game { ..old self, interruption: @interruption, failed_save: none })
   } else {
     @is_saved(expedition, in_file: expedition) == (write_with returned _)
   }
 
   // A warning is only ever about this try.
-  claim if write_with returned _ { @news.is_empty() }
+  claim if write_with returned _ { @failed_save is none }
 
   claim write_with(expedition: expedition) called
   claim identical(@scene, old @scene)
   claim before write_with(_, _, passed_on) { passed_on == agreed }
 
-  @failed_save = none
-  @announce("")
-  @interruption = none
+  (@interruption, @failed_save) = (none, none)
   write_with(write, expedition, agreed) catch e {
     if e is NeedsConsent(refusal) {
       @interruption = :confirming_save(refusal.held)
-      return
+    } else {
+      @failed_save = FailedSave { expedition, warning: "Couldn't save: {e}" }
     }
-
-    @failed_save = expedition
-    @announce("Couldn't save: {e}")
   }
 }
 
@@ -165,7 +163,7 @@ fn write_with(write: Writer, expedition: Expedition, agreed: Expedition?) {
 pub fn Game.is_saved(self, expedition: Expedition, in_file: Expedition?) -> Bool {
   claim if result { in_file == expedition }
 
-  in_file == expedition and @failed_save != expedition
+  in_file == expedition and @failed_save?.expedition != expedition
 }
 
 // Outside an expedition she has none.

@@ -81,10 +81,10 @@ pub fn landing(edit state: Game, next: Expedition, in_file: Expedition?, write: 
     log_book(next.finished)
     ui.styled_text(widgets.condition(next.charge, next.health, next.pouch).join([]), align: :center)
     ui.label(gift_list(next.gifts), style: plain, align: :center)
-    if state.news.is_empty() {
-      ui.label(save_status(state, next, in_file), style: faded, align: :center)
+    if state.failed_save?.warning is some(warning) {
+      ui.text(warning, style: alarm, align: :center)
     } else {
-      ui.text(state.news, style: alarm, align: :center)
+      ui.label(save_status(state, next, in_file), style: faded, align: :center)
     }
 
     key_line([("s", "save"), ("enter", "swim on"), ("q", "quit")])
