@@ -10,8 +10,11 @@ const max_bytes = 65_536
 
 const max_wait_for_turn = 3s
 
-// A new file gets these permissions, less the umask. Without them, it would be private.
-const ordinary_mode = 0o666
+// How often a save looks at what kind of file it's replacing.
+const watch_interval = 500ms
+
+// The umask is taken off these. Without them, a new file would be private.
+const new_file_permissions = 0o666
 
 pub data NotASave { why: LogLine }
 
@@ -34,19 +37,6 @@ pub NoTurn is Shown {
 // `save`, with its path filled in. It takes her expedition, and any save that she has agreed to
 // lose.
 pub type Writer = fn(Expedition, Expedition?) fails io.Error | NotASave | NeedsConsent | NoTurn
-
-// A save sleeps only while it waits for its turn, so this ends just that wait. `tasks.limit_waits`
-// would also fail a save that has its turn, on a slow disk or in the game that was stopped.
-type Patience { deadline: MonotonicTime, has_run_out: Bool = false }
-
-Patience is Timer {
-  fn sleep(edit self, time: Duration) -> Timer.sleep {
-    @has_run_out = Clock.monotonic() >= @deadline
-    if @has_run_out { :timed_out } else { Timer.sleep(time) }
-  }
-
-  forward block_core
-}
 
 // Returns none if there's no file. One that can't be read is a failure, and not a fresh start.
 pub fn load(path: Path) -> Expedition? {
@@ -79,40 +69,75 @@ pub fn save(path: Path, expedition: Expedition, agreed: Expedition? = none) {
   }
 
   text = to_text(expedition)
-  var patience = Patience { deadline: Clock.monotonic() + max_wait_for_turn }
+  deadline = Clock.monotonic() + max_wait_for_turn
   loop {
     seen = look(path)
-    if expedition_in(seen) is some(held) and not expedition.supersedes(held) and held != agreed {
-      fail NeedsConsent { held }
-    }
+    check_consent(expedition_in(seen), expedition, agreed)
 
-    // If another game has saved since that look, or the file is no longer an ordinary one, it's
-    // what's there now that has to be judged.
-    tasks.cancel_when(
-      () => with Timer = edit patience {
-        seen.replace_if_unchanged(path, text, mode: ordinary_mode)
-      },
-      () => wait_until_not_ordinary(path),
-    ) catch e {
-      if e.reason is :changed or (e.reason is :canceled and not tasks.is_canceled()) { continue }
-      if patience.has_run_out { fail NoTurn {} }
-      fail e
+    // If the file has changed since that look, it's what's there now that has to be judged.
+    replace_while_ordinary(seen, path, text, deadline) catch io.Error { reason: :changed, .. } {
+      continue
     }
 
     return
   }
 }
 
+spec fn is_at_stake(found: Expedition?, hers: Expedition, agreed: Expedition?) -> Bool {
+  found is some(held) and held != hers and held != agreed and not is_earlier_landing(held, hers)
+}
+
+fn check_consent(found: Expedition?, hers: Expedition, agreed: Expedition?) {
+  if found is some(held) and not hers.supersedes(held) and held != agreed {
+    fail NeedsConsent { held }
+  }
+}
+
 // A write reads the file once more at its end, and would hang if that had become a pipe meanwhile.
+// So this cancels the write once the file isn't an ordinary one, and reports that as a change.
+fn replace_while_ordinary(seen: Snapshot, path: Path, text: Str, deadline: MonotonicTime) {
+  tasks.cancel_when(
+    () => replace_in_turn(seen, path, text, deadline),
+    () => wait_until_not_ordinary(path),
+  ) catch io.Error(problem) {
+    is_stopped_by_watch = problem.reason is :canceled and not tasks.is_canceled()
+    fail if is_stopped_by_watch { io.error(path, :changed) } else { problem }
+  }
+}
+
 fn wait_until_not_ordinary(path: Path) {
-  while tasks.sleep(500ms) is :woke {
+  while tasks.sleep(watch_interval) is :woke {
     found = io.stat(path) catch _ { continue }  // The write reports its own failures.
     if found is some(stat) and stat.kind is not :file { return }
   }
 }
 
-spec fn is_at_stake(found: Expedition?, hers: Expedition, agreed: Expedition?) -> Bool {
-  found is some(held) and held != hers and held != agreed and not is_earlier_landing(held, hers)
+// Games that share a file take turns to write it. This waits for its turn until the deadline.
+fn replace_in_turn(seen: Snapshot, path: Path, text: Str, deadline: MonotonicTime) {
+  var patience = Patience { deadline }
+  with Timer = edit patience {
+    seen.replace_if_unchanged(path, text, mode: new_file_permissions)
+  } catch problem {
+    if problem.reason is :busy and patience.has_run_out { fail NoTurn {} }
+    fail problem
+  }
+}
+
+// A Timer that refuses to sleep once its deadline has passed, which makes a write give up as busy.
+//
+// This relies on how the library works: `replace_if_unchanged` sleeps through the Timer port while
+// it waits for its turn, and at no other time. The tests of waiting in saves.tests will fail if
+// that changes. `tasks.limit_waits` wouldn't rely on it, but would also fail a save that has its
+// turn, on a slow disk or in a game that was stopped.
+type Patience { deadline: MonotonicTime, has_run_out: Bool = false }
+
+Patience is Timer {
+  fn sleep(edit self, time: Duration) -> Timer.sleep {
+    @has_run_out = Clock.monotonic() >= @deadline
+    if @has_run_out { :timed_out } else { Timer.sleep(time) }
+  }
+
+  forward block_core
 }
 
 // It opens only an ordinary file, since a read of a pipe or a device may never end.
