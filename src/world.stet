@@ -1,4 +1,6 @@
 // One level as it really is, and the rules of a turn. The player sees it only through a Dive.
+part world_rules
+
 import random
 import ./cave { Cave }
 import ./creatures { Species }
@@ -156,150 +158,55 @@ pub fn World.report(self) -> Report {
   }
 }
 
-spec fn World.is_a_meal(self, action: Action) -> Bool {
-  action is :swim(direction) and any creature in @wildlife.creatures {
-    creature.species is :minnow and grid.step(@eel.cell, direction) == creature.cell
-  }
-}
-
-// The bulbs on the string whose bare wire this action touches, or none of them if it touches none.
-spec fn World.bulbs_touched(self, action: Action) -> [Cell] {
-  reached = match action {
-    :swim(direction) => @cave.open_step(@eel.cell, direction)
-    :use if not @cave.tiles[@eel.cell].is_exit() => some(@eel.cell)
-    else => none
-  }
-
-  cell = reached else return []
-  if @wiring.fittings[cell] is some(:bare_wire) { @wiring.connected_bulbs(cell) } else { [] }
-}
-
-spec fn is_a_repair(broken: Fitting?, mended: Fitting?, had: Pouch, has: Pouch) -> Bool {
-  used = (had.clips - has.clips, had.bulbs - has.bulbs)
-  (broken is some(:cut) and mended is some(:wire) and used == (1, 0))
-    or (broken is some(:blown_bulb) and mended is some(:bulb) and used == (0, 1))
-}
-
-spec fn World.is_well_placed(self) -> Bool {
-  @cave.is_open(@eel.cell) and @wildlife.is_well_placed(@cave, @eel.cell)
-}
-
-spec fn damage(events: [Event]) -> Int {
-  events.sum(event => if event is :bitten(species) { species.bite } else { 0 })
-}
-
-// Plays a turn.
+// Plays a turn. The longer claims are spelled out in world_rules.stet.
 pub fn World.act(edit self, action: Action) -> List<Event> {
   require @fate is none
 
-  // Only a fish adds to the charge in the level, and none comes back to her from the bulbs.
-  spec food = if old @is_a_meal(action) { 20 + 5 * old @eel.gifts.appetite } else { 0 }
-  claim @power.total() <= old @power.total() + food
-  claim @power.store <= old @power.store + food
+  // An action that's refused changes nothing, and none changes the rock, the ends or her gifts.
+  claim if fails { identical(self, old self) }
+  claim @cave == old @cave and @ends == old @ends and @eel.gifts == old @eel.gifts
 
-  // A touch lights every connected bulb, if she has a unit for each, and nothing else charges one.
-  spec touched = old @bulbs_touched(action)
-  spec is_a_pulse = 0 < touched.size <= min(old @power.store, power.full_pulse)
-  claim if is_a_pulse {
-    succeeds and every cell in touched {
-      @power.bulbs[cell] > old @power.bulbs[cell] and @light().is_lit(cell)
-    }
-  }
+  // Charge.
+  claim @gains_charge_only_by_eating(old self, action)
+  claim @wastes_none_of_a_pulse(old self, action)
+  claim if succeeds and @fate != :got_through { @pays_only_for_shock_and_glow(old self, action) }
 
-  claim every cell: Cell {
-    if @power.bulbs[cell] > old @power.bulbs[cell] { touched.has(cell) }
-  }
+  // Wires.
+  spec is_a_pulse = old @is_a_pulse(action)
+  claim if is_a_pulse { succeeds and @lights_every_bulb_touched(old self, action) }
+  claim @charges_only_bulbs_touched(old self, action)
+  claim @changes_strings_only_by_mending(old self, action)
 
-  // In the turn of a pulse, the bulbs get all that she loses, apart from what her glow costs.
-  claim if is_a_pulse and food == 0 {
-    @power.total() == old @power.total() - if @eel.is_glowing { glow_cost } else { 0 }
-  }
-
-  // A pulse that lights both ends joins the level for good. Nothing else does, so the two ends have
-  // always gained their charge in this one turn, from one string.
-  spec has_both_ends = touched.has(old @ends.way_in) and touched.has(old @ends.way_out)
-  claim if old @is_joined or (is_a_pulse and has_both_ends) { @is_joined }
-  claim if @is_joined and not old @is_joined {
-    has_both_ends
-      and @power.bulbs[@ends.way_in] > old @power.bulbs[@ends.way_in]
-      and @power.bulbs[@ends.way_out] > old @power.bulbs[@ends.way_out]
-  }
-
-  claim @ends == old @ends and @eel.gifts == old @eel.gifts
+  // A pulse that lights both ends joins the level for good, and nothing else does.
+  claim if old @is_joined or (is_a_pulse and old @touches_both_ends(action)) { @is_joined }
+  claim if @is_joined and not old @is_joined { @charges_both_ends_at_once(old self, action) }
 
   // A shock lights the water only for its own turn, and a glow begins only when she asks.
   claim if succeeds and @fate != :got_through { @eel.is_shocking == (action is :shock) }
   claim if @eel.is_glowing and not old @eel.is_glowing { action is :switch_glow }
 
-  // With no meal and no wire, she pays for a shock and a glow, and for nothing else.
-  spec for_shock = if action is :shock { 25 - 3 * old @eel.gifts.thrift } else { 0 }
-  claim if succeeds and @fate != :got_through and food == 0 and touched.is_empty() {
-    @power.store == old @power.store - for_shock - if @eel.is_glowing { 1 } else { 0 }
-  }
-
-  // A string changes only where she mends it, which takes one spare of the right kind.
-  claim every cell: Cell {
-    if @wiring.fittings[cell] != old @wiring.fittings[cell] {
-      action is :use
-        and cell == @eel.cell
-        and is_a_repair(
-          old @wiring.fittings[cell],
-          @wiring.fittings[cell],
-          old @eel.pouch,
-          @eel.pouch,
-        )
-    }
-  }
-
-  // An action that's refused takes no turn, and changes nothing.
-  claim if fails { identical(self, old self) }
-
-  // She can swim into any open cell, whatever is in it and however weak she is.
-  claim if action is :swim(direction)
-      and grid.step(old @eel.cell, direction) is some(next)
-      and (old @cave).tiles[next] is :water | :shaft | :home {
-    succeeds and @eel.cell == next
-  }
-
-  // Nothing that she does can cut her off from the way down, or keep her from taking it.
-  claim @cave == old @cave
+  // She can swim into any open cell and take the way out, whatever is there and however weak she
+  // is.
+  claim if old @open_cell_ahead(action) is some(next) { succeeds and @eel.cell == next }
   claim if action is :use and (old @cave).tiles[old @eel.cell] is :shaft | :home {
     succeeds and @fate == :got_through
   }
 
-  // No two bodies ever share a cell or enter the rock, no hunter dies, and no fish appears.
-  claim if old @is_well_placed() {
-    @is_well_placed() and @wildlife.hunter_count() == old @wildlife.hunter_count()
-  }
-
-  claim @wildlife.creatures.size <= old @wildlife.creatures.size
-
   // She loses health only by the bites that she's told of, and dies just when it runs out.
   claim if succeeds { @eel.health == max(old @eel.health - damage(result), 0) }
+  claim if succeeds { @is_bitten_only_from_beside(old self, result) }
   claim if old @eel.health > 0 { (@fate is some(:killed_by(_))) == (@eel.health == 0) }
 
-  // Each bite is from a hunter that was awake, and that she ended her move beside or swam into.
-  // It's in the light that she sees by.
-  claim if succeeds {
-    every event in result {
-      if event is :bitten(species) {
-        any hunter in old @wildlife.creatures {
-          hunter.species == species
-            and hunter.stunned_turns == 0
-            and grid.distance(hunter.cell, @eel.cell) <= 1
-            and @light().is_lit(hunter.cell)
-        }
-      }
-    }
-  }
-
-  // The creatures move once in each turn that she stays for, and by just the light that she then
-  // sees.
+  // No creature appears. They move once in each turn that she stays for, and by just the light that
+  // she then sees.
+  claim @keeps_bodies_in_place(old self)
+  claim @wildlife.creatures.size <= old @wildlife.creatures.size
   claim if succeeds and @fate != :got_through { Wildlife.take_turns.calls.size == 1 }
   claim every Wildlife.take_turns(_, cave, light, eel) returned _ {
     cave == @cave and light == @light() and eel == @eel.cell
   }
 
+  spec touched = old @bulbs_touched(action)
   var events = List<Event>()
   match action {
     :swim(direction) => @swim(direction, edit events)
@@ -349,9 +256,7 @@ pub fn World.act(edit self, action: Action) -> List<Event> {
 }
 
 fn World.swim(edit self, direction: Direction, edit events: List<Event>) {
-  claim if old @is_well_placed() {
-    @is_well_placed() and @wildlife.hunter_count() == old @wildlife.hunter_count()
-  }
+  claim @keeps_bodies_in_place(old self)
 
   next = @cave.open_step(@eel.cell, direction) else fail Refusal.blocked
   if @wildlife.find(next) is some(index) { events.push(@meet(index)) }
@@ -381,6 +286,7 @@ fn World.pick_up(edit self, spare: Spare) -> Event {
 
 fn World.use(edit self) -> Event {
   claim if fails { identical(self, old self) }
+  claim @changes_strings_only_by_mending(old self, :use)
 
   fitting = @wiring.fittings[@eel.cell] else fail Refusal.nothing_to_use
   if fitting is :bare_wire {
@@ -396,9 +302,10 @@ fn World.use(edit self) -> Event {
 }
 
 fn World.touch_wire(edit self) -> Event {
-  // If she has a unit for each connected bulb, those all gain, and no others do.
+  // If she has a unit for each connected bulb, those all gain, and no others do. The 40 is bare on
+  // purpose, as in world_rules.stet.
   spec on_string = (old @wiring).connected_bulbs(old @eel.cell)
-  spec is_strong_enough = on_string.size <= min(old @power.store, power.full_pulse)
+  spec is_strong_enough = on_string.size <= min(old @power.store, 40)
   claim every cell: Cell {
     (@power.bulbs[cell] > old @power.bulbs[cell]) == (is_strong_enough and on_string.has(cell))
   }
@@ -419,9 +326,7 @@ fn World.touch_wire(edit self) -> Event {
 }
 
 fn World.shock(edit self) -> Event {
-  claim if old @is_well_placed() {
-    @is_well_placed() and @wildlife.hunter_count() == old @wildlife.hunter_count()
-  }
+  claim @keeps_bodies_in_place(old self)
 
   cost = @eel.gifts.shock_cost()
   if not @power.spend(cost) { fail Refusal.too_weak_to_shock(cost) }
@@ -452,9 +357,7 @@ fn World.move_creatures(edit self, edit events: List<Event>) {
   }
 
   claim (old events).is_prefix_of(events)
-  claim if old @is_well_placed() {
-    @is_well_placed() and @wildlife.hunter_count() == old @wildlife.hunter_count()
-  }
+  claim @keeps_bodies_in_place(old self)
 
   for strike in @wildlife.take_turns(@cave, @light(), @eel.cell) {
     match strike {
