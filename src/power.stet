@@ -66,8 +66,11 @@ pub fn divide(units: Size, count: Size) -> List<Size> {
 // Divides a pulse among these bulbs, and returns its size. If it can't give each of them a unit, or
 // there are none, it doesn't leave her.
 pub fn Power.pulse(edit self, connected: [Cell]) -> Charge? {
-  claim (result is not none) == (0 < connected.size <= min(old @store, full_pulse))
+  // The 40 states the rule a second time. If these said `full_pulse`, a slip in it would still
+  // prove.
+  claim (result is not none) == (0 < connected.size <= min(old @store, 40))
   claim if result is some(sent) { sent == min(old @store, 40) }
+
   claim @store == old @store - (result else 0)
   claim @total() == old @total()
   claim if result is not none { @is_fresh() }

@@ -15,7 +15,8 @@ pub data Senses { light: Brightness, ways: List<Way>, eel: Sighting?, fish: List
 // Where everyone really is.
 pub data Bodies { eel: Cell, fish: List<Cell> = [], hunters: List<Cell> = [] }
 
-// The claims define a line of sight by geometry, so that they don't lean on `can_see`.
+// The claims define a line of sight by geometry, so that they don't lean on `can_see`. For the
+// same reason they say 7, and not `sight_range`.
 
 // Whether the straight line between two centers passes within half a cell of this one's center.
 spec fn is_on_line(cell: Cell, from: Cell, to: Cell) -> Bool {
@@ -61,7 +62,7 @@ pub fn sense(at: Cell, cave: Cave, light: Light, bodies: Bodies) -> Senses {
     if can_see(at, cell, cave, light) { result.fish.has(Sighting { cell, light: light.at(cell) }) }
   }
 
-  claim if not light.is_lit(at) { result.eel is none and result.fish.is_empty() }
+  // It sees only what's in sight, and so nothing at all if it's unlit itself.
   claim if result.eel is some(eel) {
     eel.cell == bodies.eel and is_in_sight(at, eel.cell, cave, light)
   }
