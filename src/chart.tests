@@ -1,6 +1,6 @@
 import ./levels { Level }
 import ./pilot
-import ./sketch { at, world_of }
+import ./sketch { at, two_of_each, world_of }
 import ./world { Action, World }
 
 fn drawn(current: Dive, columns: Int = grid.columns, rows: Int = grid.rows) -> Frame {
@@ -151,6 +151,7 @@ test "on every turn of a real level, the screen shows each place as it was when 
 ) {
   set_time_limit(120s)
   var level = levels.generate(seed, depth, 150), last_seen = List.filled(grid.cell_count, ' ')
+  level.eel.pouch = two_of_each
   var current = Dive.new(level)
   for turn in 0..60 {
     light = level.light()

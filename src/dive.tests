@@ -1,7 +1,7 @@
 import ./grid
 import ./levels { Level }
 import ./pilot
-import ./sketch { at, world_of }
+import ./sketch { at, two_of_each, world_of }
 
 test "she remembers where her light has been, and knows nothing of the rest" {
   var current = Dive.new(world_of(">@......"))
@@ -85,12 +85,14 @@ fn check_turn(before: Dive, after: Dive, events: [Event]) {
 // The pilot plays on after some random moves to put it off its stride.
 test "the rules hold on every turn of a real level" (
   seed: u32,
-  level: Level,
+  depth: Level,
   charge: Charge,
   first: List<Action>,
 ) {
   set_time_limit(120s)
-  var current = Dive.new(levels.generate(seed, level, charge))
+  var level = levels.generate(seed, depth, charge)
+  level.eel.pouch = two_of_each
+  var current = Dive.new(level)
   for turn in 0..150 {
     if current.fate() is not none { break }
     before = copy current

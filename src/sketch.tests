@@ -2,6 +2,7 @@
 import ./cave { Cave }
 import ./creatures { Creature, Species }
 import ./grid { Cell, Direction }
+import ./pouch { Pouch }
 import ./power { Charge }
 import ./wiring { Ends, Fitting, Wiring }
 import ./world { World }
@@ -84,10 +85,15 @@ fn ends_of(drawing: Str) -> Ends {
   }
 }
 
-// She starts at the @. A & is a clip and a ! is a spare bulb. Letters are creatures.
+// This is more than an expedition starts with, so that a test can mend without fetching spares.
+pub const two_of_each = Pouch { clips: 2, bulbs: 2 }
+
+// She starts at the @, with `two_of_each`. A & is a clip and a ! is a spare bulb. Letters are
+// creatures.
 pub fn world_of(drawing: Str, charge: Charge = 100) -> World {
   start = marked(drawing, '@')[0]
   var level = World.new(cave_of(drawing), wiring_of(drawing), ends_of(drawing), start, charge)
+  level.eel.pouch = two_of_each
   for cell in marked(drawing, '&') { level.spares[cell] = :clip }
   for cell in marked(drawing, '!') { level.spares[cell] = :bulb }
   for (mark, species) in species_marks {

@@ -77,7 +77,8 @@ pub data Eel {
   is_glowing: Bool = false,
   // A shock is as bright as her glow, for the turn that it lasts.
   is_shocking: Bool = false,
-  pouch: Pouch = Pouch { clips: 2, bulbs: 2 },
+  // She has neither until `Expedition.enter` hands her its own.
+  pouch: Pouch = Pouch {},
   gifts: Gifts = Gifts {},
 }
 
@@ -185,8 +186,7 @@ pub fn World.act(edit self, action: Action) -> List<Event> {
   claim if succeeds and @fate != :got_through { @eel.is_shocking == (action is :shock) }
   claim if @eel.is_glowing and not old @eel.is_glowing { action is :switch_glow }
 
-  // She can swim into any open cell and take the way out, whatever is there and however weak she
-  // is.
+  // She can always swim into an open cell, whatever is in it, and take the way out.
   claim if old @open_cell_ahead(action) is some(next) { succeeds and @eel.cell == next }
   claim if action is :use and (old @cave).tiles[old @eel.cell] is :shaft | :home {
     succeeds and @fate == :got_through
