@@ -16,7 +16,7 @@ fn style_of(current: Dive, glyph: Str) -> Style {
   run?.style else panic("{glyph} isn't in the top row")
 }
 
-test "wires join up, and what's never been lit is blank" {
+test "wires meet, and what's never been lit is blank" {
   drawing = """
     .-o.#>
     .-@.##

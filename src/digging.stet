@@ -1,4 +1,4 @@
-// Digs a level: two rows of chambers, joined by tunnels. Every cell is dug next to one that's
+// Digs a level: two rows of chambers, linked by tunnels. Every cell is dug next to one that's
 // already open, so no water is ever cut off from the rest.
 import random { Rng }
 import ./cave { Cave }
@@ -96,10 +96,10 @@ fn spanning_tree(chambers: [Cell], edit rng: Rng) -> (List<Link>, List<Link>) {
   }
 
   rng.shuffle(edit spare)
-  var tree = List<Link>(), joined = Set.of([chambers[0]])
-  while spare.find_where(link => joined.has(link.from) != joined.has(link.to)) is some(index) {
+  var tree = List<Link>(), linked = Set.of([chambers[0]])
+  while spare.find_where(link => linked.has(link.from) != linked.has(link.to)) is some(index) {
     link = spare.remove(index)
-    joined.extend([link.from, link.to])
+    linked.extend([link.from, link.to])
     tree.push(link)
   }
 

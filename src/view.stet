@@ -109,6 +109,8 @@ fn top_row(depth: Level, current: Dive) {
   name = "{depth.depth()} {depth.title}"
 
   ui.with_size(height: :fixed(1), (columns, _) => ui.row(() => {
+    // Once a piece doesn't fit, `room` stays below zero. So nothing shorter can take its place, be
+    // it a later piece or the name.
     var shown = List<Run>(), room: Int = columns
     for piece in pieces {
       room -= tui.row_width(piece)
@@ -124,6 +126,8 @@ fn top_row(depth: Level, current: Dive) {
 // map.
 fn news_lines(state: Game) {
   ui.row(height: :at_most(3), () => {
+    // A row has no least height, so this empty column holds it open at two. Otherwise the map would
+    // jump as the news grew and shrank.
     ui.column(width: :fixed(0), height: :fixed(2), () => {})
     ui.text(state.news, style: news_style(state.tone), width: :fill)
   })

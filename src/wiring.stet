@@ -1,5 +1,5 @@
-// The old strings of bulbs. Fittings hang in open water, and any two that are side by side are
-// joined.
+// The old strings of bulbs. Fittings hang in open water, and any two that are side by side
+// touch.
 import ./grid { Cell, Direction, cell_count }
 
 // The bulbs are in series, so one that's blown breaks the string just as a cut does.

@@ -114,7 +114,7 @@ test "a bulb that goes out hides her in the same turn" {
   expect not level.light().is_lit(5) and level.wildlife.creatures[0].pause == 1
 }
 
-test "a clip and a spare bulb join the strings, and the next pulse goes all the way" {
+test "a clip and a spare bulb mend the string, and the next pulse goes all the way" {
   var level = world_of("*@....\nox0o..")
   expect level.play([:swim(:south), :use, :swim(:east), :use]) == [:mended(:clip), :mended(:bulb)]
   expect level.wiring.fittings[at(1, 1)] == :wire and level.wiring.fittings[at(2, 1)] == :bulb
