@@ -81,6 +81,14 @@ fn screen_after(keys: Str) -> tui.Frame {
   screen
 }
 
+const readme: [u8] = embed "../README.md"
+
+test "the README's example brings up the screen that it shows" {
+  Env.arguments = ["--seed", "7"]
+  rows = screen_after("nww").text().lines().map(line => "{line.trim_end()}")
+  expect readme.contains("```\n{rows.join("\n")}\n```")
+}
+
 test "q quits, the terminal is put back, and nothing is saved unasked" {
   Stdin.after(1s, "n")
   Stdin.after(2s, "qy")
